@@ -1,0 +1,34 @@
+import ./docket { Charge }
+import ./fixtures { cut_of }
+
+const meet_in_two: List<Cut> = [cut_of(1, 9, 11), cut_of(0, 5, 6)]
+const meet_in_three: List<Cut> = [cut_of(1, 9, 10), cut_of(1, 10, 11), cut_of(0, 5, 6)]
+
+fn talking(saved: [List<Cut>]) -> Trial { Trial(Charge.talking.case(), saved) }
+
+test "the best splice of a word is kept" {
+  var trial = talking([])
+  expect trial.over_par(0) is none
+  expect trial.submit(0, meet_in_three)
+  expect (trial.over_par(0), trial.total_pieces(), trial.total_par()) == (1, 3, 2)
+  expect trial.submit(0, meet_in_two)
+  expect trial.submit(0, meet_in_three)
+  expect trial.splices == [meet_in_two]
+}
+
+test "a word can't be skipped" {
+  var trial = talking([])
+  expect not trial.submit(1, Charge.talking.case().solutions[1])
+}
+
+test "an earlier word can't use a later strip" {
+  var trial = talking([meet_in_three])
+  expect not trial.submit(0, [cut_of(1, 9, 11), cut_of(2, 2, 3)])
+}
+
+test "a saved game is believed up to its first bad splice" {
+  var saved = copy Charge.talking.case().solutions
+  expect talking(saved).is_closed()
+  saved[3] = [cut_of(40, 0, 1)]
+  expect talking(saved).splices == saved[..3]
+}
