@@ -1,0 +1,42 @@
+// The denials, as strips of tape.
+import ../rules/phrase { Phrase }
+import ../rules/sound { Sound }
+
+// The newest comes first, so that it's next to the bench.
+pub view Strips(strips: [Phrase]) {
+  <section class="strips" aria-label="Denials">
+    for index, phrase in reverse strips key phrase.text {
+      <Strip index={index} phrase={phrase}/>
+    }
+  </section>
+}
+
+view Strip(index: Size, phrase: Phrase) {
+  <div
+    class="strip"
+    role="group"
+    aria-label="Exhibit {exhibit_letter(index)}: {phrase.text}"
+    style.--hue={tape_hue(index)}
+  >
+    <span class="exhibit">{exhibit_letter(index)}</span>
+    <div class="tape">
+      for word in phrase.words key word.from {
+        <div class="word">
+          <div class="tiles">
+            for at in word.from..word.to { <Tile sound={phrase.sounds[at]}/> }
+          </div>
+          <span class="spelling">{word.text}</span>
+        </div>
+      }
+    </div>
+  </div>
+}
+
+view Tile(sound: Sound) {
+  <button class="plain tile" class.vowel={sound.is_vowel}>{sound.name}</button>
+}
+
+pub fn exhibit_letter(strip: Size) -> Text { "{Char(u8(65 + strip))}" }
+
+// Steps of the golden angle keep neighboring strips far apart in color.
+pub fn tape_hue(strip: Size) -> Int { (85 + strip * 137) % 360 }
