@@ -1,10 +1,14 @@
-import ./rules/docket { Charge }
+import ./game
+import ./views/bench { Bench }
 import ./views/stage { Stage }
 import ./views/strips { Strips }
 
 view Page() {
   <div class="court">
     <Stage/>
-    <main class="desk"><Strips strips={Charge.talking.case().strips(0)}/></main>
+    <main class="desk">
+      <Bench/>
+      <Strips strips={game.strips}/>
+    </main>
   </div>
 }

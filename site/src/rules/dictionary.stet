@@ -20,10 +20,14 @@ fn parse_entry(line: Str) -> Entry {
 
 // Looks up a word as it's written in a sentence, so capitals and a closing mark are ignored.
 pub fn pronounce(written: Str) -> List<Sound>? {
-  has_mark = written.bytes.last() is some('.' | ',' | '!' | '?')
-  spelling = if has_mark { written.first_bytes(written.size - 1) } else { written }
+  spelling = unpunctuated(written)
   entry = try entries.first_where(entry => entry.spelling.equals_no_case_ascii(spelling))
   entry.sounds
+}
+
+pub fn unpunctuated(written: Str) -> Str {
+  has_mark = written.bytes.last() is some('.' | ',' | '!' | '?')
+  if has_mark { written.first_bytes(written.size - 1) } else { written }
 }
 
 // Returns every word that's pronounced with exactly these sounds.

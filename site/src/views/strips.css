@@ -12,6 +12,7 @@
 .tiles { display: flex; box-shadow: 0 2px 2px #0002; }
 .tile { flex: 1 0 auto; cursor: pointer; touch-action: manipulation; }
 .tile:hover { background: oklch(97% 0.04 var(--hue)); }
+.tile[aria-pressed="true"] { color: #fff; background: oklch(38% 0.1 var(--hue)); }
 .tile:focus-visible { outline: 3px solid var(--foreground); outline-offset: 0; z-index: 1; }
 
 .spelling {

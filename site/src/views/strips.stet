@@ -1,5 +1,7 @@
 // The denials, as strips of tape.
 import ../rules/phrase { Phrase }
+import ../game
+import ../rules/scissors { Spot }
 import ../rules/sound { Sound }
 
 // The newest comes first, so that it's next to the bench.
@@ -23,7 +25,9 @@ view Strip(index: Size, phrase: Phrase) {
       for word in phrase.words key word.from {
         <div class="word">
           <div class="tiles">
-            for at in word.from..word.to { <Tile sound={phrase.sounds[at]}/> }
+            for at in word.from..word.to {
+              <Tile spot={Spot { strip: index, at }} sound={phrase.sounds[at]}/>
+            }
           </div>
           <span class="spelling">{word.text}</span>
         </div>
@@ -32,8 +36,20 @@ view Strip(index: Size, phrase: Phrase) {
   </div>
 }
 
-view Tile(sound: Sound) {
-  <button class="plain tile" class.vowel={sound.is_vowel}>{sound.name}</button>
+view Tile(spot: Spot, sound: Sound) {
+  live is_marked = game.blades.marked() is some(cut) and spot.is_in(cut)
+
+  <button
+    id="sound-{spot.strip}-{spot.at}"
+    class="plain tile"
+    class.vowel={sound.is_vowel}
+    aria-pressed={@is_marked}
+    on.pointerdown={if event.button == 0 and not event.touch { game.press(spot) }}
+    on.pointerenter={game.move_to(spot)}
+    on.click={game.click(spot)}
+  >
+    {sound.name}
+  </button>
 }
 
 pub fn exhibit_letter(strip: Size) -> Text { "{Char(u8(65 + strip))}" }

@@ -1,0 +1,57 @@
+// The state of play: the word that's asked for, and the splice that's on the bench.
+import extra/sortable
+import ./rules/docket { Charge }
+import ./rules/scissors { Scissors, Spot }
+import ./rules/sound { respell }
+import ./rules/splice { Cut }
+
+pub data Piece { key id: Int, cut: Cut, name: Text }
+
+pub var charge = Charge.talking
+pub var round: Size = 0
+pub var pieces: List<Piece> = []
+pub var blades = Scissors()
+var next_piece_id = 0
+
+pub live case = @charge.case()
+pub live strips = @case.strips(@round)
+pub live word = @case.words[@round]
+pub live cuts = @pieces.map(piece => piece.cut)
+pub live sounds = splice.sounds_of(@strips, @cuts)
+
+pub fn press(spot: Spot) { @blades.press(spot) }
+pub fn move_to(spot: Spot) { @blades.move_to(spot) }
+pub fn cancel_cut() { @blades = Scissors() }
+
+pub fn click(spot: Spot) {
+  if @blades.click(spot) is some(cut) { add_piece(cut) }
+}
+
+// A drag can end anywhere, so it's the window that hears of it.
+task finish_drags {
+  loop {
+    await Window.wait_for(["pointerup"])
+    if @blades.release() is some(cut) { add_piece(cut) }
+  }
+}
+
+task abandon_cuts {
+  loop {
+    await Window.wait_for(["blur", "contextmenu", "pointercancel"])
+    cancel_cut()
+  }
+}
+
+fn add_piece(cut: Cut) {
+  name = respell(splice.sounds_of(@strips, [cut]))
+  @pieces.push(Piece { id: @next_piece_id, cut, name })
+  @next_piece_id += 1
+}
+
+pub fn move_piece(move: sortable.Move<Int>) { move.apply(edit @pieces, piece => piece.id) }
+pub fn remove_piece(id: Int) { @pieces.retain(piece => piece.id != id) }
+
+pub fn clear_bench() {
+  @pieces.clear()
+  cancel_cut()
+}

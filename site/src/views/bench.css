@@ -1,0 +1,56 @@
+.bench {
+  position: sticky;
+  top: 0.5rem;
+  z-index: 2;
+  display: grid;
+  grid-template-columns: minmax(0, 1fr);
+  gap: 0.7rem;
+  padding: 1rem 1.25rem 0.75rem;
+  border-radius: 0.9rem;
+  outline: none;
+  background: var(--paper);
+  box-shadow: 0 0 0 1px var(--border), 0 8px 20px -8px #0005;
+}
+
+header { display: flex; flex-wrap: wrap; align-items: center; gap: 0.5rem 1.5rem; }
+hgroup p, dt { margin: 0; font: 0.75rem var(--font-typed); color: var(--muted-foreground); }
+h2 { margin: 0; font: bold 1.9rem/1.15 var(--font-heading); text-transform: uppercase; }
+
+.wanted { display: flex; gap: 2px; margin: 0; padding: 0; list-style: none; }
+.wanted li { width: var(--tile-width); margin: 0; text-align: center; }
+.wanted small { display: block; font-size: 0.65rem; color: var(--muted-foreground); }
+
+.wanted b {
+  display: block;
+  border: 1.5px dashed var(--input);
+  border-radius: 0.3rem;
+  font: bold 1rem/2.1rem var(--font-typed);
+}
+
+.wanted .matched b { border-color: transparent; color: var(--paper); background: var(--green); }
+
+.score { display: flex; gap: 1rem; margin: 0 0 0 auto; text-align: center; }
+.score dd { margin: 0; font: bold 1.75rem/1.2 var(--font-typed); }
+
+.block {
+  display: grid;
+  align-items: center;
+  min-height: calc(var(--tile-height) + 1.25rem);
+  max-height: 11rem;
+  overflow-y: auto;
+  padding: 0.5rem 0.75rem;
+  border-radius: 0.5rem;
+  color: #d9cfbf;
+  background: #14110f;
+}
+
+.block p { display: flex; align-items: center; gap: 0.5rem; margin: 0; font-size: 0.9rem; }
+.block :global(ul) { gap: 0.4rem; }
+.block :global(li) { gap: 0; max-width: 100%; padding: 0; border: 0; background: #3a342e; }
+.piece { display: flex; flex-wrap: wrap; }
+.remove { display: grid; place-content: center; width: 1.75rem; color: #d9cfbf; }
+.remove:hover { color: var(--gold); }
+
+footer { display: flex; flex-wrap: wrap; align-items: center; gap: 0.4rem 1rem; }
+footer p { flex: 1 1 16rem; align-content: center; min-height: 2lh; margin: 0; font-size: 0.9rem; }
+.buttons { display: flex; gap: 0.4rem; margin-left: auto; }

@@ -1,0 +1,88 @@
+// The splicing bench: the word that's wanted, and the pieces that have been cut for it.
+import icons { Icon }
+import extra/sortable { Sortable }
+import ../game { Piece }
+import ../rules/phrase { Phrase }
+import ../rules/dictionary
+import ../rules/splice
+import ./strips { tape_hue }
+
+pub view Bench() {
+  <section class="bench" aria-label="Splicing bench" tabindex="-1">
+    <Request word={game.word}/>
+    <Pieces/>
+    <footer>
+      <p role="status">{advice()}</p>
+      <div class="buttons">
+        <button class="ghost" disabled={game.pieces.is_empty()} on.click={game.clear_bench()}>
+          "Clear"
+        </button>
+      </div>
+    </footer>
+  </section>
+}
+
+view Request(word: Phrase) {
+  live matched = splice.matching_start(game.sounds, word.sounds)
+
+  <header>
+    <hgroup>
+      <p>"Word {game.round + 1} of {game.case.words.size}. Make it say"</p>
+      <h2>{dictionary.unpunctuated(word.text)}</h2>
+    </hgroup>
+    <ol class="wanted" aria-label="The sounds that it needs">
+      for at, sound in word.sounds key at {
+        <li class.matched={at < @matched}><b>{sound.name}</b><small>{sound.example}</small></li>
+      }
+    </ol>
+    <dl class="score">
+      <div><dt>"Pieces"</dt><dd>"{game.pieces.size}"</dd></div>
+      <div><dt>"Par"</dt><dd>"{game.case.par(game.round)}"</dd></div>
+    </dl>
+  </header>
+}
+
+view Pieces() {
+  <div class="block">
+    if game.pieces.is_empty() {
+      <p><Icon name={icons.scissors}/>"The pieces that you cut are joined here."</p>
+    } else {
+      <Sortable
+        class="pieces"
+        items={game.pieces}
+        id={piece => piece.id}
+        name={piece => piece.name}
+        label="Your splice"
+        flow={:across}
+        on.move={game.move_piece(value)}
+      >
+        view row(piece) { <Offcut piece={piece}/> }
+      </Sortable>
+    }
+  </div>
+}
+
+view Offcut(piece: Piece) {
+  <div class="piece" style.--hue={tape_hue(piece.cut.strip)}>
+    for at, sound in splice.sounds_of(game.strips, [piece.cut]) key at {
+      <span class="tile" class.vowel={sound.is_vowel}>{sound.name}</span>
+    }
+    <button
+      class="plain remove"
+      aria-label="Remove {piece.name}"
+      on.click={game.remove_piece(piece.id)}
+    >
+      <Icon name={icons.x}/>
+    </button>
+  </div>
+}
+
+fn advice() -> Text {
+  if game.blades.anchor is not none {
+    "Now pick the other end of the run, or the same sound again to cut just that."
+  } else if game.pieces.is_empty() {
+    "Cut a run of sounds from a strip below: pick its first and last sound, or drag a mouse across it."
+  } else {
+    "Cut another piece, drag these into order, or hear what you have."
+  }
+}
