@@ -1,0 +1,94 @@
+// Lays out what the parrot is to say, beat by beat. The synthesizer and the animation both follow
+// the same tape, which keeps them together.
+import ../rules/dictionary
+import ../rules/phrase { Phrase }
+import ../rules/scissors { Spot }
+import ../rules/sound { Sound }
+import ../rules/splice { Cut, joined }
+import ./articulation { Phase }
+
+pub type Cue = speech(Sound, Spot) | join | pause | squawk
+
+// The pitch slides from its first value to its second, in semitones above the parrot's lowest note.
+pub data Beat { cue: Cue, phases: List<Phase>, pitch: (F64, F64) = (0.0, 0.0) }
+
+pub fn Beat.ms(self) -> Int { @phases.sum(phase => Int(phase.ms)) }
+
+pub const pause = Beat { cue: :pause, phases: [Phase { ms: 220 }] }
+
+pub const squawk = Beat {
+  cue: :squawk,
+  phases: [
+    Phase { ms: 50, formants: (450.0, 1200.0, 1600.0), buzz: 1.0, breath: 1.0 },
+    Phase { ms: 170, formants: (950.0, 1700.0, 2700.0), buzz: 1.0, breath: 2.0 },
+    Phase { ms: 100, formants: (700.0, 1050.0, 2600.0), buzz: 0.7, breath: 1.5 },
+  ],
+  pitch: (27.0, 17.0),
+}
+
+// Each word starts on the next of these notes, and droops from there.
+const melody = [5.0, 9.0, 6.0, 4.0, 8.0]
+
+// A whole denial, with a breath at each mark of punctuation.
+pub fn of_denial(phrase: Phrase, strip: Size) -> List<Beat> {
+  var beats = List<Beat>()
+  for word in phrase.words {
+    for at in word.from..word.to { beats.push(speech(phrase, Spot { strip, at })) }
+    if word.to < phrase.sounds.size and dictionary.unpunctuated(word.text) != word.text {
+      beats.push(pause)
+    }
+  }
+
+  beats
+}
+
+// Each piece keeps the pitch and the accent that it had in its own sentence, as real tape would.
+pub fn of_splice(strips: [Phrase], cuts: [Cut]) -> List<Beat> {
+  require every cut in cuts { cut.fits(strips) }
+
+  // The parrot performs just the sounds that are judged, with one join fewer than there are pieces.
+  claim spoken(result) == joined(strips, cuts)
+  claim result.count(beat => beat.cue is :join) == max(cuts.size - 1, 0)
+
+  var beats = List<Beat>()
+  for index, cut in cuts {
+    invariant spoken(beats) == joined(strips, cuts[..index])
+    invariant beats.count(beat => beat.cue is :join) == max(index - 1, 0)
+
+    if index > 0 { beats.push(Beat { cue: :join, phases: [Phase { ms: 35 }] }) }
+    phrase = strips[cut.strip]
+    for at in cut.from..cut.to {
+      invariant spoken(beats) == joined(strips, cuts[..index]) + phrase.sounds[cut.from..at]
+      invariant beats.count(beat => beat.cue is :join) == index
+
+      beats.push(speech(phrase, Spot { strip: cut.strip, at }))
+    }
+  }
+
+  beats
+}
+
+spec fn spoken(beats: [Beat]) -> [Sound] {
+  beats.flat_map(beat => if beat.cue is :speech(sound, _) { [sound] } else { [] })
+}
+
+fn speech(phrase: Phrase, spot: Spot) -> Beat {
+  sound = phrase.sounds[spot.at]
+  phases = articulation.phases(sound, phrase.sounds.get(spot.at + 1))
+  Beat { cue: :speech(sound, spot), phases, pitch: pitch_at(phrase, spot) }
+}
+
+// The last word of a denial is a shriek that falls away, and each denial is shriller than the last.
+fn pitch_at(phrase: Phrase, spot: Spot) -> (F64, F64) {
+  index = phrase.words.find_where(word => spot.at < word.to) else panic("a sound is in no word")
+  word = phrase.words[index]
+  (note, droop) = if word.to == phrase.sounds.size {
+    (10.0, 9.0)
+  } else {
+    (melody[(index + spot.strip) % melody.size], 3.0)
+  }
+
+  step = droop / F64(word.to - word.from)
+  start = note + F64(spot.strip) * 0.4 - step * F64(spot.at - word.from)
+  (start, start - step)
+}
