@@ -34,7 +34,7 @@ pub fn phases(sound: Sound, next: Sound?) -> List<Phase> {
     :vowel(ms) => vowel_phases(sound, ms, ahead)
     :glide => [Phase { ms: 85, formants, buzz: 0.75 }]
     :nasal => [Phase { ms: 95, formants, buzz: 0.7, muffle: 1.0 }]
-    :aspirate => [Phase { ms: 80, formants: ahead, breath: 1.0 }]
+    :aspirate => [Phase { ms: 80, formants: ahead, breath: 0.6 }]
     :fricative => [Phase { ms: if is_voiceless(sound) { 120 } else { 80 }, formants, buzz, hiss }]
     :affricate => [closure, Phase { ms: 80, formants, buzz, hiss }]
     :stop if is_voiceless(sound) => [

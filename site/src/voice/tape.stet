@@ -19,9 +19,9 @@ pub const pause = Beat { cue: :pause, phases: [Phase { ms: 220 }] }
 pub const squawk = Beat {
   cue: :squawk,
   phases: [
-    Phase { ms: 50, formants: (450.0, 1200.0, 1600.0), buzz: 1.0, breath: 1.0 },
-    Phase { ms: 170, formants: (950.0, 1700.0, 2700.0), buzz: 1.0, breath: 2.0 },
-    Phase { ms: 100, formants: (700.0, 1050.0, 2600.0), buzz: 0.7, breath: 1.5 },
+    Phase { ms: 50, formants: (450.0, 1200.0, 1600.0), buzz: 0.6, breath: 0.2 },
+    Phase { ms: 170, formants: (850.0, 1500.0, 2600.0), buzz: 0.6, breath: 0.3 },
+    Phase { ms: 100, formants: (700.0, 1050.0, 2600.0), buzz: 0.5, breath: 0.5 },
   ],
   pitch: (27.0, 17.0),
 }
