@@ -45,3 +45,4 @@ body { background: var(--desk); }
 }
 
 .tile.vowel { background: oklch(84% 0.11 var(--hue)); }
+.tile.sounding { color: #fff; background: #c22b2b; }

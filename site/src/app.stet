@@ -2,6 +2,9 @@ import ./game
 import ./views/bench { Bench }
 import ./views/stage { Stage }
 import ./views/strips { Strips }
+import ./voice/speaker { Speaker, WebAudio }
+
+with Speaker = WebAudio {}
 
 view Page() {
   <div class="court">

@@ -4,6 +4,7 @@ import ./rules/docket { Charge }
 import ./rules/scissors { Scissors, Spot }
 import ./rules/sound { respell }
 import ./rules/splice { Cut }
+import ./speech
 
 pub data Piece { key id: Int, cut: Cut, name: Text }
 
@@ -46,6 +47,7 @@ fn add_piece(cut: Cut) {
   name = respell(splice.sounds_of(@strips, [cut]))
   @pieces.push(Piece { id: @next_piece_id, cut, name })
   @next_piece_id += 1
+  speech.perform([speech.spliced(@strips, [cut])])
 }
 
 pub fn move_piece(move: sortable.Move<Int>) { move.apply(edit @pieces, piece => piece.id) }
@@ -55,3 +57,5 @@ pub fn clear_bench() {
   @pieces.clear()
   cancel_cut()
 }
+
+pub fn play_splice() { speech.perform([speech.spliced(@strips, @cuts)]) }

@@ -5,7 +5,7 @@ import ../game { Piece }
 import ../rules/phrase { Phrase }
 import ../rules/dictionary
 import ../rules/splice
-import ./strips { tape_hue }
+import ./offcut { Offcut }
 
 pub view Bench() {
   <section class="bench" aria-label="Splicing bench" tabindex="-1">
@@ -16,6 +16,9 @@ pub view Bench() {
       <div class="buttons">
         <button class="ghost" disabled={game.pieces.is_empty()} on.click={game.clear_bench()}>
           "Clear"
+        </button>
+        <button class="primary" disabled={game.pieces.is_empty()} on.click={game.play_splice()}>
+          <Icon name={icons.play}/>"Squawk it"
         </button>
       </div>
     </footer>
@@ -56,17 +59,15 @@ view Pieces() {
         flow={:across}
         on.move={game.move_piece(value)}
       >
-        view row(piece) { <Offcut piece={piece}/> }
+        view row(piece) { <BenchPiece piece={piece}/> }
       </Sortable>
     }
   </div>
 }
 
-view Offcut(piece: Piece) {
-  <div class="piece" style.--hue={tape_hue(piece.cut.strip)}>
-    for at, sound in splice.sounds_of(game.strips, [piece.cut]) key at {
-      <span class="tile" class.vowel={sound.is_vowel}>{sound.name}</span>
-    }
+view BenchPiece(piece: Piece) {
+  <div class="piece">
+    <Offcut cut={piece.cut}/>
     <button
       class="plain remove"
       aria-label="Remove {piece.name}"

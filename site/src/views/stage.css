@@ -23,11 +23,27 @@ h1 em { display: block; font-size: 2.15rem; color: var(--gold); }
   margin: 0 1.5rem 0.5rem;
   padding: 0.5rem 1rem;
   border-radius: 1.25rem;
-  font: bold 1.1rem/1.2 var(--font-heading);
+  font: bold 1rem/1.25 var(--font-heading);
   text-align: center;
   color: var(--ink);
   background: #fff8ec;
 }
+
+.bubble p { margin: 0; text-transform: uppercase; text-wrap: balance; }
+.brief { font-size: 1.4em; }
+.outcry { font-size: 2.2em; color: #c22b2b; rotate: -5deg; }
+
+.bubble .spliced {
+  --tile-width: 1.4rem;
+  --tile-height: 2.2rem;
+  justify-content: center;
+  gap: 0.3rem;
+  max-height: 4.7rem;
+  overflow: hidden;
+  text-transform: none;
+}
+
+.spliced, .run { display: flex; flex-wrap: wrap; }
 
 .bubble::after {
   content: "";

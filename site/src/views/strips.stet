@@ -1,8 +1,11 @@
 // The denials, as strips of tape.
+import icons { Icon }
 import ../rules/phrase { Phrase }
 import ../game
 import ../rules/scissors { Spot }
 import ../rules/sound { Sound }
+import ../speech
+import ./offcut { tape_hue }
 
 // The newest comes first, so that it's next to the bench.
 pub view Strips(strips: [Phrase]) {
@@ -20,7 +23,13 @@ view Strip(index: Size, phrase: Phrase) {
     aria-label="Exhibit {exhibit_letter(index)}: {phrase.text}"
     style.--hue={tape_hue(index)}
   >
-    <span class="exhibit">{exhibit_letter(index)}</span>
+    <button
+      class="exhibit"
+      aria-label="Play exhibit {exhibit_letter(index)}"
+      on.click={speech.perform([speech.denial(phrase, index)])}
+    >
+      <Icon name={icons.play}/>{exhibit_letter(index)}
+    </button>
     <div class="tape">
       for word in phrase.words key word.from {
         <div class="word">
@@ -43,6 +52,7 @@ view Tile(spot: Spot, sound: Sound) {
     id="sound-{spot.strip}-{spot.at}"
     class="plain tile"
     class.vowel={sound.is_vowel}
+    class.sounding={speech.spot == spot}
     aria-pressed={@is_marked}
     on.pointerdown={if event.button == 0 and not event.touch { game.press(spot) }}
     on.pointerenter={game.move_to(spot)}
@@ -53,6 +63,3 @@ view Tile(spot: Spot, sound: Sound) {
 }
 
 pub fn exhibit_letter(strip: Size) -> Text { "{Char(u8(65 + strip))}" }
-
-// Steps of the golden angle keep neighboring strips far apart in color.
-pub fn tape_hue(strip: Size) -> Int { (85 + strip * 137) % 360 }

@@ -78,7 +78,7 @@ table manner(sound: Sound) -> Manner {
   :ch or :j                        => :affricate
 }
 
-table formants_at_start(sound: Sound) -> Formants {
+pub table formants_at_start(sound: Sound) -> Formants {
   :a                         => (690.0, 1700.0, 2430.0)
   :ah or :eye or :ow         => (720.0, 1200.0, 2550.0)
   :aw                        => (600.0, 920.0, 2570.0)

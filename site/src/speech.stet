@@ -1,0 +1,51 @@
+// What the parrot is saying now.
+import ./rules/phrase { Phrase }
+import ./rules/scissors { Spot }
+import ./rules/splice { Cut }
+import ./voice/speaker { Speaker }
+import ./voice/synthesizer
+import ./voice/tape { Beat, Cue }
+
+pub type Caption = denial(Text) | splice(List<Cut>) | outcry
+
+pub data Line { caption: Caption, beats: List<Beat> }
+
+pub const outcry = Line { caption: :outcry, beats: [tape.pause, tape.squawk, tape.pause] }
+
+pub var caption: Caption? = none
+pub var cue = Cue.pause
+
+pub live spot: Spot? = if @cue is :speech(_, source) { source } else { none }
+
+pub fn denial(phrase: Phrase, strip: Size) -> Line {
+  Line { caption: :denial(phrase.text), beats: tape.of_denial(phrase, strip) + [tape.pause] }
+}
+
+pub fn spliced(strips: [Phrase], cuts: [Cut]) -> Line {
+  Line { caption: :splice(cuts), beats: tape.of_splice(strips, cuts) + [tape.pause] }
+}
+
+pub action perform(lines: List<Line>) {
+  restart if running
+
+  Speaker.play(synthesizer.render(lines.flat_map(line => line.beats)))
+
+  // Each wait is measured from the start, so that late timers don't leave the beak behind.
+  start = Clock.monotonic()
+  var due = 0ms
+  for line in lines {
+    @caption = line.caption
+    for beat in line.beats {
+      @cue = beat.cue
+      due += Duration.from_ms(beat.ms())
+      await sleep(max(due - (Clock.monotonic() - start), 0ms))
+    }
+  }
+
+  rest()
+}
+
+fn rest() {
+  @caption = none
+  @cue = :pause
+}

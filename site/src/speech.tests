@@ -1,0 +1,53 @@
+import test_tabs { css, open_tab, wait }
+import ./player { snip }
+import ./rules/fixtures { cut_of, first_strips }
+
+pub data SilentSpeaker {}
+
+pub SilentSpeaker is Speaker {
+  fn play(self, _samples: [F32]) {}
+  fn stop(self) {}
+}
+
+fn last_played() -> List<F32> { Speaker.play.calls[Speaker.play.calls.size - 1].args.samples }
+
+test "the speaker is sent the splice that's on the bench"
+    with test_tabs, Speaker = SilentSpeaker {} {
+  tab = open_tab("/")
+  expect Speaker.play.calls.is_empty()
+  snip(tab, 1, 0, 1)
+  snip(tab, 0, 6, 8)
+  tab.click("Squawk it")
+  beats = tape.of_splice(first_strips(), [cut_of(1, 0, 2), cut_of(0, 6, 9)])
+  expect last_played() == synthesizer.render(beats + [tape.pause])
+}
+
+test "each sound lights up as it's spoken" with test_tabs {
+  tab = open_tab("/")
+  tab.click("Play exhibit A")
+  expect tab.texts(css(".bubble")) == ["I cannot talk."]
+  expect tab.texts(css(".sounding")) == ["eye"]
+  wait(400ms)
+  expect tab.texts(css(".sounding")) == ["a"]
+  wait(2s)
+  expect tab.count(css(".sounding")) == 0
+}
+
+test "a new line interrupts the last" with test_tabs {
+  tab = open_tab("/")
+  tab.click("Play exhibit A")
+  tab.click("Play exhibit B")
+  wait(180ms)
+  expect tab.texts(css(".sounding")) == ["oh"]
+}
+
+test "a real browser plays the voice without complaint" with test_tabs {
+  tab = open_tab("/")
+
+  // Asking about layout moves the test to Chromium.
+  expect tab.bounding_box(css(".bubble")).width > 0.0
+  tab.click("Play exhibit B")
+  tab.click("Play exhibit A")
+  expect tab.texts(css(".sounding")) == ["eye"]
+  expect tab.browser_messages().is_empty()
+}

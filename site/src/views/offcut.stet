@@ -1,0 +1,22 @@
+// Tape that has been cut from a strip, and still has that strip's color.
+import ../game
+import ../rules/scissors { Spot }
+import ../rules/splice { Cut }
+import ../speech
+
+pub view Offcut(cut: Cut) {
+  for offset, sound in splice.sounds_of(game.case.denials, [cut]) key offset {
+    spot = Spot { strip: cut.strip, at: cut.from + offset }
+    <span
+      class="tile"
+      class.vowel={sound.is_vowel}
+      class.sounding={speech.spot == spot}
+      style.--hue={tape_hue(cut.strip)}
+    >
+      {sound.name}
+    </span>
+  }
+}
+
+// Steps of the golden angle keep neighboring strips far apart in color.
+pub fn tape_hue(strip: Size) -> Int { (85 + strip * 137) % 360 }
