@@ -1,4 +1,5 @@
-import test_tabs { css, open_tab }
+import test_tabs { css, open_tab, wait }
+import ./player { make_words, pieces_and_par, request, snip, spliced, status }
 
 with test_tabs
 
@@ -7,4 +8,57 @@ test "the first two denials are shown as strips of sounds" {
   expect tab.texts(css(".strip .spelling")).join(" ") == "Nobody taught me. I cannot talk."
   expect tab.texts(css(".strip .tile")).join(" ")
     == "n oh b ah d ee t aw t m ee eye k a n ah t t aw k"
+}
+
+test "a correct splice earns a longer denial, and the next word" {
+  tab = open_tab("/")
+  expect request(tab) == "Meet"
+  expect tab.is_disabled("Squawk it")
+  snip(tab, 1, 9, 9)
+  snip(tab, 1, 5, 6)
+  expect status(tab) == "That looks incriminating. Squawk it!"
+  expect not tab.is_visible("Next word")
+  tab.double_click("Squawk it")
+  expect status(tab) == "On the record, in 2 pieces! That's par: it can't be done in fewer."
+  expect tab.texts(css(".bubble .tile")) == ["m", "ee", "t"]
+  wait(5s)
+  expect tab.texts(css(".bubble")) == ["That was the teapot."]
+
+  tab.click("Next word")
+  expect (request(tab), spliced(tab)) == ("naughty", "")
+  expect tab.is_visible("Word 2 of 8. Make it say")
+  expect pieces_and_par(tab) == ["0", "3"]
+  expect tab.texts(css(".spelling")).join(" ")
+    == "That was the teapot. Nobody taught me. I cannot talk."
+}
+
+test "a splice that's over par still counts" {
+  tab = open_tab("/")
+  for at in [9, 10, 8] { snip(tab, 1, at, at) }
+  tab.click("Squawk it")
+  expect status(tab) == "On the record, in 3 pieces! It can be done in 2."
+  tab.click("Clear")
+  expect tab.is_visible("Next word")
+}
+
+test "a wrong splice is explained, until it's changed" {
+  tab = open_tab("/")
+  snip(tab, 1, 9, 10)
+  snip(tab, 0, 5, 5)
+  snip(tab, 0, 1, 1)
+  tab.click("Squawk it")
+  expect status(tab) == "Objection! The court heard m-ee-t-k. It should stop before k."
+  expect not tab.is_visible("Next word")
+  tab.click("Remove k")
+  expect status(tab) == "That looks incriminating. Squawk it!"
+}
+
+test "the last word closes the case, and then anything can be spliced" {
+  tab = open_tab("/")
+  make_words(tab, :talking, 8)
+  expect request(tab) == "“Meet naughty Polly, speaking fluent English since breakfast.”"
+  expect tab.count(css(".strip")) == 10
+  snip(tab, 0, 3, 5)
+  tab.click("Squawk it")
+  expect status(tab) == "The court heard “KNOT” or “NOT”."
 }

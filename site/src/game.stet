@@ -4,19 +4,32 @@ import ./rules/docket { Charge }
 import ./rules/scissors { Scissors, Spot }
 import ./rules/sound { respell }
 import ./rules/splice { Cut }
+import ./rules/trial { Trial }
 import ./speech
 
 pub data Piece { key id: Int, cut: Cut, name: Text }
+
+// What came of playing the splice. It lasts until the splice is changed.
+pub type Verdict = accepted | rejected
 
 pub var charge = Charge.talking
 pub var round: Size = 0
 pub var pieces: List<Piece> = []
 pub var blades = Scissors()
+pub var verdict: Verdict? = none
+pub var trial = Trial(Charge.talking.case(), [])
 var next_piece_id = 0
 
 pub live case = @charge.case()
 pub live strips = @case.strips(@round)
-pub live word = @case.words[@round]
+
+// After the last word there's none, and the player can splice whatever they like.
+pub live word = @case.words.get(@round)
+pub live is_word_made = @round < @trial.splices.size
+
+pub live latest_denial =
+  @case.denials[if @verdict == :accepted { @strips.size } else { @strips.size - 1 }]
+
 pub live cuts = @pieces.map(piece => piece.cut)
 pub live sounds = splice.sounds_of(@strips, @cuts)
 
@@ -47,15 +60,41 @@ fn add_piece(cut: Cut) {
   name = respell(splice.sounds_of(@strips, [cut]))
   @pieces.push(Piece { id: @next_piece_id, cut, name })
   @next_piece_id += 1
+  @verdict = none
   speech.perform([speech.spliced(@strips, [cut])])
 }
 
-pub fn move_piece(move: sortable.Move<Int>) { move.apply(edit @pieces, piece => piece.id) }
-pub fn remove_piece(id: Int) { @pieces.retain(piece => piece.id != id) }
+pub fn move_piece(move: sortable.Move<Int>) {
+  move.apply(edit @pieces, piece => piece.id)
+  @verdict = none
+}
+
+pub fn remove_piece(id: Int) {
+  @pieces.retain(piece => piece.id != id)
+  @verdict = none
+}
 
 pub fn clear_bench() {
   @pieces.clear()
+  @verdict = none
   cancel_cut()
 }
 
-pub fn play_splice() { speech.perform([speech.spliced(@strips, @cuts)]) }
+pub fn play_splice() {
+  cancel_cut()
+  var lines: List<speech.Line> = [speech.spliced(@strips, @cuts)]
+  if @trial.submit(@round, @cuts) {
+    @verdict = :accepted
+    lines += [speech.outcry, speech.denial(@latest_denial, @strips.size)]
+  } else {
+    @verdict = :rejected
+  }
+
+  speech.perform(lines)
+}
+
+pub fn next_word() {
+  @round += 1
+  clear_bench()
+  Window.scroll("html", 0, 0)
+}

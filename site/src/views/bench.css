@@ -15,6 +15,7 @@
 header { display: flex; flex-wrap: wrap; align-items: center; gap: 0.5rem 1.5rem; }
 hgroup p, dt { margin: 0; font: 0.75rem var(--font-typed); color: var(--muted-foreground); }
 h2 { margin: 0; font: bold 1.9rem/1.15 var(--font-heading); text-transform: uppercase; }
+.confession { margin-top: 0.25rem; font-size: 1.5rem; font-style: italic; text-transform: none; }
 
 .wanted { display: flex; gap: 2px; margin: 0; padding: 0; list-style: none; }
 .wanted li { width: var(--tile-width); margin: 0; text-align: center; }
@@ -54,3 +55,8 @@ h2 { margin: 0; font: bold 1.9rem/1.15 var(--font-heading); text-transform: uppe
 footer { display: flex; flex-wrap: wrap; align-items: center; gap: 0.4rem 1rem; }
 footer p { flex: 1 1 16rem; align-content: center; min-height: 2lh; margin: 0; font-size: 0.9rem; }
 .buttons { display: flex; gap: 0.4rem; margin-left: auto; }
+.onward { border-color: transparent; color: var(--paper); background: var(--green); }
+
+.accepted { box-shadow: 0 0 0 3px var(--green), 0 8px 20px -8px #0005; }
+.accepted footer p { font-weight: 600; color: var(--green); }
+.rejected footer p { font-weight: 600; color: var(--primary-text); }

@@ -4,25 +4,57 @@ import extra/sortable { Sortable }
 import ../game { Piece }
 import ../rules/phrase { Phrase }
 import ../rules/dictionary
+import ../rules/ruling
 import ../rules/splice
 import ./offcut { Offcut }
 
 pub view Bench() {
-  <section class="bench" aria-label="Splicing bench" tabindex="-1">
-    <Request word={game.word}/>
+  <section
+    class="bench"
+    class.accepted={game.verdict == :accepted}
+    class.rejected={game.verdict == :rejected and game.word is not none}
+    aria-label="Splicing bench"
+    tabindex="-1"
+  >
+    if game.word is some(word) { <Request word={word}/> } else { <Closed/> }
     <Pieces/>
     <footer>
-      <p role="status">{advice()}</p>
-      <div class="buttons">
-        <button class="ghost" disabled={game.pieces.is_empty()} on.click={game.clear_bench()}>
-          "Clear"
-        </button>
-        <button class="primary" disabled={game.pieces.is_empty()} on.click={game.play_splice()}>
-          <Icon name={icons.play}/>"Squawk it"
-        </button>
-      </div>
+      <p role="status">{status()}</p>
+      <Buttons/>
     </footer>
   </section>
+}
+
+// "Squawk it" never moves, so that a double click on it can't land on "Next word".
+view Buttons() {
+  live is_accepted = game.verdict == :accepted
+
+  <div class="buttons">
+    <button class="ghost" disabled={game.pieces.is_empty()} on.click={game.clear_bench()}>
+      "Clear"
+    </button>
+    if game.is_word_made {
+      <button class.onward={@is_accepted} on.click={game.next_word()}>
+        if game.round + 1 < game.case.words.size { "Next word" } else { "Close the case" }
+      </button>
+    }
+    <button
+      class.primary={not @is_accepted}
+      disabled={game.pieces.is_empty()}
+      on.click={game.play_splice()}
+    >
+      <Icon name={icons.play}/>"Squawk it"
+    </button>
+  </div>
+}
+
+view Closed() {
+  <header>
+    <hgroup>
+      <p>"Case closed. The parrot has confessed:"</p>
+      <h2 class="confession">"“{game.case.words.map(word => word.text).join(" ")}”"</h2>
+    </hgroup>
+  </header>
 }
 
 view Request(word: Phrase) {
@@ -78,11 +110,26 @@ view BenchPiece(piece: Piece) {
   </div>
 }
 
-fn advice() -> Text {
+fn status() -> Text {
   if game.blades.anchor is not none {
-    "Now pick the other end of the run, or the same sound again to cut just that."
+    return "Now pick the other end of the run, or the same sound again to cut just that."
+  }
+
+  verdict = game.verdict else return advice()
+  word = game.word else return ruling.transcript(game.sounds)
+  match verdict {
+    :accepted => ruling.acceptance(game.pieces.size, game.case.par(game.round))
+    :rejected => ruling.objection(game.sounds, word.sounds)
+  }
+}
+
+fn advice() -> Str {
+  if game.word is none {
+    "Off the record, every strip is yours. Make it say anything you like. Your name, perhaps?"
   } else if game.pieces.is_empty() {
-    "Cut a run of sounds from a strip below: pick its first and last sound, or drag a mouse across it."
+    "Cut a run from a strip below: pick its first and last sound, or drag a mouse across it. Runs can cross between words."
+  } else if game.word?.sounds == game.sounds {
+    "That looks incriminating. Squawk it!"
   } else {
     "Cut another piece, drag these into order, or hear what you have."
   }

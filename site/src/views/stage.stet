@@ -16,7 +16,7 @@ pub view Stage() {
 
 view Bubble() {
   <div class="bubble">
-    match speech.caption else :denial(game.strips[game.strips.size - 1].text) {
+    match speech.caption else :denial(game.latest_denial.text) {
       :denial(text) => <p class.brief={text.size < 30}>{text}</p>
       :outcry => <p class="outcry">"Rrawk!"</p>
       :splice(cuts) => <p class="spliced">
