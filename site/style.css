@@ -28,6 +28,8 @@ body { background: var(--desk); }
   padding: 1rem 1.75rem 3rem;
 }
 
+.case { display: flex; flex-direction: column; gap: 1.5rem; margin: 0; padding: 0; }
+
 /* One sound's length of tape. It takes its color from the --hue of the strip that it came from. */
 .tile {
   display: grid;

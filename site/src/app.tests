@@ -1,7 +1,7 @@
 import test_tabs { css, open_tab, wait }
-import ./player { make_words, pieces_and_par, request, snip, spliced, status }
+import ./player { SilentSpeaker, make_words, pieces_and_par, request, snip, spliced, status }
 
-with test_tabs
+with test_tabs, Speaker = SilentSpeaker {}
 
 test "the first two denials are shown as strips of sounds" {
   tab = open_tab("/")

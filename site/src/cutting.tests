@@ -1,7 +1,8 @@
 import test_tabs { css, open_tab }
-import ./player { marked, pieces_and_par, snip, spliced, tile }
+import ./player { SilentSpeaker, marked, pieces_and_par, snip, spliced, tile }
+import ./voice/speaker { Speaker }
 
-with test_tabs
+with test_tabs, Speaker = SilentSpeaker {}
 
 test "a run is cut by clicking its ends, in either order" {
   tab = open_tab("/")

@@ -1,10 +1,10 @@
 // The state of play: the word that's asked for, and the splice that's on the bench.
 import extra/sortable
+import ./progress
 import ./rules/docket { Charge }
 import ./rules/scissors { Scissors, Spot }
 import ./rules/sound { respell }
 import ./rules/splice { Cut }
-import ./rules/trial { Trial }
 import ./speech
 
 pub data Piece { key id: Int, cut: Cut, name: Text }
@@ -12,15 +12,15 @@ pub data Piece { key id: Int, cut: Cut, name: Text }
 // What came of playing the splice. It lasts until the splice is changed.
 pub type Verdict = accepted | rejected
 
-pub var charge = Charge.talking
-pub var round: Size = 0
+pub var charge = progress.last_opened
+pub var round: Size = progress.trial_of(progress.last_opened).splices.size
 pub var pieces: List<Piece> = []
 pub var blades = Scissors()
 pub var verdict: Verdict? = none
-pub var trial = Trial(Charge.talking.case(), [])
 var next_piece_id = 0
 
 pub live case = @charge.case()
+pub live trial = progress.trial_of(@charge)
 pub live strips = @case.strips(@round)
 
 // After the last word there's none, and the player can splice whatever they like.
@@ -83,7 +83,7 @@ pub fn clear_bench() {
 pub fn play_splice() {
   cancel_cut()
   var lines: List<speech.Line> = [speech.spliced(@strips, @cuts)]
-  if @trial.submit(@round, @cuts) {
+  if progress.submit(@charge, @round, @cuts) {
     @verdict = :accepted
     lines += [speech.outcry, speech.denial(@latest_denial, @strips.size)]
   } else {
@@ -93,8 +93,29 @@ pub fn play_splice() {
   speech.perform(lines)
 }
 
-pub fn next_word() {
-  @round += 1
+pub fn open_round(number: Size) {
+  @round = number
   clear_bench()
   Window.scroll("html", 0, 0)
+}
+
+pub fn open_case(chosen: Charge) {
+  if chosen == @charge { return }
+  speech.hush()
+  @charge = chosen
+  progress.note_opened(chosen)
+  open_round(@trial.splices.size)
+}
+
+pub fn restart_case() {
+  speech.hush()
+  progress.forget(@charge)
+  open_round(0)
+}
+
+// Another tab can start the case again, which takes back the word that's being asked for here.
+task follow_restarts {
+  run while @round > @trial.splices.size
+
+  open_round(@trial.splices.size)
 }

@@ -1,6 +1,15 @@
 // What a player does and sees, for the page tests to share.
 import test_tabs { BrowserTab, css }
 import ./rules/docket { Charge }
+import ./voice/speaker { Speaker }
+
+// The simulated browser has no sound, so a test that uses the real speaker has to run in Chromium.
+pub data SilentSpeaker {}
+
+pub SilentSpeaker is Speaker {
+  fn play(self, _samples: [F32]) {}
+  fn stop(self) {}
+}
 
 pub fn tile(strip: Int, at: Int) -> Text { css("#sound-{strip}-{at}") }
 

@@ -45,6 +45,12 @@ pub action perform(lines: List<Line>) {
   rest()
 }
 
+pub fn hush() {
+  perform.stop()
+  Speaker.stop()
+  rest()
+}
+
 fn rest() {
   @caption = none
   @cue = :pause

@@ -1,13 +1,6 @@
 import test_tabs { css, open_tab, wait }
-import ./player { snip }
+import ./player { SilentSpeaker, snip }
 import ./rules/fixtures { cut_of, first_strips }
-
-pub data SilentSpeaker {}
-
-pub SilentSpeaker is Speaker {
-  fn play(self, _samples: [F32]) {}
-  fn stop(self) {}
-}
 
 fn last_played() -> List<F32> { Speaker.play.calls[Speaker.play.calls.size - 1].args.samples }
 

@@ -1,9 +1,11 @@
 // What a splice says, and when it's correct. A splice is a list of cuts.
+import json { Json }
 import ./phrase { Phrase }
 import ./sound { Sound }
 
 // One unbroken run of one strip's sounds, from `from` up to but not including `to`.
 pub data Cut { strip: Size, from: Size, to: Size }
+pub Cut is Json
 
 pub fn Cut.length(self) -> Int { @to - @from }
 

@@ -1,0 +1,65 @@
+import test_tabs { css, open_blank_tab, open_tab }
+import ./player { SilentSpeaker, make_words, request, snip, spliced }
+import ./voice/speaker { Speaker }
+
+with test_tabs, Speaker = SilentSpeaker {}
+
+fn case_tab(position: Int) -> Text { css("[role=tab]:nth-child({position})") }
+
+const tallies = "[role=tab] small"
+
+test "each case keeps its own place, even after a reload" {
+  tab = open_tab("/")
+  make_words(tab, :talking, 2)
+  snip(tab, 3, 0, 15)
+  tab.click(case_tab(3))
+  expect (request(tab), spliced(tab)) == ("Ahoy", "")
+  expect tab.texts(css(".bubble")) == ["Boats annoy me."]
+  make_words(tab, :gold, 1)
+  tab.reload()
+  expect request(tab) == "Captain"
+  expect tab.texts(css(tallies)) == ["2/8", "0/8", "1/8"]
+  tab.click(case_tab(1))
+  expect request(tab) == "Polly"
+}
+
+test "two tabs don't erase each other's words" {
+  (first, second) = (open_tab("/"), open_tab("/"))
+  make_words(first, :talking, 2)
+  make_words(second, :talking, 1)
+  second.click(case_tab(2))
+  make_words(second, :crackers, 1)
+  expect first.texts(css(tallies)) == ["2/8", "1/8", "0/8"]
+  expect request(first) == "Polly"
+}
+
+test "starting again asks first, and then reaches every tab" {
+  first = open_tab("/")
+  make_words(first, :talking, 1)
+  second = open_tab("/")
+  snip(second, 2, 0, 3)
+  first.click("Start this case again")
+  first.click("Cancel")
+  expect request(first) == "naughty"
+  first.click("Start this case again")
+  first.click("Erase the tapes")
+  expect (request(first), request(second), spliced(second)) == ("Meet", "Meet", "")
+}
+
+test "a damaged or forged save earns nothing" {
+  tab = open_blank_tab()
+  tab.store(
+    :local,
+    "progress",
+    each("squawk", `{"splices":{"talking":[[{"strip":9,"from":0,"to":99}]]}}`),
+  )
+  tab.visit("/")
+  expect request(tab) == "Meet"
+}
+
+test "the game can be played when nothing can be saved" {
+  tab = open_tab("/")
+  tab.set_storage_full(true)
+  make_words(tab, :talking, 2)
+  expect request(tab) == "Polly"
+}
