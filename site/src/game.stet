@@ -93,6 +93,18 @@ pub fn play_splice() {
   speech.perform(lines)
 }
 
+// Every word so far, in the player's own splices.
+pub fn confession() -> List<speech.Line> {
+  @trial.splices.map(made => speech.spliced(@case.denials, made))
+}
+
+pub fn move_on() {
+  open_round(@round + 1)
+  if @word is none {
+    speech.perform(confession() + [speech.outcry, speech.denial(@latest_denial, @strips.size - 1)])
+  }
+}
+
 pub fn open_round(number: Size) {
   @round = number
   clear_bench()

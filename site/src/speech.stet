@@ -25,10 +25,14 @@ pub fn spliced(strips: [Phrase], cuts: [Cut]) -> Line {
   Line { caption: :splice(cuts), beats: tape.of_splice(strips, cuts) + [tape.pause] }
 }
 
+pub fn recording(lines: [Line]) -> List<F32> {
+  synthesizer.render(lines.flat_map(line => line.beats))
+}
+
 pub action perform(lines: List<Line>) {
   restart if running
 
-  Speaker.play(synthesizer.render(lines.flat_map(line => line.beats)))
+  Speaker.play(recording(lines))
 
   // Each wait is measured from the start, so that late timers don't leave the beak behind.
   start = Clock.monotonic()

@@ -34,7 +34,7 @@ view Buttons() {
       "Clear"
     </button>
     if game.is_word_made {
-      <button class.onward={@is_accepted} on.click={game.open_round(game.round + 1)}>
+      <button class.onward={@is_accepted} on.click={game.move_on()}>
         if game.round + 1 < game.case.words.size { "Next word" } else { "Close the case" }
       </button>
     }

@@ -5,12 +5,14 @@ import ../voice/articulation
 import ../voice/tape { Cue }
 import ./offcut { Offcut }
 import ./parrot { Parrot }
+import ./record { Record }
 
 pub view Stage() {
   <header class="stage">
     <h1>"The Parrot " <em>"Denies Everything"</em></h1>
     <Bubble/>
     <div class="dock"><Parrot gape={gape(speech.cue)} is_ruffled={speech.caption == :outcry}/></div>
+    <Record/>
   </header>
 }
 

@@ -1,0 +1,82 @@
+// The confession so far. The words that are still to come are blacked out.
+import browser
+import icons { Icon }
+import ../game
+import ../rules/dictionary
+import ../speech
+import ../voice/wav
+
+pub view Record() {
+  live is_empty = game.trial.splices.is_empty()
+
+  <section class="record" aria-label="The confession">
+    <h2>{game.charge.accusation}</h2>
+    <ol>
+      for round, word in game.case.words key word.text {
+        <li><Entry round={round} text={word.text}/></li>
+      }
+    </ol>
+    <footer>
+      <p class="total">
+        if @is_empty {
+          "No confession yet."
+        } else {
+          "{game.trial.total_pieces().with_noun("piece", "pieces")}, par {game.trial.total_par()}"
+        }
+      </p>
+      <button
+        class="small ghost icon"
+        aria-label="Download the confession"
+        data-tip="Download the confession"
+        disabled={@is_empty}
+        on.click={download()}
+      >
+        <Icon name={icons.download}/>
+      </button>
+      <button class="small" disabled={@is_empty} on.click={speech.perform(game.confession())}>
+        <Icon name={icons.play}/>"Play it back"
+      </button>
+    </footer>
+  </section>
+}
+
+view Entry(round: Size, text: Str) {
+  live is_current = round == game.round
+
+  if game.trial.over_par(round) is some(extra) {
+    score = if extra == 0 { "at par" } else { "{extra} over par" }
+    <button
+      class="plain made"
+      aria-current={@is_current}
+      aria-label="Splice {dictionary.unpunctuated(text)} again, {score}"
+      data-tip="Made {score}. Splice it again?"
+      on.click={game.open_round(round)}
+    >
+      {text}
+      <sup class.at-par={extra == 0}>
+        if extra == 0 { "★" } else { "+{extra}" }
+      </sup>
+    </button>
+  } else if game.trial.has_asked(round) {
+    <button
+      class="plain asked"
+      aria-current={@is_current}
+      aria-label="Go to word {round + 1}"
+      on.click={if not @is_current { game.open_round(round) }}
+    >
+      {text}
+    </button>
+  } else {
+    <span
+      class="redacted"
+      role="img"
+      aria-label="A word to come"
+      style.width="{text.size}ch"
+    ></span>
+  }
+}
+
+fn download() {
+  bytes = wav.encode(speech.recording(game.confession()))
+  Files.download(File([bytes], "parrot-confession-{game.charge.name}.wav"))
+}
