@@ -62,3 +62,16 @@ test "the last word closes the case, and then anything can be spliced" {
   tab.click("Squawk it")
   expect status(tab) == "The court heard “KNOT” or “NOT”."
 }
+
+test "hints show the way to par, one piece at a time" {
+  tab = open_tab("/")
+  tab.click("Hint")
+  expect status(tab) == "For par, cut m-ee from exhibit B, then…"
+  expect tab.texts(css(".hinted")) == ["m", "ee"]
+  tab.click("Hint")
+  expect status(tab) == "For par, cut m-ee from exhibit B, then t from exhibit A."
+  expect tab.texts(css(".hinted")) == ["m", "ee", "t"]
+  expect tab.is_disabled("Hint")
+  make_words(tab, :talking, 1)
+  expect tab.count(css(".hinted")) == 0
+}

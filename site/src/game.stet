@@ -17,6 +17,9 @@ pub var round: Size = progress.trial_of(progress.last_opened).splices.size
 pub var pieces: List<Piece> = []
 pub var blades = Scissors()
 pub var verdict: Verdict? = none
+
+// The first pieces of a splice that makes par, as far as the player has asked to see them.
+pub var hints: List<Cut> = []
 var next_piece_id = 0
 
 pub live case = @charge.case()
@@ -30,6 +33,7 @@ pub live is_word_made = @round < @trial.splices.size
 pub live latest_denial =
   @case.denials[if @verdict == :accepted { @strips.size } else { @strips.size - 1 }]
 
+pub live next_hint = @case.solutions.get(@round)?.get(@hints.size)
 pub live cuts = @pieces.map(piece => piece.cut)
 pub live sounds = splice.sounds_of(@strips, @cuts)
 
@@ -93,6 +97,14 @@ pub fn play_splice() {
   speech.perform(lines)
 }
 
+pub fn show_hint() {
+  cut = @next_hint else return
+  @hints.push(cut)
+  @verdict = none
+  cancel_cut()
+  Window.scroll_into_view("sound-{cut.strip}-{cut.from}")
+}
+
 // Every word so far, in the player's own splices.
 pub fn confession() -> List<speech.Line> {
   @trial.splices.map(made => speech.spliced(@case.denials, made))
@@ -107,6 +119,7 @@ pub fn move_on() {
 
 pub fn open_round(number: Size) {
   @round = number
+  @hints.clear()
   clear_bench()
   Window.scroll("html", 0, 0)
 }

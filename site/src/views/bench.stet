@@ -4,9 +4,9 @@ import extra/sortable { Sortable }
 import ../game { Piece }
 import ../rules/phrase { Phrase }
 import ../rules/dictionary
-import ../rules/ruling
 import ../rules/splice
 import ./offcut { Offcut }
+import ./status { status }
 
 pub view Bench() {
   <section
@@ -30,6 +30,11 @@ view Buttons() {
   live is_accepted = game.verdict == :accepted
 
   <div class="buttons">
+    if game.word is not none {
+      <button class="ghost" disabled={game.next_hint is none} on.click={game.show_hint()}>
+        "Hint"
+      </button>
+    }
     <button class="ghost" disabled={game.pieces.is_empty()} on.click={game.clear_bench()}>
       "Clear"
     </button>
@@ -108,29 +113,4 @@ view BenchPiece(piece: Piece) {
       <Icon name={icons.x}/>
     </button>
   </div>
-}
-
-fn status() -> Text {
-  if game.blades.anchor is not none {
-    return "Now pick the other end of the run, or the same sound again to cut just that."
-  }
-
-  verdict = game.verdict else return advice()
-  word = game.word else return ruling.transcript(game.sounds)
-  match verdict {
-    :accepted => ruling.acceptance(game.pieces.size, game.case.par(game.round))
-    :rejected => ruling.objection(game.sounds, word.sounds)
-  }
-}
-
-fn advice() -> Str {
-  if game.word is none {
-    "Off the record, every strip is yours. Make it say anything you like. Your name, perhaps?"
-  } else if game.pieces.is_empty() {
-    "Cut a run from a strip below: pick its first and last sound, or drag a mouse across it. Runs can cross between words."
-  } else if game.word?.sounds == game.sounds {
-    "That looks incriminating. Squawk it!"
-  } else {
-    "Cut another piece, drag these into order, or hear what you have."
-  }
 }

@@ -53,6 +53,7 @@ view Tile(spot: Spot, sound: Sound) {
     class="plain tile"
     class.vowel={sound.is_vowel}
     class.sounding={speech.spot == spot}
+    class.hinted={game.hints.any(cut => spot.is_in(cut))}
     aria-pressed={@is_marked}
     on.pointerdown={if event.button == 0 and not event.touch { game.press(spot) }}
     on.pointerenter={game.move_to(spot)}

@@ -1,0 +1,39 @@
+// The line under the bench, which says what has happened or what to do next.
+import ../game
+import ../rules/ruling
+import ../rules/sound { respell }
+import ../rules/splice { Cut }
+import ./strips { exhibit_letter }
+
+pub fn status() -> Text {
+  if game.blades.anchor is not none {
+    return "Now pick the other end of the run, or the same sound again to cut just that."
+  }
+
+  verdict = game.verdict else return advice()
+  word = game.word else return ruling.transcript(game.sounds)
+  match verdict {
+    :accepted => ruling.acceptance(game.pieces.size, game.case.par(game.round))
+    :rejected => ruling.objection(game.sounds, word.sounds)
+  }
+}
+
+fn advice() -> Text {
+  if game.word is none {
+    "Off the record, every strip is yours. Make it say anything you like. Your name, perhaps?"
+  } else if game.word?.sounds == game.sounds
+      and (game.hints.is_empty() or game.pieces.size == game.case.par(game.round)) {
+    "That looks incriminating. Squawk it!"
+  } else if not game.hints.is_empty() {
+    ending = if game.next_hint is none { "." } else { ", then…" }
+    "For par, cut {game.hints.map(cut => describe(cut)).join(", then ")}{ending}"
+  } else if game.pieces.is_empty() {
+    "Cut a run from a strip below: pick its first and last sound, or drag a mouse across it."
+  } else {
+    "Cut another piece, drag these into order, or hear what you have."
+  }
+}
+
+fn describe(cut: Cut) -> Text {
+  "{respell(splice.sounds_of(game.strips, [cut]))} from exhibit {exhibit_letter(cut.strip)}"
+}
