@@ -1,6 +1,8 @@
 import widgets/dialog
+import widgets/shortcuts
 import widgets/tabs
 import widgets/tooltips
+import ./commands
 import ./game
 import ./views/bench { Bench }
 import ./views/stage { Stage }
@@ -11,7 +13,12 @@ import ./voice/speaker { Speaker, WebAudio }
 with Speaker = WebAudio {}
 
 view Page() {
-  <div class="court">
+  var listener = shortcuts.Listener()
+
+  <div
+    class="court"
+    on.keydown={if @listener.press(event, commands.all) is some(order) { commands.run(order) }}
+  >
     <Stage/>
     <main class="desk">
       <Toolbar/>

@@ -85,6 +85,7 @@ pub fn clear_bench() {
 }
 
 pub fn play_splice() {
+  if @pieces.is_empty() { return }
   cancel_cut()
   var lines: List<speech.Line> = [speech.spliced(@strips, @cuts)]
   if progress.submit(@charge, @round, @cuts) {
@@ -111,6 +112,7 @@ pub fn confession() -> List<speech.Line> {
 }
 
 pub fn move_on() {
+  if not @is_word_made { return }
   open_round(@round + 1)
   if @word is none {
     speech.perform(confession() + [speech.outcry, speech.denial(@latest_denial, @strips.size - 1)])

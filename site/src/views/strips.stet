@@ -1,5 +1,6 @@
 // The denials, as strips of tape.
 import icons { Icon }
+import widgets/list_keys
 import ../rules/phrase { Phrase }
 import ../game
 import ../rules/scissors { Spot }
@@ -30,22 +31,42 @@ view Strip(index: Size, phrase: Phrase) {
     >
       <Icon name={icons.play}/>{exhibit_letter(index)}
     </button>
-    <div class="tape">
-      for word in phrase.words key word.from {
-        <div class="word">
-          <div class="tiles">
-            for at in word.from..word.to {
-              <Tile spot={Spot { strip: index, at }} sound={phrase.sounds[at]}/>
-            }
-          </div>
-          <span class="spelling">{word.text}</span>
-        </div>
-      }
-    </div>
+    <Tape strip={index} phrase={phrase}/>
   </div>
 }
 
-view Tile(spot: Spot, sound: Sound) {
+// Tab stops at one sound of each strip, and the arrow keys move along it.
+view Tape(strip: Size, phrase: Phrase) {
+  var tab_stop: Size = 0
+
+  fn step(event: KeyEvent) {
+    if event.alt or event.ctrl or event.meta { return }
+    move = list_keys.move_for(event.key, :row) else return
+    at = list_keys.item_after(move, @tab_stop, phrase.sounds.size, :stop, _ => true) else return
+    event.prevent_default()
+    Window.focus("sound-{strip}-{at}")
+  }
+
+  <div class="tape" on.keydown={step(event)}>
+    for word in phrase.words key word.from {
+      <div class="word">
+        <div class="tiles">
+          for at in word.from..word.to {
+            <Tile
+              spot={Spot { strip, at }}
+              sound={phrase.sounds[at]}
+              is_tab_stop={at == @tab_stop}
+              on.visit={@tab_stop = at}
+            />
+          }
+        </div>
+        <span class="spelling">{word.text}</span>
+      </div>
+    }
+  </div>
+}
+
+view Tile(spot: Spot, sound: Sound, is_tab_stop: Bool, on.visit) {
   live is_marked = game.blades.marked() is some(cut) and spot.is_in(cut)
 
   <button
@@ -54,9 +75,14 @@ view Tile(spot: Spot, sound: Sound) {
     class.vowel={sound.is_vowel}
     class.sounding={speech.spot == spot}
     class.hinted={game.hints.any(cut => spot.is_in(cut))}
+    tabindex={if is_tab_stop { 0 } else { -1 }}
     aria-pressed={@is_marked}
     on.pointerdown={if event.button == 0 and not event.touch { game.press(spot) }}
     on.pointerenter={game.move_to(spot)}
+    on.focus={
+      on.visit()
+      game.move_to(spot)
+    }
     on.click={game.click(spot)}
   >
     {sound.name}

@@ -1,0 +1,23 @@
+// The keyboard shortcuts. Each does what one of the bench's buttons does.
+import widgets/shortcuts { Command }
+import ./game
+
+pub type Order = squawk | take_back | cancel | hint | move_on
+
+pub const all: List<Command<Order>> = [
+  Command { id: Order.squawk, label: "Squawk the splice", keys: "s" },
+  Command { id: Order.take_back, label: "Remove the last piece", keys: "backspace" },
+  Command { id: Order.cancel, label: "Abandon a cut", keys: "escape" },
+  Command { id: Order.hint, label: "Get a hint", keys: "h" },
+  Command { id: Order.move_on, label: "Go to the next word", keys: "n" },
+]
+
+pub fn run(order: Order) {
+  match order {
+    :squawk => game.play_splice()
+    :take_back => if game.pieces.last() is some(piece) { game.remove_piece(piece.id) }
+    :cancel => game.cancel_cut()
+    :hint => game.show_hint()
+    :move_on => game.move_on()
+  }
+}

@@ -1,0 +1,42 @@
+import test_tabs { open_tab }
+import ./player { SilentSpeaker, marked, request, snip, spliced, status, tile }
+import ./voice/speaker { Speaker }
+
+with test_tabs, Speaker = SilentSpeaker {}
+
+test "a word can be made with the keyboard alone" {
+  tab = open_tab("/")
+  tab.focus("Play exhibit B")
+  for key in ["tab", "end", "enter", "left"] { tab.press(key) }
+  expect marked(tab) == "m ee"
+  for key in ["enter", "left", "space", "space", "s", "n"] { tab.press(key) }
+  expect request(tab) == "naughty"
+}
+
+test "keys do nothing that the buttons wouldn't" {
+  tab = open_tab("/")
+  before = status(tab)
+  for key in ["s", "n", "backspace"] { tab.press(key) }
+  expect (request(tab), status(tab)) == ("Meet", before)
+  expect Speaker.play.calls.is_empty()
+}
+
+test "Backspace removes the last piece" {
+  tab = open_tab("/")
+  snip(tab, 0, 0, 1)
+  snip(tab, 1, 0, 1)
+  tab.press("backspace")
+  expect spliced(tab) == "eye k"
+}
+
+test "Escape abandons a drag" {
+  tab = open_tab("/")
+  tab.hover(tile(0, 3))
+  tab.pointer_down()
+  tab.hover(tile(0, 5))
+  expect marked(tab) == "n ah t"
+  tab.press("escape")
+  tab.hover(tile(0, 6))
+  tab.pointer_up()
+  expect (marked(tab), spliced(tab)) == ("", "")
+}
