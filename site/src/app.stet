@@ -5,6 +5,7 @@ import widgets/tooltips
 import ./commands
 import ./game
 import ./views/bench { Bench }
+import ./views/help { Steps }
 import ./views/stage { Stage }
 import ./views/strips { Strips }
 import ./views/toolbar { Toolbar }
@@ -25,6 +26,7 @@ view Page() {
       <tabs.Panel id="cases" class="case">
         <Bench/>
         <Strips strips={game.strips}/>
+        if game.round < 2 { <Steps/> }
       </tabs.Panel>
     </main>
     <dialog.ConfirmDialog/>

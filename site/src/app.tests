@@ -75,3 +75,13 @@ test "hints show the way to par, one piece at a time" {
   make_words(tab, :talking, 1)
   expect tab.count(css(".hinted")) == 0
 }
+
+test "the help lists every sound with an example" {
+  tab = open_tab("/")
+  expect tab.texts(css(".wanted .example")) == ["map", "see", "top"]
+  expect tab.texts(css(".wanted u")) == ["m", "ee", "t"]
+  tab.click("How to play")
+  expect tab.count(css(".sounds u")) == 39
+  tab.click("Close")
+  expect tab.count(css(".sounds u")) == 0
+}

@@ -1,4 +1,5 @@
 // What the parrot is saying now.
+import storage
 import ./rules/phrase { Phrase }
 import ./rules/scissors { Spot }
 import ./rules/splice { Cut }
@@ -15,6 +16,8 @@ pub const outcry = Line { caption: :outcry, beats: [tape.pause, tape.squawk, tap
 pub var caption: Caption? = none
 pub var cue = Cue.pause
 
+live mute_setting = storage.slot("muted", false)
+pub live is_muted = @mute_setting.value
 pub live spot: Spot? = if @cue is :speech(_, source) { source } else { none }
 
 pub fn denial(phrase: Phrase, strip: Size) -> Line {
@@ -32,7 +35,7 @@ pub fn recording(lines: [Line]) -> List<F32> {
 pub action perform(lines: List<Line>) {
   restart if running
 
-  Speaker.play(recording(lines))
+  if not @is_muted { Speaker.play(recording(lines)) }
 
   // Each wait is measured from the start, so that late timers don't leave the beak behind.
   start = Clock.monotonic()
@@ -47,6 +50,11 @@ pub action perform(lines: List<Line>) {
   }
 
   rest()
+}
+
+pub fn toggle_mute() {
+  @mute_setting.set(not @is_muted)
+  Speaker.stop()
 }
 
 pub fn hush() {

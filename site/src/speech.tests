@@ -44,3 +44,16 @@ test "a real browser plays the voice without complaint" with test_tabs {
   expect tab.texts(css(".sounding")) == ["eye"]
   expect tab.browser_messages().is_empty()
 }
+
+test "muting stops the voice, and lasts" with test_tabs, Speaker = SilentSpeaker {} {
+  tab = open_tab("/")
+  tab.click("Play exhibit A")
+  tab.click("Turn the sound off")
+  expect Speaker.stop.calls.size == 1
+  tab.reload()
+  tab.click("Play exhibit A")
+  expect Speaker.play.calls.size == 1
+  tab.click("Turn the sound on")
+  tab.click("Play exhibit A")
+  expect Speaker.play.calls.size == 2
+}

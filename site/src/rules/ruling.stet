@@ -36,4 +36,4 @@ pub fn transcript(heard: [Sound]) -> Text {
   "The court heard {if words.is_empty() { respell(heard) } else { words.join(" or ") }}."
 }
 
-fn describe(sound: Sound) -> Text { "{sound.name} as in “{sound.example.lower_ascii()}”" }
+fn describe(sound: Sound) -> Text { "{sound.name} as in “{sound.example.replace("_", "")}”" }

@@ -19,7 +19,7 @@ h2 { margin: 0; font: bold 1.9rem/1.15 var(--font-heading); text-transform: uppe
 
 .wanted { display: flex; gap: 2px; margin: 0; padding: 0; list-style: none; }
 .wanted li { width: var(--tile-width); margin: 0; text-align: center; }
-.wanted small { display: block; font-size: 0.65rem; color: var(--muted-foreground); }
+.wanted small { display: block; font-size: 0.7rem; }
 
 .wanted b {
   display: block;

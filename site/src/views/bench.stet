@@ -5,6 +5,7 @@ import ../game { Piece }
 import ../rules/phrase { Phrase }
 import ../rules/dictionary
 import ../rules/splice
+import ./help { Example }
 import ./offcut { Offcut }
 import ./status { status }
 
@@ -72,7 +73,9 @@ view Request(word: Phrase) {
     </hgroup>
     <ol class="wanted" aria-label="The sounds that it needs">
       for at, sound in word.sounds key at {
-        <li class.matched={at < @matched}><b>{sound.name}</b><small>{sound.example}</small></li>
+        <li class.matched={at < @matched}>
+          <b>{sound.name}</b><small><Example sound={sound}/></small>
+        </li>
       }
     </ol>
     <dl class="score">

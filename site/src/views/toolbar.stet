@@ -5,8 +5,12 @@ import widgets/tabs
 import ../game
 import ../progress
 import ../rules/docket { Charge }
+import ../speech
+import ./help { Help }
 
 pub view Toolbar() {
+  var shows_help = false
+
   <div class="toolbar">
     <tabs.Tabs
       id="cases"
@@ -21,17 +25,29 @@ pub view Toolbar() {
       }
     </tabs.Tabs>
     <div class="tools">
-      <button
-        class="ghost icon"
-        aria-label="Start this case again"
-        data-tip="Start this case again"
+      <Tool
+        label="Start this case again"
         disabled={game.trial.splices.is_empty()}
         on.click={await confirm_restart()}
       >
         <Icon name={icons.rotate_ccw}/>
-      </button>
+      </Tool>
+      <Tool
+        label={if speech.is_muted { "Turn the sound on" } else { "Turn the sound off" }}
+        on.click={speech.toggle_mute()}
+      >
+        <Icon name={if speech.is_muted { icons.volume_x } else { icons.volume_2 }}/>
+      </Tool>
+      <Tool label="How to play" on.click={@shows_help = true}>
+        <Icon name={icons.circle_question_mark}/>
+      </Tool>
     </div>
+    if @shows_help { <Help on.close={@shows_help = false}/> }
   </div>
+}
+
+view Tool(label: Str, children: view(), ...button) {
+  <button class="ghost icon" aria-label={label} data-tip={label} ...>children()</button>
 }
 
 fn confirm_restart() {
