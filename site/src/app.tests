@@ -1,5 +1,6 @@
 import test_tabs { css, open_tab, wait }
 import ./player { SilentSpeaker, make_words, pieces_and_par, request, snip, spliced, status }
+import ./rules/docket
 
 with test_tabs, Speaker = SilentSpeaker {}
 
@@ -61,6 +62,9 @@ test "the last word closes the case, and then anything can be spliced" {
   snip(tab, 0, 3, 5)
   tab.click("Squawk it")
   expect status(tab) == "The court heard “KNOT” or “NOT”."
+  expect tab.texts(css(".stamp")) == ["Guilty ★"]
+  tab.click("Next case")
+  expect request(tab) == "Stole"
 }
 
 test "hints show the way to par, one piece at a time" {
@@ -84,4 +88,37 @@ test "the help lists every sound with an example" {
   expect tab.count(css(".sounds u")) == 39
   tab.click("Close")
   expect tab.count(css(".sounds u")) == 0
+}
+
+test "every case can be won at par" {
+  set_time_limit(120s)
+  tab = open_tab("/")
+  for (charge, total) in [
+    (docket.Charge.talking, 16),
+    (docket.Charge.crackers, 17),
+    (docket.Charge.gold, 18),
+  ] {
+    if charge != :talking { tab.click("Next case") }
+    make_words(tab, charge, 8)
+    expect tab.texts(css(".total")) == ["{total} pieces, par {total}"]
+  }
+
+  expect not tab.is_visible("Next case")
+}
+
+test "a case that's over par gets no star, and a double click doesn't skip its ending" {
+  tab = open_tab("/")
+  make_words(tab, :talking, 7)
+  for (first, last) in [(18, 20), (11, 12), (5, 5), (6, 7)] { snip(tab, 8, first, last) }
+  tab.click("Squawk it")
+  tab.double_click("Close the case")
+  expect tab.texts(css(".stamp")) == ["Guilty"]
+}
+
+test "no sequence of clicks and keys breaks the page" {
+  set_time_limit(120s)
+  tab = open_tab("/")
+  make_words(tab, :talking, each(0, 7))
+  tab.run_random_steps(150)
+  expect tab.count(css(".bench")) == 1
 }

@@ -16,6 +16,7 @@ fn Saved.trial(self, charge: Charge) -> Trial {
 live saved = storage.slot("progress", Saved {})
 
 pub live last_opened = Charge.from_name(@saved.value.last_opened) else :talking
+pub live first_unfinished = Charge.all.first_where(charge => not trial_of(charge).is_closed())
 
 pub fn trial_of(charge: Charge) -> Trial { @saved.value.trial(charge) }
 

@@ -60,3 +60,22 @@ footer p { flex: 1 1 16rem; align-content: center; min-height: 2lh; margin: 0; f
 .accepted { box-shadow: 0 0 0 3px var(--green), 0 8px 20px -8px #0005; }
 .accepted footer p { font-weight: 600; color: var(--green); }
 .rejected footer p { font-weight: 600; color: var(--primary-text); }
+
+.stamp {
+  margin-left: auto;
+  padding: 0.1rem 0.6rem;
+  border: 4px double;
+  border-radius: 0.4rem;
+  font: bold 1.3rem var(--font-typed);
+  text-transform: uppercase;
+  color: var(--primary-text);
+  rotate: -7deg;
+}
+
+@media (prefers-reduced-motion: no-preference) {
+  .stamp { animation: thump 300ms ease-in; }
+}
+
+@keyframes thump {
+  from { opacity: 0; translate: -4rem; scale: 2; }
+}

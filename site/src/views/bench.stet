@@ -3,6 +3,7 @@ import icons { Icon }
 import extra/sortable { Sortable }
 import ../game { Piece }
 import ../rules/phrase { Phrase }
+import ../progress
 import ../rules/dictionary
 import ../rules/splice
 import ./help { Example }
@@ -39,6 +40,12 @@ view Buttons() {
     <button class="ghost" disabled={game.pieces.is_empty()} on.click={game.clear_bench()}>
       "Clear"
     </button>
+    if game.word is none and progress.first_unfinished is some(charge) {
+      // This takes the place of "Close the case", where a double click would skip the ending.
+      <button class="onward" on.click={if event.click_count < 2 { game.open_case(charge) }}>
+        "Next case"
+      </button>
+    }
     if game.is_word_made {
       <button class.onward={@is_accepted} on.click={game.move_on()}>
         if game.round + 1 < game.case.words.size { "Next word" } else { "Close the case" }
@@ -60,6 +67,9 @@ view Closed() {
       <p>"Case closed. The parrot has confessed:"</p>
       <h2 class="confession">"“{game.case.words.map(word => word.text).join(" ")}”"</h2>
     </hgroup>
+    <strong class="stamp">
+      if game.trial.total_pieces() == game.trial.total_par() { "Guilty ★" } else { "Guilty" }
+    </strong>
   </header>
 }
 
