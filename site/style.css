@@ -48,3 +48,8 @@ body { background: var(--desk); }
 
 .tile.vowel { background: oklch(84% 0.11 var(--hue)); }
 .tile.sounding { color: #fff; background: #c22b2b; }
+
+@media (width < 56rem) {
+  .court { grid-template-columns: minmax(0, 1fr); }
+  .desk { gap: 0.6rem; padding: 0.4rem 0.75rem 1.5rem; }
+}

@@ -1,6 +1,6 @@
 import test_tabs { css, open_tab, wait }
 import ./player { SilentSpeaker, make_words, pieces_and_par, request, snip, spliced, status }
-import ./rules/docket
+import ./rules/docket { Charge }
 
 with test_tabs, Speaker = SilentSpeaker {}
 
@@ -93,11 +93,7 @@ test "the help lists every sound with an example" {
 test "every case can be won at par" {
   set_time_limit(120s)
   tab = open_tab("/")
-  for (charge, total) in [
-    (docket.Charge.talking, 16),
-    (docket.Charge.crackers, 17),
-    (docket.Charge.gold, 18),
-  ] {
+  for (charge, total) in [(Charge.talking, 16), (Charge.crackers, 17), (Charge.gold, 18)] {
     if charge != :talking { tab.click("Next case") }
     make_words(tab, charge, 8)
     expect tab.texts(css(".total")) == ["{total} pieces, par {total}"]

@@ -53,10 +53,10 @@ task finish_drags {
   }
 }
 
-task abandon_cuts {
+task abandon_drags {
   loop {
     await Window.wait_for(["blur", "contextmenu", "pointercancel"])
-    cancel_cut()
+    @blades.interrupt()
   }
 }
 
@@ -91,6 +91,9 @@ pub fn play_splice() {
   if progress.submit(@charge, @round, @cuts) {
     @verdict = :accepted
     lines += [speech.outcry, speech.denial(@latest_denial, @strips.size)]
+
+    // On a phone, the parrot may have been scrolled out of sight.
+    Window.scroll("html", 0, 0)
   } else {
     @verdict = :rejected
   }

@@ -43,6 +43,12 @@ pub fn Scissors.release(edit self) -> Cut? {
   none
 }
 
+// Abandons a drag whose end may never be heard of. A clicked mark stays, since a finger may have to
+// scroll to reach the other end.
+pub fn Scissors.interrupt(edit self) {
+  if @pressed is not none { self = Scissors() }
+}
+
 pub fn Scissors.click(edit self, spot: Spot) -> Cut? {
   @reach = spot.at
   if @anchor?.strip == spot.strip { return @finish() }

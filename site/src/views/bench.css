@@ -79,3 +79,21 @@ footer p { flex: 1 1 16rem; align-content: center; min-height: 2lh; margin: 0; f
 @keyframes thump {
   from { opacity: 0; translate: -4rem; scale: 2; }
 }
+
+@media (width < 36rem) {
+  .bench { top: 0; gap: 0.4rem; padding: 0.6rem 0.7rem; }
+  hgroup { flex: 1; }
+  h2, .confession { font-size: 1.2rem; }
+  .wanted { order: 1; width: 100%; }
+  .wanted b { line-height: 1.6rem; }
+  .wanted small { font-size: 0.62rem; }
+  .score dd { font-size: 1.2rem; }
+  .block { --tile-width: 1.4rem; --tile-height: 2.1rem; max-height: 6.5rem; padding: 0.4rem; }
+  .buttons { flex-wrap: wrap; justify-content: end; gap: 0.2rem; }
+  .buttons button { padding-inline: 0.5rem; }
+  footer p { font-size: 0.8rem; }
+}
+
+@media (height < 36rem) {
+  .bench { position: static; }
+}

@@ -27,7 +27,6 @@ pub view Bench() {
   </section>
 }
 
-// "Squawk it" never moves, so that a double click on it can't land on "Next word".
 view Buttons() {
   live is_accepted = game.verdict == :accepted
 
@@ -41,10 +40,7 @@ view Buttons() {
       "Clear"
     </button>
     if game.word is none and progress.first_unfinished is some(charge) {
-      // This takes the place of "Close the case", where a double click would skip the ending.
-      <button class="onward" on.click={if event.click_count < 2 { game.open_case(charge) }}>
-        "Next case"
-      </button>
+      <button class="onward" on.click={game.open_case(charge)}>"Next case"</button>
     }
     if game.is_word_made {
       <button class.onward={@is_accepted} on.click={game.move_on()}>

@@ -39,9 +39,9 @@
 }
 
 .ruffled .lid { visibility: hidden; }
-.ruffled .crest.low { rotate: 14deg; }
-.ruffled .crest.middle { rotate: 26deg; }
-.ruffled .crest.high { rotate: 38deg; }
+.ruffled .crest.low { rotate: 8deg; }
+.ruffled .crest.middle { rotate: 14deg; }
+.ruffled .crest.high { rotate: 22deg; }
 .ruffled .wing { animation: flap 170ms 6 alternate ease-out; }
 
 @keyframes blink {

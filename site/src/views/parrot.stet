@@ -13,7 +13,7 @@ pub view Parrot(gape: F64, is_ruffled: Bool) {
     <Body/>
     <g class="head" style.rotate="{gape * -9.0}deg"><Head gape={gape}/></g>
     <g class="placard">
-      <path class="string" d="M 176 222 L 150 166 M 252 222 L 208 164"/>
+      <path class="string" d="M 176 222 Q 160 180 122 150 M 246 222 L 204 148"/>
       <rect x="158" y="218" width="112" height="46" rx="4"/>
       <text x="214" y="240" class="name">"POLLY"</text>
       <text x="214" y="255">"(allegedly)"</text>
@@ -32,8 +32,8 @@ view HeightChart() {
 }
 
 view Body() {
-  <path class="blue" d="M 112 250 Q 76 300 62 345 L 100 345 Q 128 305 142 270 Z"/>
-  <path class="dark-red" d="M 126 256 Q 104 300 96 345 L 132 345 Q 152 305 160 270 Z"/>
+  <path class="blue" d="M 112 250 Q 80 290 66 326 Q 118 312 142 270 Z"/>
+  <path class="dark-red" d="M 126 256 Q 106 294 102 329 Q 146 312 160 270 Z"/>
   <rect class="perch" x="30" y="286" width="280" height="15" rx="7.5"/>
   <path
     class="red"

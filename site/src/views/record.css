@@ -31,3 +31,7 @@ sup { font-size: 0.7rem; line-height: 0; color: var(--primary-text); }
 footer { display: flex; align-items: center; gap: 0.25rem; }
 footer button { font-family: var(--font-sans); }
 .total { flex: 1; margin: 0; font-size: 0.78rem; }
+
+@media (width < 56rem) {
+  .record { order: 1; margin-inline: 0.75rem; }
+}

@@ -2,11 +2,14 @@
   position: sticky;
   top: 0;
   display: grid;
-  grid-template: auto auto minmax(0, 1fr) auto / minmax(0, 1fr);
+  grid-template: minmax(22rem, 1fr) auto / minmax(0, 1fr);
   height: 100dvh;
+  overflow-y: auto;
   color: #fff8ec;
   background: radial-gradient(circle at 50% 50%, #1f6a62, #0e3836 75%);
 }
+
+.scene { display: grid; grid-template: auto auto minmax(0, 1fr) / minmax(0, 1fr); }
 
 h1 {
   margin: 1.25rem 1.5rem 1rem;
@@ -57,3 +60,27 @@ h1 em { display: block; font-size: 2.15rem; color: var(--gold); }
 }
 
 .dock { min-height: 0; overflow: hidden; }
+
+/* In a narrow window the parrot sits above the desk, and the record goes below it. */
+@media (width < 56rem) {
+  .stage { display: contents; }
+  .scene { grid-template: auto 1fr / 8.5rem minmax(0, 1fr); background: inherit; }
+  .dock { grid-area: 1 / 1 / 3; }
+  h1 { margin: 0.6rem 0.5rem 0.4rem; font-size: 0.9rem; }
+  h1 em { font-size: 1.3rem; }
+
+  .bubble {
+    min-height: 5.25rem;
+    margin: 0 0.75rem 0.6rem 0.5rem;
+    padding: 0.25rem 0.5rem;
+    font-size: 0.75rem;
+  }
+
+  .bubble::after {
+    top: 1.1rem;
+    right: calc(100% - 1px);
+    width: 1rem;
+    height: 1rem;
+    clip-path: polygon(0 0, 100% 0, 100% 100%);
+  }
+}

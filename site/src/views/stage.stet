@@ -8,12 +8,16 @@ import ./parrot { Parrot }
 import ./record { Record }
 
 pub view Stage() {
-  <header class="stage">
-    <h1>"The Parrot " <em>"Denies Everything"</em></h1>
-    <Bubble/>
-    <div class="dock"><Parrot gape={gape(speech.cue)} is_ruffled={speech.caption == :outcry}/></div>
+  <div class="stage">
+    <header class="scene">
+      <h1>"The Parrot " <em>"Denies Everything"</em></h1>
+      <Bubble/>
+      <div class="dock">
+        <Parrot gape={gape(speech.cue)} is_ruffled={speech.caption == :outcry}/>
+      </div>
+    </header>
     <Record/>
-  </header>
+  </div>
 }
 
 view Bubble() {

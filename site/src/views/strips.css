@@ -1,4 +1,4 @@
-.strips { display: grid; gap: 0.75rem; }
+.strips { display: grid; gap: 1rem; }
 
 .strip {
   display: grid;
@@ -7,12 +7,22 @@
   align-items: start;
 }
 
-.exhibit { width: 3.25rem; height: var(--tile-height); padding: 0; gap: 0.25rem; font-family: var(--font-typed); }
+.exhibit {
+  gap: 0.25rem;
+  width: 3.25rem;
+  height: var(--tile-height);
+  padding: 0;
+  font-family: var(--font-typed);
+  background: var(--paper);
+  box-shadow: 0 1px 2px #0003;
+}
+
+.exhibit:hover { color: var(--primary-text); }
 .tape { display: flex; flex-wrap: wrap; row-gap: 0.3rem; user-select: none; }
-.tiles { display: flex; box-shadow: 0 2px 2px #0002; }
+.tiles { display: flex; flex-wrap: wrap; box-shadow: 0 2px 2px #0002; }
 
 /* The margin stops a tile from being scrolled to a place behind the bench. */
-.tile { flex: 1 0 auto; scroll-margin: 20rem 0 3rem; cursor: pointer; touch-action: manipulation; }
+.tile { flex: 1 0 auto; scroll-margin: 22rem 0 3rem; cursor: pointer; touch-action: manipulation; }
 .tile.hinted { border-color: var(--ink); box-shadow: 0 -4px var(--gold), 0 4px var(--gold); text-decoration: underline 3px; }
 .tile:hover { background: oklch(97% 0.04 var(--hue)); }
 .tile[aria-pressed="true"] { color: #fff; background: oklch(38% 0.1 var(--hue)); }
@@ -28,9 +38,14 @@
 }
 
 @media (prefers-reduced-motion: no-preference) {
-  .tape { animation: unroll 600ms ease-out; }
+  .tape { animation: appear 600ms ease-out; }
 }
 
-@keyframes unroll {
+@keyframes appear {
   from { opacity: 0; }
+}
+
+@media (width < 36rem) {
+  .strip { --tile-width: 1.9rem; gap: 0.4rem; }
+  .exhibit { width: 2.6rem; }
 }

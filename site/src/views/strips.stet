@@ -78,7 +78,7 @@ view Tile(spot: Spot, sound: Sound, is_tab_stop: Bool, on.visit) {
     tabindex={if is_tab_stop { 0 } else { -1 }}
     aria-pressed={@is_marked}
     on.pointerdown={if event.button == 0 and not event.touch { game.press(spot) }}
-    on.pointerenter={game.move_to(spot)}
+    on.pointerenter={if not event.touch { game.move_to(spot) }}
     on.focus={
       on.visit()
       game.move_to(spot)
