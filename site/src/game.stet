@@ -30,6 +30,7 @@ pub live strips = @case.strips(@round)
 pub live word = @case.words.get(@round)
 pub live is_word_made = @round < @trial.splices.size
 
+// A success brings on the next denial at once, though its strip waits for the next word.
 pub live latest_denial =
   @case.denials[if @verdict == :accepted { @strips.size } else { @strips.size - 1 }]
 
@@ -114,9 +115,10 @@ pub fn confession() -> List<speech.Line> {
   @trial.splices.map(made => speech.spliced(@case.denials, made))
 }
 
+// Goes to the first word that hasn't been made, or else to the ending.
 pub fn move_on() {
   if not @is_word_made { return }
-  open_round(@round + 1)
+  open_round(@trial.splices.size)
   if @word is none {
     speech.perform(confession() + [speech.outcry, speech.denial(@latest_denial, @strips.size - 1)])
   }
@@ -143,9 +145,9 @@ pub fn restart_case() {
   open_round(0)
 }
 
-// Another tab can start the case again, which takes back the word that's being asked for here.
+// Another tab can start the case again, which takes back what has been earned in this one.
 task follow_restarts {
-  run while @round > @trial.splices.size
+  run while @round > @trial.splices.size or (@verdict == :accepted and not @is_word_made)
 
   open_round(@trial.splices.size)
 }

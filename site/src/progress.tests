@@ -63,3 +63,14 @@ test "the game can be played when nothing can be saved" {
   make_words(tab, :talking, 2)
   expect request(tab) == "Polly"
 }
+
+test "a success that another tab has erased is no longer announced" {
+  (first, second) = (open_tab("/"), open_tab("/"))
+  snip(first, 1, 9, 10)
+  snip(first, 0, 5, 5)
+  first.click("Squawk it")
+  expect first.count(css(".accepted")) == 1
+  second.click("Start this case again")
+  second.click("Erase the tapes")
+  expect first.count(css(".accepted")) == 0
+}

@@ -1,6 +1,6 @@
 import test_tabs { css, open_tab, wait }
 import ./player { SilentSpeaker, snip }
-import ./rules/fixtures { cut_of, first_strips }
+import ./rules/fixtures { cut_of, first_strips, said }
 
 fn last_played() -> List<F32> { Speaker.play.calls[Speaker.play.calls.size - 1].args.samples }
 
@@ -13,6 +13,18 @@ test "the speaker is sent the splice that's on the bench"
   tab.click("Squawk it")
   beats = tape.of_splice(first_strips(), [cut_of(1, 0, 2), cut_of(0, 6, 9)])
   expect last_played() == synthesizer.render(beats + [tape.pause])
+}
+
+test "a success is followed by a squawk and the new denial"
+    with test_tabs, Speaker = SilentSpeaker {} {
+  tab = open_tab("/")
+  snip(tab, 1, 9, 10)
+  snip(tab, 0, 5, 5)
+  tab.click("Squawk it")
+  word = tape.of_splice(first_strips(), [cut_of(1, 9, 11), cut_of(0, 5, 6)])
+  retort = tape.of_denial(said("That was the teapot."), 2)
+  expect last_played()
+    == synthesizer.render(word + [tape.pause] + outcry.beats + retort + [tape.pause])
 }
 
 test "each sound lights up as it's spoken" with test_tabs {

@@ -2,9 +2,9 @@
 import icons { Icon }
 import extra/sortable { Sortable }
 import ../game { Piece }
-import ../rules/phrase { Phrase }
 import ../progress
 import ../rules/dictionary
+import ../rules/phrase { Phrase }
 import ../rules/splice
 import ./help { Example }
 import ./offcut { Offcut }
@@ -44,7 +44,7 @@ view Buttons() {
     }
     if game.is_word_made {
       <button class.onward={@is_accepted} on.click={game.move_on()}>
-        if game.round + 1 < game.case.words.size { "Next word" } else { "Close the case" }
+        if game.trial.is_closed() { "Close the case" } else { "Next word" }
       </button>
     }
     <button
@@ -97,7 +97,6 @@ view Pieces() {
       <p><Icon name={icons.scissors}/>"The pieces that you cut are joined here."</p>
     } else {
       <Sortable
-        class="pieces"
         items={game.pieces}
         id={piece => piece.id}
         name={piece => piece.name}

@@ -45,3 +45,11 @@ test "the download is the recording that's played" {
   expect file.name == "parrot-confession-talking.wav"
   expect file.body == wav.encode(Speaker.play.calls[Speaker.play.calls.size - 1].args.samples)
 }
+
+test "moving on from an old word skips those that have been made" {
+  tab = open_tab("/")
+  make_words(tab, :talking, 2)
+  tab.click("Splice Meet again, at par")
+  tab.click("Next word")
+  expect request(tab) == "Polly"
+}
