@@ -18,6 +18,7 @@ pub fn best_splice(strips: [Phrase], target: [Sound]) -> List<Cut>? {
     every rival: List<Cut> { not makes(strips, rival, target) }
   }
 
+  // If any splice makes the target, then as many longest runs do too.
   prove every rival: List<Cut> {
     if makes(strips, rival, target) { reach(strips, target, rival.size) == target.size }
   } by {
@@ -62,15 +63,8 @@ fn longest_run(strips: [Phrase], target: [Sound], at: Size) -> Cut? {
 
   var longest: Cut? = none
   for strip, phrase in strips {
-    invariant if longest is some(cut) { supplies(strips, cut, target, at) }
-    invariant every other: Cut {
-      if other.strip < strip and supplies(strips, other, target, at) {
-        other.length() <= length_of(longest)
-      }
-    }
-
     for from in 0..phrase.sounds.size {
-      invariant if longest is some(cut) { supplies(strips, cut, target, at) }
+      // No run that starts before this place is longer.
       invariant every other: Cut {
         if (other.strip < strip or (other.strip == strip and other.from < from))
             and supplies(strips, other, target, at) {
@@ -108,7 +102,6 @@ proof fn stays_ahead(strips: [Phrase], target: [Sound], rival: [Cut]) {
   if made > target.size or not makes(strips, rival, target[..made]) { return }
   earlier = rival[..rival.size - 1]
   start = joined(strips, earlier).size
-  prove makes(strips, earlier, target[..start])
   stays_ahead(strips, target, earlier)
   lead = reach(strips, target, earlier.size)
   if lead < made { tail_is_a_run(strips, target, last, start, lead) }

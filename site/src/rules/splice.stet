@@ -30,9 +30,7 @@ pub fn sounds_of(strips: [Phrase], cuts: [Cut]) -> List<Sound> {
   claim result == joined(strips, cuts)
 
   var sounds = List<Sound>()
-  for at, cut in cuts {
-    invariant sounds == joined(strips, cuts[..at])
-
+  for cut in cuts {
     if cut.fits(strips) { sounds.extend(strips[cut.strip].sounds[cut.from..cut.to]) }
   }
 
