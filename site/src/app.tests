@@ -58,6 +58,7 @@ test "the last word closes the case, and then anything can be spliced" {
   tab = open_tab("/")
   make_words(tab, :talking, 8)
   expect request(tab) == "“Meet naughty Polly, speaking fluent English since breakfast.”"
+  expect tab.texts(css(".bubble .tile")) == ["m", "ee", "t"]
   expect tab.count(css(".strip")) == 10
   snip(tab, 0, 3, 5)
   tab.click("Squawk it")

@@ -1,5 +1,5 @@
 import test_tabs { css, open_tab }
-import ./player { SilentSpeaker, marked, pieces_and_par, snip, spliced, tile }
+import ./player { SilentSpeaker, marked, pieces_and_par, snip, spliced, status, tile }
 import ./voice/speaker { Speaker }
 
 with test_tabs, Speaker = SilentSpeaker {}
@@ -62,4 +62,25 @@ test "pieces can be dragged into order" {
   snip(tab, 1, 9, 10)
   tab.drag(css(".piece .tile", text: "t"), css(".piece .tile", text: "ee"))
   expect spliced(tab) == "m ee t"
+}
+
+test "adding or moving a piece withdraws the verdict" {
+  tab = open_tab("/")
+  snip(tab, 0, 5, 5)
+  tab.click("Squawk it")
+  snip(tab, 1, 9, 10)
+  expect status(tab) == "Cut another piece, drag these into order, or hear what you have."
+  tab.click("Squawk it")
+  tab.drag(css(".piece .tile", text: "t"), css(".piece .tile", text: "ee"))
+  expect status(tab) == "That looks incriminating. Squawk it!"
+}
+
+test "a drag that's interrupted cuts nothing" {
+  tab = open_tab("/")
+  tab.hover(tile(0, 3))
+  tab.pointer_down()
+  tab.hover(tile(0, 5))
+  tab.fire_event(tile(0, 5), "pointercancel")
+  tab.pointer_up()
+  expect (marked(tab), spliced(tab)) == ("", "")
 }
