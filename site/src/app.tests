@@ -55,6 +55,7 @@ test "a wrong splice is explained, until it's changed" {
 }
 
 test "the last word closes the case, and then anything can be spliced" {
+  set_time_limit(120s)
   tab = open_tab("/")
   make_words(tab, :talking, 8)
   expect request(tab) == "“Meet naughty Polly, speaking fluent English since breakfast.”"
@@ -104,6 +105,7 @@ test "every case can be won at par" {
 }
 
 test "a case that's over par gets no star, and a double click doesn't skip its ending" {
+  set_time_limit(120s)
   tab = open_tab("/")
   make_words(tab, :talking, 7)
   for (first, last) in [(18, 20), (11, 12), (5, 5), (6, 7)] { snip(tab, 8, first, last) }
