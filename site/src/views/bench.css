@@ -15,6 +15,7 @@
 header { display: flex; flex-wrap: wrap; align-items: center; gap: 0.5rem 1.5rem; }
 hgroup p, dt { margin: 0; font: 0.75rem var(--font-typed); color: var(--muted-foreground); }
 h2 { margin: 0; font: bold 1.9rem/1.15 var(--font-heading); text-transform: uppercase; }
+hgroup:has(.confession) { flex: 1; }
 .confession { margin-top: 0.25rem; font-size: 1.5rem; font-style: italic; text-transform: none; }
 
 .wanted { display: flex; gap: 2px; margin: 0; padding: 0; list-style: none; }
