@@ -11,11 +11,23 @@ pub type Trial { pub readonly case: Case, pub readonly splices: List<List<Cut>> 
 
 // Saved splices may be from an older script, or written by hand, so each is judged again.
 pub fn Trial.new(take case: Case, saved: [List<Cut>]) -> Trial {
+  claim identical(result.case, old case)
+
+  // The saved splices are kept as they are, up to the first that doesn't make its word.
+  spec kept = result.splices.size
+  claim result.splices.is_prefix_of(saved)
+  claim if kept < saved.size and kept < result.case.words.size {
+    not makes(result.case.strips(kept), saved[kept], result.case.words[kept].sounds)
+  }
+
   var trial = Trial { case, splices: [] }
   for round, cuts in saved { _ = trial.submit(round, cuts) }
 
   trial
 }
+
+// An honest saved game comes back whole.
+pub proof fn comes_back_whole(trial: Trial) { claim Trial(trial.case, trial.splices) == trial }
 
 // Whether the court has asked for this word yet.
 pub fn Trial.has_asked(self, round: Size) -> Bool {
@@ -27,8 +39,8 @@ pub fn Trial.is_closed(self) -> Bool { @splices.size == @case.words.size }
 // Returns whether the splice is correct. A word can be tried again, and its best splice is kept.
 pub fn Trial.submit(edit self, round: Size, cuts: [Cut]) -> Bool {
   spec before = old self
-  claim result
-    == (before.has_asked(round) and makes(@case.strips(round), cuts, @case.words[round].sounds))
+  spec is_asked = round <= before.splices.size and round < before.case.words.size
+  claim result == (is_asked and makes(@case.strips(round), cuts, @case.words[round].sounds))
   claim identical(@case, before.case)
   claim if not result { identical(self, before) }
 
@@ -36,6 +48,14 @@ pub fn Trial.submit(edit self, round: Size, cuts: [Cut]) -> Bool {
   claim if result {
     @splices.size == max(before.splices.size, round + 1) and @splices[round].size <= cuts.size
   }
+
+  // The splice on record is the player's own: this one, unless their earlier one was shorter.
+  spec had_better = round < before.splices.size and before.splices[round].size < cuts.size
+  claim if result and not had_better { @splices[round] == cuts }
+  claim if had_better { identical(self, before) }
+
+  // The other words' splices stay as they were.
+  claim every at in 0..before.splices.size { at == round or @splices[at] == before.splices[at] }
 
   // Trying again never costs the player a word, or worsens a score.
   claim every at in 0..before.splices.size { @splices[at].size <= before.splices[at].size }

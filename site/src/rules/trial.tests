@@ -16,6 +16,14 @@ test "the best splice of a word is kept" {
   expect trial.splices == [meet_in_two]
 }
 
+test "of two splices that are as short, the newer is kept, and the other words are left alone" {
+  naughty = Charge.talking.case().solutions[1]
+  other_meet: List<Cut> = [cut_of(1, 9, 11), cut_of(1, 8, 9)]
+  var trial = talking([meet_in_two, naughty])
+  expect trial.submit(0, other_meet)
+  expect trial.splices == [other_meet, naughty]
+}
+
 test "a word can't be skipped" {
   var trial = talking([])
   expect not trial.submit(1, Charge.talking.case().solutions[1])
@@ -31,4 +39,9 @@ test "a saved game is believed up to its first bad splice" {
   expect talking(saved).is_closed()
   saved[3] = [cut_of(40, 0, 1)]
   expect talking(saved).splices == saved[..3]
+}
+
+test "a saved game with more splices than there are words keeps just the words" {
+  whole = Charge.talking.case().solutions
+  expect talking(whole + [meet_in_two]).splices == whole
 }
