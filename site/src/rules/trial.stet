@@ -1,5 +1,6 @@
 // How far a player has got with one case.
 import ./case { Case }
+import ./par { is_best }
 import ./splice { Cut, is_correct, makes }
 
 // `splices` has the player's best splice for each word that they've made so far.
@@ -73,6 +74,9 @@ pub fn Trial.submit(edit self, round: Size, cuts: [Cut]) -> Bool {
 
 // Returns none if the word hasn't been made yet.
 pub fn Trial.over_par(self, round: Size) -> Int? {
+  claim (result is none) == (round >= @splices.size)
+  claim if result is some(extra) { @case.par(round) + extra == @splices[round].size }
+
   // Nobody is ever under par.
   claim if result is some(extra) { extra >= 0 }
 
@@ -80,7 +84,34 @@ pub fn Trial.over_par(self, round: Size) -> Int? {
   cuts.size - @case.par(round)
 }
 
+// A word has a star exactly when it's been made, and no splice could make it in fewer pieces.
+pub fn Trial.word_has_star(self, round: Size) -> Bool {
+  claim result == @is_unbeatable(round)
+
+  @over_par(round) == 0
+}
+
+// The case has a star exactly when that's true of all its words.
+pub fn Trial.has_star(self) -> Bool {
+  claim result == every round in 0..@case.words.size { @is_unbeatable(round) }
+
+  for round in 0..@case.words.size {
+    if not @word_has_star(round) { return false }
+  }
+
+  true
+}
+
+spec fn Trial.is_unbeatable(self, round: Size) -> Bool {
+  round < @splices.size and is_best(@case.strips(round), @splices[round], @case.words[round].sounds)
+}
+
 pub fn Trial.total_pieces(self) -> Int { @splices.sum(cuts => cuts.size) }
 
 // The par of the words that have been made so far.
-pub fn Trial.total_par(self) -> Int { @case.solutions[..@splices.size].sum(cuts => cuts.size) }
+pub fn Trial.total_par(self) -> Int {
+  claim result == range_list(0, @splices.size).sum(round => @case.par(round))
+  claim result <= @splices.sum(cuts => cuts.size)
+
+  @case.solutions[..@splices.size].sum(cuts => cuts.size)
+}

@@ -45,3 +45,13 @@ test "a saved game with more splices than there are words keeps just the words" 
   whole = Charge.talking.case().solutions
   expect talking(whole + [meet_in_two]).splices == whole
 }
+
+test "a case has no star until every word is at par" {
+  at_par = Charge.talking.case().solutions
+  expect not talking([]).has_star()
+  expect not talking(at_par[..7]).has_star()
+  var trial = talking([meet_in_three] + at_par[1..])
+  expect (trial.word_has_star(0), trial.word_has_star(1), trial.has_star()) == (false, true, false)
+  expect trial.submit(0, meet_in_two)
+  expect trial.word_has_star(0) and trial.has_star()
+}

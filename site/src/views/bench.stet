@@ -64,7 +64,7 @@ view Closed() {
       <h2 class="confession">"“{game.case.words.map(word => word.text).join(" ")}”"</h2>
     </hgroup>
     <strong class="stamp">
-      if game.trial.total_pieces() == game.trial.total_par() { "Guilty ★" } else { "Guilty" }
+      if game.trial.has_star() { "Guilty ★" } else { "Guilty" }
     </strong>
   </header>
 }

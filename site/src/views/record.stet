@@ -44,7 +44,8 @@ view Entry(round: Size, text: Str) {
   live is_current = round == game.round
 
   if game.trial.over_par(round) is some(extra) {
-    score = if extra == 0 { "at par" } else { "{extra} over par" }
+    has_star = game.trial.word_has_star(round)
+    score = if has_star { "at par" } else { "{extra} over par" }
     <button
       class="plain made"
       aria-current={@is_current}
@@ -53,8 +54,8 @@ view Entry(round: Size, text: Str) {
       on.click={game.open_round(round)}
     >
       {text}
-      <sup class.at-par={extra == 0}>
-        if extra == 0 { "★" } else { "+{extra}" }
+      <sup class.at-par={has_star}>
+        if has_star { "★" } else { "+{extra}" }
       </sup>
     </button>
   } else if game.trial.has_asked(round) {
