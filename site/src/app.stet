@@ -4,6 +4,9 @@ import widgets/tabs
 import widgets/tooltips
 import ./commands
 import ./game
+import ./progress
+import ./rules/saved { Saved }
+import ./speech
 import ./views/bench { Bench }
 import ./views/help { Steps }
 import ./views/stage { Stage }
@@ -12,6 +15,16 @@ import ./views/toolbar { Toolbar }
 import ./voice/speaker { Speaker, WebAudio }
 
 with Speaker = WebAudio {}
+
+// No handler can start a case again unless the player has said yes, or find another way to save.
+claim before Saved.forget { dialog.confirm returned true }
+
+claim never uses Storage.set except [
+  progress.submit,
+  progress.forget,
+  progress.note_opened,
+  speech.toggle_mute,
+]
 
 view Page() {
   var listener = shortcuts.Listener()

@@ -4,7 +4,8 @@ import ./game
 
 pub type Order = squawk | take_back | cancel | hint | move_on
 
-pub const all: List<Command<Order>> = [
+// As a constant, this would stop the proof of the claim in app.stet, which can't check its keys.
+pub live all: List<Command<Order>> = [
   Command { id: Order.squawk, label: "Squawk the splice", keys: "s" },
   Command { id: Order.take_back, label: "Remove the last piece", keys: "backspace" },
   Command { id: Order.cancel, label: "Abandon a cut", keys: "escape" },

@@ -1,5 +1,6 @@
 import test_tabs { css, open_blank_tab, open_tab }
 import ./player { SilentSpeaker, make_words, request, snip, spliced }
+import ./rules/docket { Charge }
 import ./voice/speaker { Speaker }
 
 with test_tabs, Speaker = SilentSpeaker {}
@@ -44,6 +45,35 @@ test "starting again asks first, and then reaches every tab" {
   first.click("Start this case again")
   first.click("Erase the tapes")
   expect (request(first), request(second), spliced(second)) == ("Meet", "Meet", "")
+}
+
+test "starting one case again leaves the others' words" {
+  tab = open_tab("/")
+  for index, charge in Charge.all {
+    tab.click(case_tab(index + 1))
+    make_words(tab, charge, 1)
+  }
+
+  tab.click(case_tab(2))
+  tab.click("Start this case again")
+  expect tab.has_text(css("dialog"), "Your splices for The Crackers will be erased.")
+  tab.click("Erase the tapes")
+  expect tab.texts(css(tallies)) == ["1/8", "0/8", "1/8"]
+  tab.reload()
+  expect tab.texts(css(tallies)) == ["1/8", "0/8", "1/8"]
+  expect request(tab) == "Stole"
+}
+
+// A save knows a case by its charge's name, and a piece by its place in a denial. So renaming a
+// charge, or editing a denial or a pronunciation, can cost players their words.
+const first_edition_save: Str = embed "first_edition_save.json"
+
+test "a game that the first edition saved still has every word" {
+  tab = open_blank_tab()
+  tab.store(:local, "progress", first_edition_save)
+  tab.visit("/")
+  expect tab.texts(css(tallies)) == ["8/8", "8/8", "8/8"]
+  expect request(tab) == "“Stole eleven crackers, plus Grandma's ice-cream. Absolutely delicious.”"
 }
 
 test "a damaged or forged save earns nothing" {

@@ -1,0 +1,48 @@
+// A player's progress in every case, in the form that the browser keeps.
+import json { Json }
+import ./docket { Charge }
+import ./splice { Cut }
+import ./trial { Trial }
+
+// Both fields know a case by its charge's name.
+pub type Saved { pub last_opened: Text = "", splices: Map<Text, List<List<Cut>>> = Map() }
+pub Saved is Json
+
+pub fn Saved.new() -> Saved {
+  claim every charge: Charge { result.splices_of(charge).is_empty() }
+
+  Saved {}
+}
+
+pub fn Saved.trial(self, charge: Charge) -> Trial { Trial(charge.case(), @splices_of(charge)) }
+
+fn Saved.splices_of(self, charge: Charge) -> List<List<Cut>> { @splices.get(charge.name) else [] }
+
+// Returns whether the splice is correct.
+pub fn Saved.submit(edit self, charge: Charge, round: Size, cuts: [Cut]) -> Bool {
+  // The case is read back just as its trial left it, and the other cases are untouched.
+  claim (result, @trial(charge)) == submitted((old self).trial(charge), round, cuts)
+  claim every other: Charge { other == charge or @trial(other) == (old self).trial(other) }
+
+  var newest = @trial(charge)
+  is_correct = newest.submit(round, cuts)
+  @splices[charge.name] = newest.splices
+  is_correct
+}
+
+// A claim can't call a method that edits, so this does it on a copy.
+fn submitted(take trial: Trial, round: Size, cuts: [Cut]) -> (Bool, Trial) {
+  is_correct = trial.submit(round, cuts)
+  (is_correct, trial)
+}
+
+// Starts one case again.
+pub fn Saved.forget(edit self, charge: Charge) {
+  claim @trial(charge).splices.is_empty()
+  claim every other: Charge { other == charge or @trial(other) == (old self).trial(other) }
+
+  @splices[charge.name] = []
+}
+
+// Nothing is lost on the way through JSON.
+pub proof fn reads_back(saved: Saved) { claim json.try_decode<Saved>(json.encode(saved)) == saved }
