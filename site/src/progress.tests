@@ -104,3 +104,13 @@ test "a success that another tab has erased is no longer announced" {
   second.click("Erase the tapes")
   expect first.count(css(".accepted")) == 0
 }
+
+test "a tab that slept through a restart catches up when its splice is played" {
+  tab = open_tab("/")
+  make_words(tab, :talking, 1)
+  for (first, last) in [(0, 0), (7, 8), (10, 10)] { snip(tab, 1, first, last) }
+  tab.store(:local, "progress", `{"splices":{"talking":[]}}`, is_heard: false)
+  tab.click("Squawk it")
+  expect (request(tab), spliced(tab)) == ("Meet", "")
+  expect tab.count(css(".rejected")) == 0
+}
