@@ -24,6 +24,18 @@ pub type Case {
 
 // Refuses a script that would break one of the game's rules.
 pub fn Case.new(confession: Str, denial_texts: [Text]) -> Case {
+  // The words and the denials are the script's, as the dictionary pronounces them.
+  spec word_texts = confession.parts(' ')
+  claim if succeeds {
+    result.words.size == word_texts.size
+      and every at in 0..word_texts.size { result.words[at].is_reading_of(word_texts[at]) }
+  }
+
+  claim if succeeds {
+    result.denials.size == denial_texts.size
+      and every at in 0..denial_texts.size { result.denials[at].is_reading_of(denial_texts[at]) }
+  }
+
   words = confession.split(' ').map(text => read_phrase(text))
   denials = denial_texts.map(text => read_phrase(text))
   if denials.size != words.size + opening_denials { fail ScriptError.wrong_count }
@@ -42,11 +54,18 @@ pub fn Case.new(confession: Str, denial_texts: [Text]) -> Case {
   Case { denials, words, solutions }
 }
 
-fn read_phrase(text: Str) -> Phrase { Phrase.read(text) else fail ScriptError.unknown_word(text) }
+fn read_phrase(text: Str) -> Phrase {
+  claim if succeeds { result.is_reading_of(text) }
+
+  Phrase.read(text) else fail ScriptError.unknown_word(text)
+}
 
 // The strips that can be cut once `round` words have been made.
 pub fn Case.strips(self, round: Size) -> [Phrase] {
   require round <= @words.size
+
+  // There are two at first, and each word earns the next denial.
+  claim result.size == round + 2 and result.is_prefix_of(@denials)
 
   @denials[..round + opening_denials]
 }

@@ -1,4 +1,5 @@
 import ./fixtures { cut_of, first_strips, said }
+import ./phrase { made_up }
 
 fn par_for(word: Str) -> Size? { best_splice(first_strips(), said(word).sounds)?.size }
 
@@ -44,8 +45,7 @@ fn has_run(sounds: [Sound], run: [Sound]) -> Bool {
 }
 
 test "par agrees with a search that isn't greedy" (tapes: List<List<Note>>, notes: List<Note>) {
-  strips =
-    tapes.map(tape => Phrase { text: "", words: [], sounds: tape.map(note => Sound.all[note]) })
+  strips = tapes.map(tape => made_up(tape.map(note => Sound.all[note])))
   target = notes.map(note => Sound.all[note])
   expect best_splice(strips, target).map(best => Int(best.size)) == fewest_pieces(strips, target)
 }

@@ -1,12 +1,9 @@
 import ../rules/docket { Charge }
 import ../rules/fixtures { cut_of, said }
-import ../rules/phrase { Phrase, Word }
+import ../rules/phrase { made_up }
 import ../rules/sound { Sound }
 
-fn alone(sound: Sound) -> List<F32> {
-  phrase = Phrase { text: "", words: [Word { text: "", from: 0, to: 1 }], sounds: [sound] }
-  render(tape.of_denial(phrase, 0))
-}
+fn alone(sound: Sound) -> List<F32> { render(tape.of_denial(made_up([sound]), 0)) }
 
 fn peak(samples: [F32]) -> F64 { samples.map(sample => F64(sample).abs()).max() else 0.0 }
 

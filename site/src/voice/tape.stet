@@ -1,7 +1,7 @@
 // Lays out what the parrot is to say, beat by beat. The synthesizer and the animation both follow
 // the same tape, which keeps them together.
 import ../rules/dictionary
-import ../rules/phrase { Phrase }
+import ../rules/phrase { Phrase, end_of }
 import ../rules/scissors { Spot }
 import ../rules/sound { Sound }
 import ../rules/splice { Cut, joined }
@@ -31,9 +31,19 @@ const melody = [5.0, 9.0, 6.0, 4.0, 8.0]
 
 // A whole denial, with a breath at each mark of punctuation.
 pub fn of_denial(phrase: Phrase, strip: Size) -> List<Beat> {
+  claim spoken(result) == phrase.sounds
+  claim every beat in result { beat.cue is not :join }
+
   var beats = List<Beat>()
-  for word in phrase.words {
-    for at in word.from..word.to { beats.push(speech(phrase, Spot { strip, at })) }
+  for index, word in phrase.words {
+    invariant spoken(beats) == phrase.sounds[..end_of(phrase.words[..index])]
+
+    for at in word.from..word.to {
+      invariant spoken(beats) == phrase.sounds[..at]
+
+      beats.push(speech(phrase, Spot { strip, at }))
+    }
+
     if word.to < phrase.sounds.size and dictionary.unpunctuated(word.text) != word.text {
       beats.push(pause)
     }
