@@ -6,6 +6,7 @@ import ./rules/scissors { Scissors, Spot }
 import ./rules/sound { respell }
 import ./rules/splice { Cut }
 import ./speech
+import ./voice/lines
 
 pub data Piece { key id: Int, cut: Cut, name: Text }
 
@@ -66,7 +67,7 @@ fn add_piece(cut: Cut) {
   @pieces.push(Piece { id: @next_piece_id, cut, name })
   @next_piece_id += 1
   @verdict = none
-  speech.perform([speech.spliced(@strips, [cut])])
+  speech.perform([lines.spliced(@strips, [cut])])
 }
 
 pub fn move_piece(move: sortable.Move<Int>) {
@@ -88,10 +89,10 @@ pub fn clear_bench() {
 pub fn play_splice() {
   if @pieces.is_empty() { return }
   cancel_cut()
-  var lines: List<speech.Line> = [speech.spliced(@strips, @cuts)]
+  var script: List<lines.Line> = [lines.spliced(@strips, @cuts)]
   if progress.submit(@charge, @round, @cuts) {
     @verdict = :accepted
-    lines += [speech.outcry, speech.denial(@latest_denial, @strips.size)]
+    script += [lines.outcry, lines.denial(@latest_denial, @strips.size)]
 
     // On a phone, the parrot may have been scrolled out of sight.
     Window.scroll("html", 0, 0)
@@ -99,7 +100,7 @@ pub fn play_splice() {
     @verdict = :rejected
   }
 
-  speech.perform(lines)
+  speech.perform(script)
 }
 
 pub fn show_hint() {
@@ -110,17 +111,14 @@ pub fn show_hint() {
   Window.scroll_into_view("sound-{cut.strip}-{cut.from}")
 }
 
-// Every word so far, in the player's own splices.
-pub fn confession() -> List<speech.Line> {
-  @trial.splices.map(made => speech.spliced(@case.denials, made))
-}
-
 // Goes to the first word that hasn't been made, or else to the ending.
 pub fn move_on() {
   if not @is_word_made { return }
   open_round(@trial.splices.size)
   if @word is none {
-    speech.perform(confession() + [speech.outcry, speech.denial(@latest_denial, @strips.size - 1)])
+    speech.perform(
+      lines.confession(@trial) + [lines.outcry, lines.denial(@latest_denial, @strips.size - 1)]
+    )
   }
 }
 

@@ -1,7 +1,5 @@
-import json
 import test_tabs { BrowserTab, css, open_blank_tab }
-import ./player { SilentSpeaker, marked, request, spliced, tile }
-import ./rules/docket { Charge }
+import ./player { SilentSpeaker, marked, request, save_words, spliced, tile }
 import ./voice/speaker { Speaker }
 
 with test_tabs, Speaker = SilentSpeaker {}
@@ -11,8 +9,7 @@ fn open_phone() -> BrowserTab {
   tab = open_blank_tab()
   tab.add_touch_screen()
   tab.resize(360, 740)
-  splices = json.encode(Charge.gold.case().solutions[..7].map(cuts => cuts))
-  tab.store(:local, "progress", `{"last_opened":"gold","splices":{"gold":` + splices + "}}")
+  save_words(tab, :gold, 7)
   tab.visit("/")
   tab
 }

@@ -1,5 +1,6 @@
 // What a player does and sees, for the page tests to share.
-import test_tabs { BrowserTab, css }
+import json
+import test_tabs { BrowserTab, css, open_blank_tab }
 import ./rules/docket { Charge }
 import ./voice/speaker { Speaker }
 
@@ -9,6 +10,26 @@ pub data SilentSpeaker {}
 pub SilentSpeaker is Speaker {
   fn play(self, _samples: [F32]) {}
   fn stop(self) {}
+}
+
+pub fn last_played() -> List<F32> { Speaker.play.calls[Speaker.play.calls.size - 1].args.samples }
+
+// Has the browser remember the first `count` words of a case, at par.
+pub fn save_words(tab: BrowserTab, charge: Charge, count: Size) {
+  name = `"` + charge.name + `"`
+  splices = json.encode(charge.case().solutions[..count].map(cuts => cuts))
+  tab.store(
+    :local,
+    "progress",
+    `{"last_opened":` + name + `,"splices":{` + name + ":" + splices + "}}",
+  )
+}
+
+pub fn open_at_word(charge: Charge, round: Size) -> BrowserTab {
+  tab = open_blank_tab()
+  save_words(tab, charge, round)
+  tab.visit("/")
+  tab
 }
 
 pub fn tile(strip: Int, at: Int) -> Text { css("#sound-{strip}-{at}") }

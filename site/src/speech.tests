@@ -1,8 +1,9 @@
 import test_tabs { css, open_tab, wait }
-import ./player { SilentSpeaker, snip }
+import ./player { SilentSpeaker, last_played, open_at_word, snip }
+import ./rules/docket { Charge }
 import ./rules/fixtures { cut_of, first_strips, said }
-
-fn last_played() -> List<F32> { Speaker.play.calls[Speaker.play.calls.size - 1].args.samples }
+import ./voice/lines { outcry }
+import ./voice/synthesizer
 
 test "the speaker is sent the splice that's on the bench"
     with test_tabs, Speaker = SilentSpeaker {} {
@@ -25,6 +26,43 @@ test "a success is followed by a squawk and the new denial"
   retort = tape.of_denial(said("That was the teapot."), 2)
   expect last_played()
     == synthesizer.render(word + [tape.pause] + outcry.beats + retort + [tape.pause])
+}
+
+test "closing a case plays the whole confession, a squawk and the last denial"
+    with test_tabs, Speaker = SilentSpeaker {} {
+  case = Charge.talking.case()
+  tab = open_at_word(:talking, 7)
+  for cut in case.solutions[7] { snip(tab, cut.strip, cut.from, cut.to - 1) }
+  tab.click("Squawk it")
+  tab.click("Close the case")
+  words = case.solutions.flat_map(cuts => tape.of_splice(case.denials, cuts) + [tape.pause])
+  retort = tape.of_denial(said("I do not speak English, and I resent your appalling grammar!"), 9)
+  expect last_played()
+    == synthesizer.render(words + [tape.pause, tape.squawk, tape.pause] + retort + [tape.pause])
+}
+
+test "an exhibit's button plays that denial" with test_tabs, Speaker = SilentSpeaker {} {
+  tab = open_tab("/")
+  tab.click("Play exhibit B")
+  expect last_played()
+    == synthesizer.render(tape.of_denial(said("Nobody taught me."), 1) + [tape.pause])
+}
+
+test "leaving a case or starting it again stops the voice"
+    with test_tabs, Speaker = SilentSpeaker {} {
+  tab = open_at_word(:talking, 1)
+  tab.click("Play exhibit C")
+  expect tab.count(css(".sounding")) == 1
+  if each(true, false) {
+    tab.click(css("[role=tab]", showing: "The Gold"))
+  } else {
+    tab.click("Start this case again")
+    tab.click("Erase the tapes")
+  }
+
+  expect Speaker.stop.calls.size == 1
+  wait(300ms)
+  expect tab.count(css(".sounding")) == 0
 }
 
 test "each sound lights up as it's spoken" with test_tabs {

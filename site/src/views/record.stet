@@ -4,6 +4,7 @@ import icons { Icon }
 import ../game
 import ../rules/dictionary
 import ../speech
+import ../voice/lines
 import ../voice/wav
 
 pub view Record() {
@@ -33,7 +34,11 @@ pub view Record() {
       >
         <Icon name={icons.download}/>
       </button>
-      <button class="small" disabled={@is_empty} on.click={speech.perform(game.confession())}>
+      <button
+        class="small"
+        disabled={@is_empty}
+        on.click={speech.perform(lines.confession(game.trial))}
+      >
         <Icon name={icons.play}/>"Play it back"
       </button>
     </footer>
@@ -78,6 +83,6 @@ view Entry(round: Size, text: Str) {
 }
 
 fn download() {
-  bytes = wav.encode(speech.recording(game.confession()))
+  bytes = wav.encode(lines.recording(lines.confession(game.trial)))
   Files.download(File([bytes], "parrot-confession-{game.charge.name}.wav"))
 }

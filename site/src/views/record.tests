@@ -1,6 +1,10 @@
-import test_tabs { css, open_tab, wait }
-import ../player { SilentSpeaker, make_words, request, snip }
+import test_tabs { becomes_true, css, open_tab, wait }
+import ../player { SilentSpeaker, last_played, make_words, request, snip }
+import ../rules/fixtures { cut_of, first_strips, said }
+import ../rules/splice { Cut }
 import ../voice/speaker { Speaker }
+import ../voice/synthesizer
+import ../voice/tape
 
 with test_tabs, Speaker = SilentSpeaker {}
 
@@ -43,7 +47,32 @@ test "the download is the recording that's played" {
   tab.click("Download the confession")
   [file] = tab.downloads() else panic("there should be one download")
   expect file.name == "parrot-confession-talking.wav"
-  expect file.body == wav.encode(Speaker.play.calls[Speaker.play.calls.size - 1].args.samples)
+  expect file.body == wav.encode(last_played())
+}
+
+test "the confession that's played and downloaded has every word, in order" {
+  tab = open_tab("/")
+  strips = first_strips() + [said("That was the teapot."), said("I am only a houseplant.")]
+  words: List<List<Cut>> = [
+    [cut_of(1, 9, 11), cut_of(1, 6, 7)],
+    [cut_of(1, 0, 1), cut_of(0, 7, 8), cut_of(2, 8, 10)],
+    [cut_of(2, 10, 12), cut_of(3, 5, 6), cut_of(1, 5, 6)],
+  ]
+
+  for cuts in words {
+    for cut in cuts { snip(tab, cut.strip, cut.from, cut.to - 1) }
+    tab.click("Squawk it")
+    tab.click("Next word")
+  }
+
+  whole = synthesizer.render(words.flat_map(cuts => tape.of_splice(strips, cuts) + [tape.pause]))
+  tab.click("Download the confession")
+  expect tab.downloads()[0].body == wav.encode(whole)
+  tab.click("Play it back")
+  expect last_played() == whole
+  for word in ["m ee t", "n aw t ee", "p ah l ee"] {
+    expect becomes_true(1s, () => tab.texts(css(".bubble .tile")).join(" ") == word)
+  }
 }
 
 test "moving on from an old word skips those that have been made" {

@@ -6,6 +6,7 @@ import ../game
 import ../rules/scissors { Spot }
 import ../rules/sound { Sound }
 import ../speech
+import ../voice/lines
 import ./offcut { tape_hue }
 
 // The newest comes first, so that it's next to the bench.
@@ -27,7 +28,7 @@ view Strip(index: Size, phrase: Phrase) {
     <button
       class="exhibit"
       aria-label="Play exhibit {exhibit_letter(index)}"
-      on.click={speech.perform([speech.denial(phrase, index)])}
+      on.click={speech.perform([lines.denial(phrase, index)])}
     >
       <Icon name={icons.play}/>{exhibit_letter(index)}
     </button>

@@ -17,8 +17,13 @@ const throat_scale = 1.1
 const upper_formants = [3400.0, 4300.0, 5300.0, 6300.0]
 
 pub fn render(beats: [Beat]) -> List<F32> {
+  // The sound lasts just as long as the tape, which the beak follows too.
+  claim result.size == samples_per_ms * beats.sum(beat => beat.duration())
+
   var samples = List<F32>(), voice: Voice? = none
-  for beat in beats {
+  for at, beat in beats {
+    invariant samples.size == samples_per_ms * beats[..at].sum(done => done.duration())
+
     if beat.cue is :join {
       // The next piece starts with a new voice, so nothing smooths the join over.
       voice = none
@@ -35,6 +40,8 @@ pub fn render(beats: [Beat]) -> List<F32> {
 
 // The knock of sticky tape going past the playback head.
 fn add_click(edit samples: List<F32>, ms: Int) {
+  claim samples.size == (old samples).size + samples_per_ms * max(ms, 0)
+
   for index in 0..ms * samples_per_ms {
     seconds = F64(index) / rate
     samples.push(F32(0.5 * (-seconds / 0.002).exp() * (tau * 1100.0 * seconds).cos()))
@@ -57,10 +64,18 @@ type Voice {
 }
 
 fn Voice.perform(edit self, beat: Beat, edit samples: List<F32>) {
+  claim samples.size == (old samples).size + samples_per_ms * beat.duration()
+
   length = F64(beat.ms())
   var elapsed = 0.0
-  for phase in beat.phases {
-    for _ in 0..phase.ms {
+  for at, phase in beat.phases {
+    invariant samples.size
+      == (old samples).size + samples_per_ms * beat.phases[..at].sum(done => Int(done.ms))
+
+    spec start = samples.size
+    for ms in 0..phase.ms {
+      invariant samples.size == start + samples_per_ms * ms
+
       semitones = mix(beat.pitch.0, beat.pitch.1, elapsed / length)
       pitch = lowest_pitch * (semitones / 12.0).exp2() * (1.0 + 0.03 * @noise())
       @ease_toward(phase)

@@ -12,7 +12,13 @@ pub type Cue = speech(Sound, Spot) | join | pause | squawk
 // The pitch slides from its first value to its second, in semitones above the parrot's lowest note.
 pub data Beat { cue: Cue, phases: List<Phase>, pitch: (F64, F64) = (0.0, 0.0) }
 
-pub fn Beat.ms(self) -> Int { @phases.sum(phase => Int(phase.ms)) }
+pub fn Beat.ms(self) -> Int {
+  claim result == @duration()
+
+  @phases.sum(phase => Int(phase.ms))
+}
+
+pub spec fn Beat.duration(self) -> Int { @phases.sum(phase => Int(phase.ms)) }
 
 pub const pause = Beat { cue: :pause, phases: [Phase { ms: 220 }] }
 
@@ -59,17 +65,21 @@ pub fn of_splice(strips: [Phrase], cuts: [Cut]) -> List<Beat> {
   // The parrot performs just the sounds that are judged, with one join fewer than there are pieces.
   claim spoken(result) == joined(strips, cuts)
   claim result.count(beat => beat.cue is :join) == max(cuts.size - 1, 0)
+  claim result.map(beat => beat.cue) == spliced_cues(strips, cuts)
 
   var beats = List<Beat>()
   for index, cut in cuts {
     invariant spoken(beats) == joined(strips, cuts[..index])
     invariant beats.count(beat => beat.cue is :join) == max(index - 1, 0)
+    invariant beats.map(beat => beat.cue) == spliced_cues(strips, cuts[..index])
 
     if index > 0 { beats.push(Beat { cue: :join, phases: [Phase { ms: 35 }] }) }
     phrase = strips[cut.strip]
+    spec earlier = beats.map(beat => beat.cue)
     for at in cut.from..cut.to {
       invariant spoken(beats) == joined(strips, cuts[..index]) + phrase.sounds[cut.from..at]
       invariant beats.count(beat => beat.cue is :join) == index
+      invariant beats.map(beat => beat.cue) == earlier + run_cues(phrase, cut.strip, cut.from, at)
 
       beats.push(speech(phrase, Spot { strip: cut.strip, at }))
     }
@@ -78,7 +88,25 @@ pub fn of_splice(strips: [Phrase], cuts: [Cut]) -> List<Beat> {
   beats
 }
 
-spec fn spoken(beats: [Beat]) -> [Sound] {
+// Each sound of each piece, from its own place on its strip, with a join between two pieces.
+pub spec fn spliced_cues(strips: [Phrase], cuts: [Cut]) -> [Cue] {
+  cut = cuts.last() else return []
+  if not cut.fits(strips) { return [] }
+  piece = run_cues(strips[cut.strip], cut.strip, cut.from, cut.to)
+  if cuts.size == 1 {
+    piece
+  } else {
+    spliced_cues(strips, cuts[..cuts.size - 1]) + [Cue.join] + piece
+  }
+}
+
+spec fn run_cues(phrase: Phrase, strip: Size, from: Size, to: Size) -> [Cue] {
+  if to <= from or to > phrase.sounds.size { return [] }
+  run_cues(phrase, strip, from, to - 1)
+    + [Cue.speech(phrase.sounds[to - 1], Spot { strip, at: to - 1 })]
+}
+
+pub spec fn spoken(beats: [Beat]) -> [Sound] {
   beats.flat_map(beat => if beat.cue is :speech(sound, _) { [sound] } else { [] })
 }
 
