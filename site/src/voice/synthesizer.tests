@@ -61,3 +61,11 @@ test "every denial lasts as long as its tape, and never clips" {
     expect samples.all(sample => sample.abs() < 0.9)
   }
 }
+
+type Babble = List<Sound> where 1 <= it.size <= 4
+
+test "any sounds can be joined, and none of them clips" (sounds: Babble) {
+  whole = cut_of(0, 0, sounds.size)
+  samples = render(tape.of_splice([made_up(sounds)], [whole, whole]))
+  expect samples.all(sample => sample.abs() < 0.9)
+}

@@ -1,0 +1,91 @@
+// Measures a recording as a phonetician would. It shares no code or figure with the voice.
+import math { tau }
+
+const rate = 16000.0
+const poles = 18
+
+// The part of a recording from one millisecond to another.
+pub fn between(samples: [F32], from: Int, to: Int) -> [F32] { samples[16 * from..16 * to] }
+
+pub fn length_in_ms(samples: [F32]) -> Int { samples.size / 16 }
+
+pub fn loudness(samples: [F32]) -> F64 {
+  (samples.sum(sample => F64(sample) * F64(sample)) / F64(samples.size)).sqrt()
+}
+
+// The resonances, lowest first, in hertz. They're found where the spectrum bends most sharply,
+// since two that are close together make only one peak.
+pub fn resonances(samples: [F32]) -> List<Int> {
+  levels = envelope(samples)
+  var found = List<Int>()
+  for at in 2..levels.size - 2 {
+    if bend(levels, at) > max(1.0, max(bend(levels, at - 1), bend(levels, at + 1))) {
+      found.push(10 * at)
+    }
+  }
+
+  found
+}
+
+fn bend(levels: [F64], at: Int) -> F64 {
+  levels[at] * levels[at] / (levels[at - 1] * levels[at + 1])
+}
+
+// The share of the energy that's in a band of frequencies.
+pub fn share(samples: [F32], low: Int, high: Int) -> F64 {
+  levels = envelope(samples)
+  levels[low / 10..high / 10].sum() / levels.sum()
+}
+
+// The outline of the spectrum, at every 10 hertz, by linear prediction.
+fn envelope(samples: [F32]) -> List<F64> {
+  weights = predictor(autocorrelation(samples))
+  List.filled_by(800, step => {
+    var real = 0.0, imaginary = 0.0
+    for lag, weight in weights {
+      angle = tau * F64(10 * step * lag) / rate
+      real += weight * angle.cos()
+      imaginary += weight * angle.sin()
+    }
+
+    1.0 / (real * real + imaginary * imaginary)
+  })
+}
+
+fn autocorrelation(samples: [F32]) -> List<F64> {
+  faded = List.filled_by(samples.size, at => {
+    F64(samples[at]) * (1.0 - (tau * F64(at) / F64(samples.size)).cos())
+  })
+
+  List.filled_by(poles + 1, lag => {
+    var total = 0.0
+    for at in lag..faded.size { total += faded[at] * faded[at - lag] }
+
+    total
+  })
+}
+
+// The Levinson-Durbin recursion.
+fn predictor(correlation: [F64]) -> List<F64> {
+  var weights: List<F64> = [1.0], error = correlation[0]
+  for order in 1..=poles {
+    var missed = 0.0
+    for lag, weight in weights { missed += weight * correlation[order - lag] }
+
+    reflection = -missed / error
+    padded = weights + [0.0]
+    weights = List.filled_by(order + 1, lag => padded[lag] + reflection * padded[order - lag])
+    error *= 1.0 - reflection * reflection
+  }
+
+  weights
+}
+
+test "the ear finds three tones in a little noise" {
+  tones = List.filled_by(800, at => {
+    wave = [400.0, 1500.0, 2600.0].sum(hertz => (tau * hertz * F64(at) / rate).sin())
+    F32(wave + F64(at * at * 7919 % 1009) / 10000.0)
+  })
+
+  expect resonances(tones)[..3] == [400, 1500, 2600]
+}
