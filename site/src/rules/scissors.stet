@@ -6,6 +6,14 @@ pub data Spot { strip: Size, at: Size }
 
 pub fn Spot.is_in(self, cut: Cut) -> Bool { @strip == cut.strip and cut.from <= @at < cut.to }
 
+// Whether the cut has the sounds at both of these ends, those between them, and no others.
+spec fn spans(cut: Cut, end: Spot, other_end: Size) -> Bool {
+  ends = (Int(cut.from), cut.to - 1)
+  cut.strip == end.strip
+    and cut.from < cut.to
+    and (ends == (end.at, other_end) or ends == (other_end, end.at))
+}
+
 // The run that's marked goes from `anchor` to the sound at `reach`, in either direction.
 pub type Scissors {
   pub readonly anchor: Spot? = none,
@@ -19,6 +27,11 @@ pub fn Scissors.new() -> Scissors { Scissors {} }
 // What would be cut if the gesture ended now.
 pub fn Scissors.marked(self) -> Cut? {
   claim if result is some(cut) { cut.from < cut.to }
+  claim if @anchor is some(end) {
+    result is some(cut) and spans(cut, end, @reach)
+  } else {
+    result is none
+  }
 
   anchor = try @anchor
   Cut { strip: anchor.strip, from: min(anchor.at, @reach), to: max(anchor.at, @reach) + 1 }
@@ -37,6 +50,9 @@ pub fn Scissors.move_to(edit self, spot: Spot) {
 
 // A drag that ends where it began is left marked, since the browser goes on to send a click.
 pub fn Scissors.release(edit self) -> Cut? {
+  // A drag cuts nothing but the run that was shown as marked.
+  claim if result is not none { result == (old self).marked() and @anchor is none }
+
   if @is_dragging and @anchor?.at != @reach { return @finish() }
   @pressed = none
   @is_dragging = false
@@ -50,6 +66,13 @@ pub fn Scissors.interrupt(edit self) {
 }
 
 pub fn Scissors.click(edit self, spot: Spot) -> Cut? {
+  // A second click on the same strip cuts from the first to there. Any other marks just that sound.
+  claim if old @anchor is some(first) and first.strip == spot.strip {
+    result is some(cut) and spans(cut, first, spot.at) and @anchor is none
+  } else {
+    result is none and @anchor == spot and @reach == spot.at
+  }
+
   @reach = spot.at
   if @anchor?.strip == spot.strip { return @finish() }
   @anchor = spot
