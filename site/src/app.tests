@@ -1,5 +1,7 @@
 import test_tabs { css, open_tab, wait }
-import ./player { SilentSpeaker, make_words, pieces_and_par, request, snip, spliced, status }
+import ./player {
+  SilentSpeaker, make_words, open_at_word, pieces_and_par, request, snip, spliced, status,
+}
 import ./rules/docket { Charge }
 
 with test_tabs, Speaker = SilentSpeaker {}
@@ -80,6 +82,12 @@ test "hints show the way to par, one piece at a time" {
   expect tab.is_disabled("Hint")
   make_words(tab, :talking, 1)
   expect tab.count(css(".hinted")) == 0
+}
+
+test "a later word has its own hints" {
+  tab = open_at_word(:talking, 2)
+  for _ in 0..3 { tab.press("h") }
+  expect status(tab) == "For par, cut p-ah from exhibit C, then l-ee from exhibit D."
 }
 
 test "the help lists every sound with an example" {

@@ -39,6 +39,10 @@ pub live next_hint = @case.solutions.get(@round)?.get(@hints.size)
 pub live cuts = @pieces.map(piece => piece.cut)
 pub live sounds = splice.sounds_of(@strips, @cuts)
 
+// The bench has only pieces of the strips on offer, and its verdict is about those pieces.
+tested claim @cuts.all(cut => cut.fits(@strips))
+tested claim if @verdict == :accepted { @word?.sounds == @sounds }
+
 pub fn press(spot: Spot) { @blades.press(spot) }
 pub fn move_to(spot: Spot) { @blades.move_to(spot) }
 pub fn cancel_cut() { @blades = Scissors() }

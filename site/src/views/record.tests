@@ -1,5 +1,5 @@
 import test_tabs { becomes_true, css, open_tab, wait }
-import ../player { SilentSpeaker, last_played, make_words, request, snip }
+import ../player { SilentSpeaker, last_played, make_words, open_at_word, request, snip }
 import ../rules/fixtures { cut_of, first_strips, said }
 import ../rules/splice { Cut }
 import ../voice/speaker { Speaker }
@@ -29,6 +29,19 @@ test "the record scores each word, and a word can be improved" {
   expect tab.texts(css(".total")) == ["5 pieces, par 5"]
   tab.click("Go to word 3")
   expect request(tab) == "Polly"
+}
+
+test "a worse or a wrong try at an old word costs nothing, even after a reload" {
+  tab = open_at_word(:talking, 2)
+  tab.click("Splice Meet again, at par")
+  for at in [9, 10, 8] {
+    snip(tab, 1, at, at)
+    tab.click("Squawk it")
+  }
+
+  expect tab.count(css(".accepted")) == 1
+  tab.reload()
+  expect tab.texts(css(".made")) == ["Meet★", "naughty★"]
 }
 
 test "the confession is played back from the player's own pieces" {
