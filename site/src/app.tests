@@ -84,6 +84,13 @@ test "hints show the way to par, one piece at a time" {
   expect tab.count(css(".hinted")) == 0
 }
 
+test "a hint stays up while the splice is over par" {
+  tab = open_tab("/")
+  for at in [9, 10, 8] { snip(tab, 1, at, at) }
+  tab.click("Hint")
+  expect status(tab) == "For par, cut m-ee from exhibit B, then…"
+}
+
 test "a later word has its own hints" {
   tab = open_at_word(:talking, 2)
   for _ in 0..3 { tab.press("h") }

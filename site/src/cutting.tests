@@ -84,3 +84,10 @@ test "a drag that's interrupted cuts nothing" {
   tab.pointer_up()
   expect (marked(tab), spliced(tab)) == ("", "")
 }
+
+test "choosing the word or the case that's already open keeps the bench" {
+  tab = open_tab("/")
+  snip(tab, 1, 9, 10)
+  tab.click(each("Go to word 1", css("[role=tab]", showing: "The Talking")))
+  expect spliced(tab) == "m ee"
+}

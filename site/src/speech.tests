@@ -16,6 +16,14 @@ test "the speaker is sent the splice that's on the bench"
   expect last_played() == synthesizer.render(beats + [tape.pause])
 }
 
+test "a piece is played as it's cut" with test_tabs, Speaker = SilentSpeaker {} {
+  tab = open_tab("/")
+  snip(tab, 1, 0, 1)
+  snip(tab, 0, 6, 8)
+  beats = tape.of_splice(first_strips(), [cut_of(0, 6, 9)])
+  expect last_played() == synthesizer.render(beats + [tape.pause])
+}
+
 test "a success is followed by a squawk and the new denial"
     with test_tabs, Speaker = SilentSpeaker {} {
   tab = open_tab("/")
@@ -74,6 +82,15 @@ test "each sound lights up as it's spoken" with test_tabs {
   expect tab.texts(css(".sounding")) == ["a"]
   wait(2s)
   expect tab.count(css(".sounding")) == 0
+}
+
+test "the beak opens for a vowel, and shuts afterward" with test_tabs, Speaker = SilentSpeaker {} {
+  tab = open_tab("/")
+  shut = tab.attribute(css(".jaw"), "style")
+  tab.click("Play exhibit A")
+  expect tab.attribute(css(".jaw"), "style") != shut
+  wait(3s)
+  expect tab.attribute(css(".jaw"), "style") == shut
 }
 
 test "a new line interrupts the last" with test_tabs {

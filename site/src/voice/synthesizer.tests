@@ -53,6 +53,19 @@ test "a join is a click and then a gap, even between neighboring sounds" {
   expect peak(whole[join + 240..join + 560]) > 0.1
 }
 
+test "a piece sounds the same whatever it's joined to" {
+  strips = [said("Me.")]
+  ee = render(tape.of_splice(strips, [cut_of(0, 1, 2)]))
+  spliced = render(tape.of_splice(strips, [cut_of(0, 0, 1), cut_of(0, 1, 2)]))
+  expect spliced[spliced.size - ee.size..] == ee
+}
+
+test "a squawk is loud, and a pause dies away to silence" {
+  samples = render([tape.squawk, tape.pause])
+  expect peak(samples) > 0.3
+  expect peak(samples[samples.size - 16 * 100..]) < 0.001
+}
+
 test "every denial lasts as long as its tape, and never clips" {
   for strip, denial in each(Charge.talking, Charge.crackers, Charge.gold).case().denials {
     beats = [tape.squawk] + tape.of_denial(denial, strip)

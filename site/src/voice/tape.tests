@@ -1,3 +1,4 @@
+import ../rules/docket { Charge }
 import ../rules/fixtures { cut_of, first_strips, said }
 
 fn outline(beats: [Beat]) -> Text {
@@ -18,4 +19,11 @@ expect outline(of_splice(first_strips(), [])) == ""
 test "a piece is spoken just as it was in its denial" {
   strips = first_strips()
   expect of_splice(strips, [cut_of(1, 4, 8)]) == of_denial(strips[1], 1)[4..8]
+}
+
+// Much above 300 hertz, the buzz would pass the first formant of ee and oo, and blur them.
+test "no denial is too shrill to carry its vowels" {
+  for strip, denial in each(Charge.talking, Charge.crackers, Charge.gold).case().denials {
+    for beat in of_denial(denial, strip) { expect 0.0 <= beat.pitch.1 <= beat.pitch.0 <= 15.0 }
+  }
 }
