@@ -21,9 +21,7 @@ pub fn render(beats: [Beat]) -> List<F32> {
   claim result.size == samples_per_ms * beats.sum(beat => beat.duration())
 
   var samples = List<F32>(), voice: Voice? = none
-  for at, beat in beats {
-    invariant samples.size == samples_per_ms * beats[..at].sum(done => done.duration())
-
+  for beat in beats {
     if beat.cue is :join {
       // The next piece starts with a new voice, so nothing smooths the join over.
       voice = none
@@ -68,10 +66,7 @@ fn Voice.perform(edit self, beat: Beat, edit samples: List<F32>) {
 
   length = F64(beat.ms())
   var elapsed = 0.0
-  for at, phase in beat.phases {
-    invariant samples.size
-      == (old samples).size + samples_per_ms * beat.phases[..at].sum(done => Int(done.ms))
-
+  for phase in beat.phases {
     spec start = samples.size
     for ms in 0..phase.ms {
       invariant samples.size == start + samples_per_ms * ms

@@ -71,7 +71,6 @@ pub fn of_splice(strips: [Phrase], cuts: [Cut]) -> List<Beat> {
   for index, cut in cuts {
     invariant spoken(beats) == joined(strips, cuts[..index])
     invariant beats.count(beat => beat.cue is :join) == max(index - 1, 0)
-    invariant beats.map(beat => beat.cue) == spliced_cues(strips, cuts[..index])
 
     if index > 0 { beats.push(Beat { cue: :join, phases: [Phase { ms: 35 }] }) }
     phrase = strips[cut.strip]
