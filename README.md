@@ -6,6 +6,7 @@ you can play back or download, joins and all. The page synthesizes the voice its
 
     stet run --watch    # serves it at http://127.0.0.1:8080
     stet test           # needs Node 22.15 or later, and Chromium
+    stet test --scripts # also listens to the built site
     stet prove
     stet release        # writes the site to site/dist
 
@@ -24,31 +25,66 @@ case is closed, you can splice whatever you like from it. The ? button lists the
 
 ## Its rules
 
-These are proved, for calls that return:
+### Proved
 
-- A splice is accepted exactly when its pieces come from the strips on offer, and their sounds, end
-  to end, are the requested word's. Spelling has no part in it.
+These hold for calls that return.
+
+**Splices and par**
+
+- A splice is accepted exactly when its word has been requested, its pieces come from the strips on
+  offer, and their sounds, end to end, are the word's. Spelling has no part in it.
 - Every word of a case can be made from the strips on offer when it's requested.
 - Par is the true fewest pieces. Some splice has that many, and none has fewer.
-- Making a new word moves the case on by one, there's a denial for every word to earn, and each
-  denial of a case has more sounds than the one before.
-- Trying a word again never loses a word or worsens a score.
-- The tape that the voice follows for a splice has exactly that splice's sounds, and one join fewer
-  than it has pieces.
+- A case starts with two strips. Making a new word moves it on by one and earns the next denial,
+  which has more sounds than the one before.
+- Each strip and requested word has just its script's words, with the sounds that were looked up for
+  them. Looking them up is only tested.
+- Two clicks on a strip cut both of those sounds, the ones between, and no others. A drag cuts
+  nothing but what it has marked. What it marks is only tested.
+
+**Scores and saving**
+
+- The splice that's kept for a word is the player's own: their latest correct one, unless an earlier
+  one was shorter. The other words' splices stay as they were, and a wrong splice changes nothing.
+- A word earns its ★ exactly when it's at par, and a case exactly when all of its words are. A word's
+  "+1" is its pieces less its par.
+- An honest saved game comes back whole, through JSON too. In any other, a case keeps its splices
+  up to the first that doesn't make its word.
+- Making a word, or starting a case again, leaves the other cases as they were.
+- No handler starts a case again unless the player has said yes in a dialog. Nothing is stored except
+  to save a splice, a restart, the open case or the mute button. These two rest on Stet's experimental
+  model of a page.
+
+**The voice**
+
+- The tape that the voice follows for a splice has exactly that splice's sounds, each from its own
+  place on its strip, with a join between each two pieces and nowhere else. A denial's tape has
+  exactly its sounds, and no join.
+- The confession has a tape for every word made so far, in order, from the player's own pieces.
+- A recording lasts as long as its tapes together. A WAV file has every sample in order, and gives
+  its true size. What the samples sound like is only tested.
 
 A case's script is checked when the page is built, and one that breaks a rule stops the build.
 
-These are only tested:
+### Only tested
 
-- Looking words up in the dictionary, and turning clicks, drags, taps and keys into cuts.
-- That the page shows, judges and plays the right strips and pieces, and its totals, hints and
-  messages.
-- Saving, including with two tabs, damaged data and full storage.
-- The synthesizer: every sound is audible and distinct, two vowels and two hisses are at the
-  expected frequencies, a join is a click and a gap, and no denial clips. The WAV file is tested too.
+Apart from the rule about handlers, the proofs stop at the files that have no vars or views.
 
-The pronunciations were written by hand, and haven't been compared with another dictionary. The
-voice was tuned from spectrograms, and nobody has yet judged it by ear.
+- **The page.** That it hands the rules the right case, word and pieces, and shows and plays what they
+  answer. Every word of every case is played and read back. So are some totals, hints and messages,
+  and cuts by mouse, touch and keys. Two `tested claim`s in game.stet check the bench after each event.
+- **Storage.** That the browser keeps what the rules give it, including with two tabs, damaged data,
+  full storage and a finished game from the first edition.
+- **The dictionary.** Every word's sounds can be read from its spelling, and every word of the three
+  scripts matches a second transcription. Both were written by hand, the second by someone who had
+  seen the first, and neither has been compared with a published dictionary.
+- **The synthesizer.** All 39 sounds are rendered on the parrot's lowest note, and measured: vowels
+  against the usual formants for American English, and consonants for voicing, manner and place. A
+  join is a click and a gap, a pause is silent, and no denial clips. Nobody has yet judged the voice
+  by ear.
+- **The speaker.** test/sound.mjs records what the built site sends to Chromium's audio output. It has
+  to match the downloaded confession, stop for a new line or the mute button, and come back after
+  the browser suspends it.
 
 ## Where the brief was silent
 
@@ -64,9 +100,9 @@ voice was tuned from spectrograms, and nobody has yet judged it by ear.
 
 | In site/src | What it has |
 |-|-|
-| rules/ | Sounds, the dictionary, splices, par and scoring, with no vars or views. The scripts are in docket.stet |
-| voice/ | Tapes, the formant synthesizer, the speaker and WAV files |
-| game.stet, progress.stet, speech.stet | The state of play, what's saved, and what's being said |
+| rules/ | Sounds, the dictionary, splices, par, scoring and saved games, with no vars or views. The scripts are in docket.stet |
+| voice/ | Tapes, the lines that are made of them, the formant synthesizer, the speaker and WAV files |
+| game.stet, progress.stet, speech.stet | The state of play, the browser's storage, and what's being said |
 | views/ | The page, with a style sheet beside most views |
 
 It uses Stet's look, icons, sortable list, tabs, dialogs, tooltips, shortcuts and list keys. It leaves
