@@ -2,6 +2,7 @@
 import json
 import test_tabs { BrowserTab, css, open_blank_tab }
 import ./rules/docket { Charge }
+import ./rules/splice { Cut }
 import ./voice/speaker { Speaker }
 
 // The simulated browser has no sound, so a test that uses the real speaker has to run in Chromium.
@@ -16,8 +17,12 @@ pub fn last_played() -> List<F32> { Speaker.play.calls[Speaker.play.calls.size -
 
 // Has the browser remember the first `count` words of a case, at par.
 pub fn save_words(tab: BrowserTab, charge: Charge, count: Size) {
+  save_splices(tab, charge, charge.case().solutions[..count])
+}
+
+pub fn save_splices(tab: BrowserTab, charge: Charge, words: [List<Cut>]) {
   name = `"` + charge.name + `"`
-  splices = json.encode(charge.case().solutions[..count].map(cuts => cuts))
+  splices = json.encode(words.map(cuts => cuts))
   tab.store(
     :local,
     "progress",

@@ -1,5 +1,5 @@
 import test_tabs { css, open_blank_tab, open_tab }
-import ./player { SilentSpeaker, make_words, request, snip, spliced }
+import ./player { SilentSpeaker, make_words, request, save_splices, snip, spliced }
 import ./rules/docket { Charge }
 import ./voice/speaker { Speaker }
 
@@ -85,6 +85,21 @@ test "a damaged or forged save earns nothing" {
   )
   tab.visit("/")
   expect request(tab) == "Meet"
+}
+
+test "a saved word that no longer fits the script doesn't cost the words after it" {
+  var words = copy Charge.talking.case().solutions
+  words[0] = words[0].reversed()
+  tab = open_blank_tab()
+  save_splices(tab, :talking, words)
+  tab.visit("/")
+  expect request(tab) == "Meet"
+
+  snip(tab, 1, 9, 10)
+  if each(false, true) { tab.click("Squawk it") }
+  snip(tab, 0, 5, 5)
+  tab.click("Squawk it")
+  expect tab.texts(css(tallies)) == ["8/8", "0/8", "0/8"]
 }
 
 test "the game can be played when nothing can be saved" {
