@@ -24,6 +24,16 @@ pub fn Saved.submit(edit self, charge: Charge, round: Size, cuts: [Cut]) -> Bool
   claim (result, @trial(charge)) == submitted((old self).trial(charge), round, cuts)
   claim every other: Charge { other == charge or @trial(other) == (old self).trial(other) }
 
+  // A wrong splice saves nothing, and a right one costs no other word its saved splice. That
+  // includes those that a trial leaves out, because an earlier one no longer fits the script.
+  claim if not result { identical(self, old self) }
+  claim every other: Charge {
+    every at: Size {
+      (other == charge and at == round)
+        or @splices_of(other).get(at) == (old self).splices_of(other).get(at)
+    }
+  }
+
   var newest = @trial(charge)
   is_correct = newest.submit(round, cuts)
   @splices[charge.name] = newest.splices
@@ -40,6 +50,9 @@ fn submitted(take trial: Trial, round: Size, cuts: [Cut]) -> (Bool, Trial) {
 pub fn Saved.forget(edit self, charge: Charge) {
   claim @trial(charge).splices.is_empty()
   claim every other: Charge { other == charge or @trial(other) == (old self).trial(other) }
+  claim every other: Charge {
+    @splices_of(other) == if other == charge { [] } else { (old self).splices_of(other) }
+  }
 
   @splices[charge.name] = []
 }
