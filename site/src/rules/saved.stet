@@ -20,8 +20,14 @@ fn Saved.splices_of(self, charge: Charge) -> List<List<Cut>> { @splices.get(char
 
 // Returns whether the splice is correct.
 pub fn Saved.submit(edit self, charge: Charge, round: Size, cuts: [Cut]) -> Bool {
-  // The case is read back just as its trial left it, and the other cases are untouched.
-  claim (result, @trial(charge)) == submitted((old self).trial(charge), round, cuts)
+  spec before = (old self).trial(charge)
+  spec judged = submitted(before, round, cuts)
+  claim result == judged.0
+
+  // The case is read back as its trial left it, except that making a stale word again brings back
+  // those that were saved after it. The other cases are untouched.
+  claim judged.1.splices.is_prefix_of(@trial(charge).splices)
+  claim if before.splices == (old self).splices_of(charge) { @trial(charge) == judged.1 }
   claim every other: Charge { other == charge or @trial(other) == (old self).trial(other) }
 
   // A wrong splice saves nothing, and a right one costs no other word its saved splice. That
@@ -35,9 +41,12 @@ pub fn Saved.submit(edit self, charge: Charge, round: Size, cuts: [Cut]) -> Bool
   }
 
   var newest = @trial(charge)
-  is_correct = newest.submit(round, cuts)
-  @splices[charge.name] = newest.splices
-  is_correct
+  if not newest.submit(round, cuts) { return false }
+  best = newest.splices[round]
+  var words = @splices_of(charge)
+  if round == words.size { words.push(best) } else { words[round] = best }
+  @splices[charge.name] = words
+  true
 }
 
 // A claim can't call a method that edits, so this does it on a copy.
