@@ -52,7 +52,7 @@ These hold for calls that return.
   up to the first that doesn't make its word.
 - Making a word, or starting a case again, leaves the other cases as they were.
 - No handler starts a case again unless the player has said yes in a dialog. Nothing is stored except
-  to save a splice, a restart, the open case or the mute button. These two rest on Stet's experimental
+  to save a splice, a bench, a restart, the open case or the mute button. These two rest on Stet's experimental
   model of a page.
 
 **The voice**
@@ -94,7 +94,9 @@ Apart from the rule about handlers, the proofs stop at the files that have no va
 - A splice that's over par still succeeds, and hints cost nothing.
 - A word that's tried again has only the strips that it had at first, so its par never changes, and
   it earns the same denial. Each case starts afresh from two short denials.
-- The browser keeps your best splice of each word, but not an unfinished one.
+- The browser keeps your best splice of each word. It also keeps what you leave on each bench, until
+  you clear it, make the word or start the case again. If two tabs change the same bench, the later
+  change is kept. Hints aren't kept.
 
 ## The code
 

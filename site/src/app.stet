@@ -5,6 +5,7 @@ import widgets/tooltips
 import ./commands
 import ./game
 import ./progress
+import ./rules/drafts { Drafts }
 import ./rules/saved { Saved }
 import ./speech
 import ./views/bench { Bench }
@@ -18,9 +19,11 @@ with Speaker = WebAudio {}
 
 // No handler can start a case again unless the player has said yes, or find another way to save.
 claim before Saved.forget { dialog.confirm returned true }
+claim before Drafts.forget { dialog.confirm returned true }
 
 claim never uses Storage.set except [
   progress.submit,
+  progress.keep_bench,
   progress.forget,
   progress.note_opened,
   speech.toggle_mute,

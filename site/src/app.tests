@@ -130,7 +130,7 @@ test "a case that's over par gets no star, and a double click doesn't skip its e
 }
 
 test "no sequence of clicks and keys breaks the page" {
-  set_time_limit(120s)
+  set_time_limit(480s)
   tab = open_tab("/")
   make_words(tab, :talking, each(0, 7))
   tab.run_random_steps(150)

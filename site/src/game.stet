@@ -67,28 +67,47 @@ task abandon_drags {
 }
 
 fn add_piece(cut: Cut) {
+  lay_on_bench(cut)
+  note_change()
+  speech.perform([lines.spliced(@strips, [cut])])
+}
+
+fn lay_on_bench(cut: Cut) {
   name = respell(splice.sounds_of(@strips, [cut]))
   @pieces.push(Piece { id: @next_piece_id, cut, name })
   @next_piece_id += 1
-  @verdict = none
-  speech.perform([lines.spliced(@strips, [cut])])
 }
 
 pub fn move_piece(move: sortable.Move<Int>) {
   move.apply(edit @pieces, piece => piece.id)
-  @verdict = none
+  note_change()
 }
 
 pub fn remove_piece(id: Int) {
   @pieces.retain(piece => piece.id != id)
-  @verdict = none
+  note_change()
 }
 
 pub fn clear_bench() {
   @pieces.clear()
-  @verdict = none
+  note_change()
   cancel_cut()
 }
+
+fn note_change() {
+  @verdict = none
+  progress.keep_bench(@charge, @round, @cuts)
+}
+
+// Brings back the pieces that the player left on this word's bench.
+fn restore_bench() {
+  @pieces.clear()
+  for cut in progress.bench_of(@charge, @round) {
+    if cut.fits(@strips) { lay_on_bench(cut) }
+  }
+}
+
+task restore_first_bench { restore_bench() }
 
 pub fn play_splice() {
   if @pieces.is_empty() { return }
@@ -97,6 +116,9 @@ pub fn play_splice() {
   if progress.submit(@charge, @round, @cuts) {
     @verdict = :accepted
     script += [lines.outcry, lines.denial(@latest_denial, @strips.size)]
+
+    // The word is on record, so another try at it starts afresh.
+    progress.keep_bench(@charge, @round, [])
 
     // On a phone, the parrot may have been scrolled out of sight.
     Window.scroll("html", 0, 0)
@@ -126,10 +148,17 @@ pub fn move_on() {
   }
 }
 
-pub fn open_round(number: Size) {
+// Choosing the word that's already open does nothing, unless it has just been made.
+pub fn choose_round(number: Size) {
+  if number != @round or @verdict == :accepted { open_round(number) }
+}
+
+fn open_round(number: Size) {
   @round = number
   @hints.clear()
-  clear_bench()
+  @verdict = none
+  cancel_cut()
+  restore_bench()
   Window.scroll("html", 0, 0)
 }
 

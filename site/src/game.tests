@@ -1,5 +1,6 @@
-import test_tabs { css }
-import ./player { SilentSpeaker, open_at_word, request, snip, spliced }
+import random
+import test_tabs { css, open_tab }
+import ./player { SilentSpeaker, make_words, open_at_word, request, snip, spliced }
 import ./rules/docket { Charge }
 import ./voice/speaker { Speaker }
 
@@ -42,60 +43,109 @@ test "a splice that's off the record outlasts a visit to the next case" {
   expect spliced(tab) == "n ah t"
 }
 
-type Position = Int where 0 <= it <= 2
+test "a splice comes back in the order that it was left in" {
+  tab = open_at_word(:talking, 0)
+  snip(tab, 0, 5, 5)
+  snip(tab, 1, 9, 10)
+  tab.focus("Move t")
+  for key in ["space", "right", "space"] { tab.press(key) }
+  tab.reload()
+  expect spliced(tab) == "m ee t"
+}
 
-type Errand =
-  | take_back
-  | clear
-  | squawk
-  | hint
-  | move_on
-  | reload
-  | restart
-  | open_word(Position)
-  | open_case(Charge)
+test "a word that's been made is tried again from an empty bench" {
+  tab = open_at_word(:talking, 0)
+  snip(tab, 1, 9, 10)
+  snip(tab, 0, 5, 5)
+  tab.click("Squawk it")
+  if each(false, true) { tab.click("Next word") }
+  tab.click("Splice Meet again, at par")
+  expect (request(tab), spliced(tab)) == ("Meet", "")
+}
 
-// A sound to cut from exhibit A, where no word can be made of the first three, and what's done
-// next.
-type Turns = List<(Position, Errand)> where 4 <= it.size <= 10
+test "starting a case again clears all of its benches, and no others" {
+  tab = open_at_word(:talking, 1)
+  snip(tab, 0, 0, 1)
+  tab.click(css("[role=tab]", showing: "The Gold"))
+  snip(tab, 0, 0, 2)
+  tab.click(css("[role=tab]", showing: "The Talking"))
+  tab.click("Start this case again")
+  tab.click("Erase the tapes")
+  make_words(tab, :talking, 1)
+  expect (request(tab), spliced(tab)) == ("naughty", "")
+  tab.click(css("[role=tab]", showing: "The Gold"))
+  expect spliced(tab) == "eye a m"
+}
 
-test "each word's bench is as the player left it, wherever they've been since" (turns: Turns) {
+test "a saved piece that isn't on the strips is left off the bench" {
+  tab = open_at_word(:talking, 0)
+  stored = `[{"strip":2,"from":0,"to":1},{"strip":1,"from":9,"to":11},{"strip":0,"from":8,"to":10}]`
+  tab.store(:local, "drafts", `{"benches":{"talking":[[0,` + stored + "]]}}")
+  tab.reload()
+  expect (spliced(tab), tab.count(css(".piece"))) == ("m ee", 1)
+}
+
+test "two tabs that take turns at different words keep both benches" {
+  first = open_at_word(:talking, 1)
+  second = open_tab("/")
+  second.click("Splice Meet again, at par")
+  for at in 0..2 {
+    snip(first, 0, at, at)
+    snip(second, 1, at, at)
+  }
+
+  second.reload()
+  expect spliced(second) == "eye k"
+  first.click("Splice Meet again, at par")
+  expect spliced(first) == "n oh"
+}
+
+type Alteration = cut | cut_and_take_back | cut_and_clear
+type Errand = squawk | hint | move_on | reload | restart | choose_word | choose_case
+
+test "each word's bench is as the player left it, wherever they've been since" {
   set_time_limit(120s)
+  var dice = random.new(each(0..10))
   tab = open_at_word(:talking, 2)
   tab.click("Turn the sound off")
   var open = Charge.talking, left = Map<(Charge, Text), List<Text>>()
-  for (at, errand) in turns {
-    bench = (open, request(tab))
+  for _ in 0..12 {
+    edit bench = left.get_or_insert((open, request(tab)), [])
+
+    // No word can be made of exhibit A's first three sounds, so every splice stays unfinished.
+    at = dice.below(3)
     snip(tab, 0, at, at)
-    left.get_or_insert(bench, []).push(open.case().denials[0].sounds[at].name)
-    match errand {
-      :take_back => {
-        tab.press("backspace")
-        _ = left.get_or_insert(bench, []).pop()
-      }
-      :clear => {
+    match Alteration.all[dice.below(Alteration.all.size)] {
+      :cut => bench.push(open.case().denials[0].sounds[at].name)
+      :cut_and_take_back => tab.press("backspace")
+      :cut_and_clear => {
         tab.click("Clear")
-        left[bench] = []
-      }
-      :squawk => tab.press("s")
-      :hint => tab.press("h")
-      :move_on => tab.press("n")
-      :reload => tab.reload()
-      :restart => if tab.is_enabled("Start this case again") {
-        tab.click("Start this case again")
-        tab.click("Erase the tapes")
-        left.retain((other, _) => other.0 != open)
-      }
-      :open_word(position) => {
-        entry = css(".record li:nth-child({position + 1}) button")
-        if tab.count(entry) == 1 { tab.click(entry) }
-      }
-      :open_case(chosen) => {
-        tab.click(css("[role=tab]", showing: chosen.title))
-        open = chosen
+        bench.clear()
       }
     }
 
-    expect spliced(tab) == (left.get((open, request(tab))) else []).join(" ")
+    for _ in 0..2 {
+      match Errand.all[dice.below(Errand.all.size)] {
+        :squawk => tab.press("s")
+        :hint => tab.press("h")
+        :move_on => tab.press("n")
+        :reload => tab.reload()
+        :restart => if tab.is_enabled("Start this case again") {
+          tab.click("Start this case again")
+          tab.click("Erase the tapes")
+          left.retain((other, _) => other.0 != open)
+        }
+        :choose_word => {
+          entry = css(".record li:nth-child({1 + dice.below(3)}) button")
+          if tab.count(entry) == 1 { tab.click(entry) }
+        }
+        :choose_case => {
+          open = Charge.all[dice.below(2)]
+          tab.click(css("[role=tab]", showing: open.title))
+        }
+      }
+
+      expect spliced(tab) == (left.get((open, request(tab))) else []).join(" ")
+    }
   }
 }

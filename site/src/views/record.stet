@@ -56,7 +56,7 @@ view Entry(round: Size, text: Str) {
       aria-current={@is_current}
       aria-label="Splice {dictionary.unpunctuated(text)} again, {score}"
       data-tip="Made {score}. Splice it again?"
-      on.click={game.open_round(round)}
+      on.click={game.choose_round(round)}
     >
       {text}
       <sup class.at-par={has_star}>
@@ -68,7 +68,7 @@ view Entry(round: Size, text: Str) {
       class="plain asked"
       aria-current={@is_current}
       aria-label="Go to word {round + 1}"
-      on.click={if not @is_current { game.open_round(round) }}
+      on.click={game.choose_round(round)}
     >
       {text}
     </button>
