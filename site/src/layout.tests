@@ -36,3 +36,34 @@ test "the keyboard's place on a strip isn't hidden behind the bench" {
   for _ in 0..12 { tab.press("shift+tab") }
   expect tab.is_focused(tile(6, 0)) and can_be_seen(tab, tile(6, 0), 700)
 }
+
+// These are on both sides of each width and height at which the styles change.
+const windows = [
+  (320, 580), (570, 900), (580, 580), (740, 360), (890, 570), (900, 580), (900, 1000),
+]
+
+// Has the court object to six whole denials, which makes the bench as tall as it can be.
+fn overfill_bench(tab: BrowserTab) {
+  for _ in 0..6 { snip(tab, 8, 0, 38) }
+  tab.press("s")
+}
+
+test "in any window, whatever is scrolled to on a strip can be seen, however full the bench is" {
+  set_time_limit(240s)
+  tab = open_window((1280, 800), 7)
+  overfill_bench(tab)
+  for (width, height) in windows {
+    tab.reload()
+    tab.resize(width, height)
+    tab.press_in(tile(0, 0), "s")
+    for key in List.filled(8, "shift+tab") + ["end", "home", "tab", "tab"] {
+      tab.press(key)
+      expect can_be_seen(tab, css(":focus"), height)
+    }
+
+    for (first, last) in [(2, 4), (33, 34), (9, 13)] {
+      tab.press("h")
+      expect can_be_seen(tab, tile(8, first), height) and can_be_seen(tab, tile(8, last), height)
+    }
+  }
+}
