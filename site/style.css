@@ -12,6 +12,9 @@
   --paper: light-dark(#fffdf8, #2a2622);
   --tile-width: 2.25rem;
   --tile-height: 2.6rem;
+
+  /* The most of the window that the bench may cover. It leaves room for two lines of a strip. */
+  --bench-room: min(30rem, 100svh - 10rem);
 }
 
 body { background: var(--desk); }
@@ -52,4 +55,9 @@ body { background: var(--desk); }
 @media (width < 56rem) {
   .court { grid-template-columns: minmax(0, 1fr); }
   .desk { gap: 0.6rem; padding: 0.4rem 0.75rem 1.5rem; }
+}
+
+/* In a short window the bench scrolls away with the page. */
+@media (height < 36rem) {
+  :root { --bench-room: 0rem; }
 }

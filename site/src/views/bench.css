@@ -5,6 +5,8 @@
   display: grid;
   grid-template-columns: minmax(0, 1fr);
   gap: 0.7rem;
+  max-height: var(--bench-room);
+  overflow: hidden auto;
   padding: 1rem 1.25rem 0.75rem;
   border-radius: 0.9rem;
   outline: none;
@@ -54,7 +56,17 @@ hgroup:has(.confession) { flex: 1; }
 .remove:hover { color: var(--gold); }
 
 footer { display: flex; flex-wrap: wrap; align-items: center; gap: 0.4rem 1rem; }
-footer p { flex: 1 1 16rem; align-content: center; min-height: 2lh; margin: 0; font-size: 0.9rem; }
+
+footer p {
+  flex: 1 1 16rem;
+  align-content: safe center;
+  min-height: 2lh;
+  max-height: 4.5lh;
+  overflow-y: auto;
+  margin: 0;
+  font-size: 0.9rem;
+}
+
 .buttons { display: flex; gap: 0.4rem; margin-left: auto; }
 .onward { border-color: transparent; color: var(--paper); background: var(--green); }
 
@@ -96,5 +108,5 @@ footer p { flex: 1 1 16rem; align-content: center; min-height: 2lh; margin: 0; f
 }
 
 @media (height < 36rem) {
-  .bench { position: static; }
+  .bench { position: static; max-height: none; }
 }

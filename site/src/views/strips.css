@@ -21,8 +21,10 @@
 .tape { display: flex; flex-wrap: wrap; row-gap: 0.3rem; user-select: none; }
 .tiles { display: flex; flex-wrap: wrap; box-shadow: 0 2px 2px #0002; }
 
-/* The margin stops a tile from being scrolled to a place behind the bench. */
-.tile { flex: 1 0 auto; scroll-margin: 22rem 0 3rem; cursor: pointer; touch-action: manipulation; }
+/* What's scrolled to stays clear of the bench, with room below for a run's second line. */
+.exhibit, .tile { scroll-margin-block: calc(var(--bench-room) + 1rem) 5rem; }
+
+.tile { flex: 1 0 auto; cursor: pointer; touch-action: manipulation; }
 .tile.hinted { border-color: var(--ink); box-shadow: 0 -4px var(--gold), 0 4px var(--gold); text-decoration: underline 3px; }
 .tile:hover { background: oklch(97% 0.04 var(--hue)); }
 .tile[aria-pressed="true"] { color: #fff; background: oklch(38% 0.1 var(--hue)); }
