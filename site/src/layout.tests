@@ -1,6 +1,6 @@
 // Where things are in the window, since the bench stays in view while the strips scroll under it.
 import test_tabs { BrowserTab, css }
-import ./player { SilentSpeaker, open_at_word, snip, tile }
+import ./player { SilentSpeaker, open_at_word, snip, spliced, tile }
 import ./voice/speaker { Speaker }
 
 with test_tabs, Speaker = SilentSpeaker {}
@@ -66,4 +66,20 @@ test "in any window, whatever is scrolled to on a strip can be seen, however ful
       expect can_be_seen(tab, tile(8, first), height) and can_be_seen(tab, tile(8, last), height)
     }
   }
+}
+
+test "a straight drag after an objection cuts all that it crosses" {
+  tab = open_window((1024, 900), 7)
+  snip(tab, 8, 3, 9)
+  tab.press("s")
+
+  // The points are measured from the page, as a hand doesn't follow a strip that moves.
+  run = List.filled_by(5, at => tab.bounding_box(tile(8, 2 + at)))
+  for at, box in run {
+    tab.point_at(css(".court"), box.x + 15.0, box.y + 28.0)
+    if at == 0 { tab.pointer_down() }
+  }
+
+  tab.pointer_up()
+  expect spliced(tab) == "a s k i ng h oo m a s k i"
 }
