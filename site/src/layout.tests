@@ -1,5 +1,5 @@
 // Where things are in the window, since the bench stays in view while the strips scroll under it.
-import test_tabs { BrowserTab, css }
+import test_tabs { BrowserTab, css, wait }
 import ./player { SilentSpeaker, open_at_word, snip, spliced, tile }
 import ./voice/speaker { Speaker }
 
@@ -82,4 +82,28 @@ test "a straight drag after an objection cuts all that it crosses" {
 
   tab.pointer_up()
   expect spliced(tab) == "a s k i ng h oo m a s k i"
+}
+
+fn top_of_strips(tab: BrowserTab) -> F64 {
+  tab.bounding_box(css(".strips")).y - tab.bounding_box(css(".court")).y
+}
+
+test "in any window, the strips stay still during a cut, whatever the court and the parrot say" {
+  set_time_limit(240s)
+  tab = open_window((1280, 800), each(7, 8))
+  tab.set_frame_rate(4)
+  snip(tab, 8, 3, 15)
+  for (width, height) in windows {
+    tab.reload()
+    tab.resize(width, height)
+    for keys in ["escape", "h h h", "s"] {
+      for key in keys.split(' ') { tab.press(key) }
+      before = top_of_strips(tab)
+      tab.press_in(tile(8, 2), "enter")
+      expect top_of_strips(tab) == before
+      wait(3s)
+      expect top_of_strips(tab) == before
+      tab.press("escape")
+    }
+  }
 }
