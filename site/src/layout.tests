@@ -37,9 +37,10 @@ test "the keyboard's place on a strip isn't hidden behind the bench" {
   expect tab.is_focused(tile(6, 0)) and can_be_seen(tab, tile(6, 0), 700)
 }
 
-// These are on both sides of each width and height at which the styles change.
+// These are on both sides of each width and height at which the styles change. The narrowest is
+// 320 pixels less a scroll bar.
 const windows = [
-  (320, 580), (570, 900), (580, 580), (740, 360), (890, 570), (900, 580), (900, 1000),
+  (305, 580), (360, 580), (570, 900), (580, 580), (740, 360), (890, 570), (900, 580), (900, 1000),
 ]
 
 // Has the court object to six whole denials, which makes the bench as tall as it can be.
@@ -49,7 +50,7 @@ fn overfill_bench(tab: BrowserTab) {
 }
 
 test "in any window, whatever is scrolled to on a strip can be seen, however full the bench is" {
-  set_time_limit(240s)
+  set_time_limit(480s)
   tab = open_window((1280, 800), 7)
   overfill_bench(tab)
   for (width, height) in windows {
@@ -89,7 +90,7 @@ fn top_of_strips(tab: BrowserTab) -> F64 {
 }
 
 test "in any window, the strips stay still during a cut, whatever the court and the parrot say" {
-  set_time_limit(240s)
+  set_time_limit(480s)
   tab = open_window((1280, 800), each(7, 8))
   tab.set_frame_rate(4)
   snip(tab, 8, 3, 15)

@@ -56,23 +56,24 @@ hgroup:has(.confession) { flex: 1; }
 .remove:hover { color: var(--gold); }
 
 footer { display: flex; flex-wrap: wrap; align-items: center; gap: 0.4rem 1rem; }
+.remark { display: grid; flex: 1 1 16rem; font-size: 0.9rem; }
 
-footer p {
-  flex: 1 1 16rem;
+.remark > * {
+  grid-area: 1 / 1;
   align-content: safe center;
   min-height: 2lh;
   max-height: 4.5lh;
   overflow-y: auto;
   margin: 0;
-  font-size: 0.9rem;
 }
 
+.unseen { visibility: hidden; }
 .buttons { display: flex; gap: 0.4rem; margin-left: auto; }
 .onward { border-color: transparent; color: var(--paper); background: var(--green); }
 
 .accepted { box-shadow: 0 0 0 3px var(--green), 0 8px 20px -8px #0005; }
-.accepted footer p { font-weight: 600; color: var(--green); }
-.rejected footer p { font-weight: 600; color: var(--primary-text); }
+.accepted .remark { font-weight: 600; color: var(--green); }
+.rejected .remark { font-weight: 600; color: var(--primary-text); }
 
 .stamp {
   margin-left: auto;
@@ -104,7 +105,7 @@ footer p {
   .block { --tile-width: 1.4rem; --tile-height: 2.1rem; max-height: 6.5rem; padding: 0.4rem; }
   .buttons { flex-wrap: wrap; justify-content: end; gap: 0.2rem; }
   .buttons button { padding-inline: 0.5rem; }
-  footer p { font-size: 0.8rem; }
+  .remark { font-size: 0.8rem; }
 }
 
 @media (height < 36rem) {

@@ -8,7 +8,7 @@ import ../rules/phrase { Phrase }
 import ../rules/splice
 import ./help { Example }
 import ./offcut { Offcut }
-import ./status { status }
+import ./status { cutting_prompt, status }
 
 pub view Bench() {
   <section
@@ -21,10 +21,21 @@ pub view Bench() {
     if game.word is some(word) { <Request word={word}/> } else { <Closed/> }
     <Pieces/>
     <footer>
-      <p role="status">{status()}</p>
+      <Status/>
       <Buttons/>
     </footer>
   </section>
+}
+
+// There's always room for both texts, or starting a cut would move the strips under the pointer.
+view Status() {
+  <div class="remark">
+    <p role="status">
+      if game.blades.anchor is none { {status()} } else { {cutting_prompt} }
+    </p>
+    <span class="unseen">{status()}</span>
+    <span class="unseen">{cutting_prompt}</span>
+  </div>
 }
 
 view Buttons() {

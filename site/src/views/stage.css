@@ -84,3 +84,8 @@ h1 em { display: block; font-size: 2.15rem; color: var(--gold); }
     clip-path: polygon(0 0, 100% 0, 100% 100%);
   }
 }
+
+/* The bubble has room for the longest denial, so that the desk doesn't move when a line ends. */
+@media (width < 22rem) {
+  .bubble { min-height: 6.25rem; }
+}

@@ -5,11 +5,11 @@ import ../rules/sound { respell }
 import ../rules/splice { Cut }
 import ./strips { exhibit_letter }
 
-pub fn status() -> Text {
-  if game.blades.anchor is not none {
-    return "Now pick the other end of the run, or the same sound again to cut just that."
-  }
+pub const cutting_prompt =
+  "Now pick the other end of the run, or the same sound again to cut just that."
 
+// What's said when no cut is under way.
+pub fn status() -> Text {
   verdict = game.verdict else return advice()
   word = game.word else return ruling.transcript(game.sounds)
   match verdict {
