@@ -124,3 +124,13 @@ test "muting stops the voice, and lasts" with test_tabs, Speaker = SilentSpeaker
   tab.click("Play exhibit A")
   expect Speaker.play.calls.size == 2
 }
+
+test "muting in one tab stops the voice in another" with test_tabs, Speaker = SilentSpeaker {} {
+  (first, second) = (open_tab("/"), open_tab("/"))
+  first.click("Play exhibit A")
+  second.click("Turn the sound off")
+  expect first.is_visible("Turn the sound on")
+
+  // Each tab stops its own speaker.
+  expect Speaker.stop.calls.size == 2
+}
