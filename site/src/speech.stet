@@ -8,7 +8,7 @@ import ./voice/tape { Cue }
 pub var caption: Caption? = none
 pub var cue = Cue.pause
 
-live mute_setting = storage.slot("muted", false)
+live mute_setting = storage.slot("muted", false, on.outside_change: Speaker.stop())
 pub live is_muted = @mute_setting.value
 pub live spot: Spot? = if @cue is :speech(_, source) { source } else { none }
 
