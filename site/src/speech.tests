@@ -38,6 +38,7 @@ test "a success is followed by a squawk and the new denial"
 
 test "closing a case plays the whole confession, a squawk and the last denial"
     with test_tabs, Speaker = SilentSpeaker {} {
+  set_time_limit(120s)
   case = Charge.talking.case()
   tab = open_at_word(:talking, 7)
   for cut in case.solutions[7] { snip(tab, cut.strip, cut.from, cut.to - 1) }

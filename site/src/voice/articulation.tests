@@ -2,12 +2,14 @@
 import ../rules/phrase { made_up }
 import ./ear { between, length_in_ms, loudness, resonances, share }
 import ./synthesizer
-import ./tape { Beat }
+import ./tape
 
 // These use the parrot's lowest note, whose harmonics are close enough to outline each resonance.
 fn say(sounds: [Sound]) -> List<F32> {
-  beats = tape.of_denial(made_up(sounds), 0)
-  synthesizer.render(beats.map(beat => Beat { ..beat, pitch: (0.0, 0.0) }))
+  var beats = tape.of_denial(made_up(sounds), 0)
+  for edit beat in beats { beat.pitch = (0.0, 0.0) }
+
+  synthesizer.render(beats)
 }
 
 // The first three formants, brought down from the parrot's throat to a man's.

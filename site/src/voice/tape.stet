@@ -10,7 +10,15 @@ import ./articulation { Phase }
 pub type Cue = speech(Sound, Spot) | join | pause | squawk
 
 // The pitch slides from its first value to its second, in semitones above the parrot's lowest note.
-pub data Beat { cue: Cue, phases: List<Phase>, pitch: (F64, F64) = (0.0, 0.0) }
+pub type Beat {
+  pub readonly cue: Cue,
+  pub readonly phases: List<Phase>,
+  pub pitch: (F64, F64) = (0.0, 0.0),
+}
+  // The synthesizer follows the phases and not the cue, so they have to make the cue's sound.
+  claim if @cue is :speech(sound, _) {
+    any next: Sound? { identical(@phases, articulation.phases(sound, next)) }
+  }
 
 pub fn Beat.ms(self) -> Int {
   claim result == @duration()
