@@ -35,6 +35,15 @@ test "a drag cuts what it marked, wherever it's let go" {
   expect (marked(tab), spliced(tab)) == ("", "n ah t")
 }
 
+test "a drag can go leftward" {
+  tab = open_tab("/")
+  tab.point_at(tile(0, 5), 10, 10)
+  tab.pointer_down()
+  tab.point_at(tile(0, 3), 10, 10)
+  tab.pointer_up()
+  expect (marked(tab), spliced(tab)) == ("", "n ah t")
+}
+
 test "a drag that comes back to its start cuts one sound, once" {
   tab = open_tab("/")
   tab.point_at(tile(0, 3), 10, 10)

@@ -84,3 +84,37 @@ fn Scissors.finish(edit self) -> Cut? {
   self = Scissors()
   cut
 }
+
+// The page makes its gestures an event at a time. These make them whole, for their claims' sake.
+
+// A drag from one sound to another on its strip cuts just that run, in either direction. It doesn't
+// matter what was marked before, or where the pointer strayed on the way.
+pub fn dragged(before: Scissors, first: Spot, path: [Spot], last: Size) -> Cut? {
+  claim if last != first.at { result is some(cut) and spans(cut, first, last) }
+
+  var blades = before
+  blades.press(first)
+  for spot in path { blades.move_to(spot) }
+
+  blades.move_to(Spot { ..first, at: last })
+  blades.release()
+}
+
+// Nor can the pointer shift a clicked mark on its way to the second click.
+pub fn clicked(first: Spot, path: [Spot], last: Size) -> Cut? {
+  claim result is some(cut) and spans(cut, first, last)
+
+  var blades = Scissors()
+  _ = blades.press_and_click(first)
+  for spot in path { blades.move_to(spot) }
+
+  blades.press_and_click(Spot { ..first, at: last })
+}
+
+// A press gives its tile the focus, which counts as a move.
+fn Scissors.press_and_click(edit self, spot: Spot) -> Cut? {
+  @press(spot)
+  @move_to(spot)
+  _ = @release()
+  @click(spot)
+}
