@@ -14,7 +14,12 @@ pub fn Saved.new() -> Saved {
   Saved {}
 }
 
-pub fn Saved.trial(self, charge: Charge) -> Trial { Trial(charge.case(), @splices_of(charge)) }
+pub fn Saved.trial(self, charge: Charge) -> Trial {
+  // The claims below read a case through this, so it has to give that case's own words.
+  claim identical(result.case, charge.case()) and result.splices.is_prefix_of(@splices_of(charge))
+
+  Trial(charge.case(), @splices_of(charge))
+}
 
 fn Saved.splices_of(self, charge: Charge) -> List<List<Cut>> { @splices.get(charge.name) else [] }
 
