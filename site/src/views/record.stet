@@ -13,7 +13,7 @@ pub view Record() {
   <section class="record" aria-label="The confession">
     <h2>{game.charge.accusation}</h2>
     <ol>
-      for round, word in game.case.words key word.text {
+      for round, word in game.case.words key round {
         <li><Entry round={round} text={word.text}/></li>
       }
     </ol>
