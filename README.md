@@ -12,6 +12,19 @@ you can play back or download, joins and all. The page synthesizes the voice its
 
 It's written in Stet, whose pages are experimental. It has been tried only in Chromium.
 
+## Questions for the owner
+
+- **Is the voice clear enough?** Nobody has listened to it. Its vowels measure as they should on the
+  parrot's lowest note, but on higher ones some measure as a neighbor, as "hot" does for "hut".
+- **What should an unreadable save do?** One malformed value, such as a negative number in a cut,
+  starts all three cases afresh, and the page doesn't say why. It could say so, or keep the cases
+  that it can read. The game itself never writes such a save.
+- **Should a saved word outlast a change to a script?** A piece is saved as its place in a denial, so
+  editing a denial or a pronunciation can spoil a word. The player then has to make it again to get
+  the later ones back. Saving each piece's sounds as well would let the game look for it afresh.
+- **Should a word outlast a crash?** A browser that's killed can lose what was just made. Stet's
+  `:unsent` storage would keep it, but the games that are already saved would have to be moved there.
+
 ## How to play
 
 1. **Snip.** Click or tap the first and last sound of a run, or drag a mouse across it. A run can
@@ -39,8 +52,9 @@ These hold for calls that return.
   which has more sounds than the one before.
 - Each strip and requested word has just its script's words, with the sounds that were looked up for
   them. Looking them up is only tested.
-- Two clicks on a strip cut both of those sounds, the ones between, and no others. A drag cuts
-  nothing but what it has marked. What it marks is only tested.
+- Two clicks on a strip cut both of those sounds, the ones between, and no others. So does a drag
+  from one sound to another, in either direction, wherever the pointer strays on the way. That a
+  browser's events add up to those gestures is only tested.
 
 **Scores and saving**
 
@@ -48,11 +62,14 @@ These hold for calls that return.
   one was shorter. The other words' splices stay as they were, and a wrong splice changes nothing.
 - A word earns its ★ exactly when it's at par, and a case exactly when all of its words are. A word's
   "+1" is its pieces less its par.
-- An honest saved game comes back whole, through JSON too. In any other, a case keeps its splices
-  up to the first that doesn't make its word.
+- An honest saved game comes back whole, through JSON too. In any other that can be read, a case
+  counts its splices up to the first that doesn't make its word. The later ones stay in the save.
 - Making a word, or starting a case again, leaves the other cases as they were.
-- No handler starts a case again unless the player has said yes in a dialog. Nothing is stored except
-  to save a splice, a bench, a restart, the open case or the mute button. These two rest on Stet's experimental
+- Saving one word's unfinished splice, or clearing one case's, leaves the others as they were.
+  Putting them back on the bench is only tested.
+- No handler calls for a restart unless the player has said yes in a dialog. Nothing is stored except
+  by the five functions that save a splice, a bench, a restart, the open case and the mute button.
+  That each of those changes only its own part is only tested. These two rest on Stet's experimental
   model of a page.
 
 **The voice**
@@ -60,6 +77,7 @@ These hold for calls that return.
 - The tape that the voice follows for a splice has exactly that splice's sounds, each from its own
   place on its strip, with a join between each two pieces and nowhere else. A denial's tape has
   exactly its sounds, and no join.
+- Each sound on a tape carries the voice's settings for that sound. The settings are only tested.
 - The confession has a tape for every word made so far, in order, from the player's own pieces.
 - A recording lasts as long as its tapes together. A WAV file has every sample in order, and gives
   its true size. What the samples sound like is only tested.
@@ -73,8 +91,11 @@ Apart from the rule about handlers, the proofs stop at the files that have no va
 - **The page.** That it hands the rules the right case, word and pieces, and shows and plays what they
   answer. Every word of every case is played and read back. So are some totals, hints and messages,
   and cuts by mouse, touch and keys. Two `tested claim`s in game.stet check the bench after each event.
+- **The layout.** In eight sizes of window, a hint or a focused sound is never behind the bench, and
+  the strips stay still during a cut.
 - **Storage.** That the browser keeps what the rules give it, including with two tabs, damaged data,
-  full storage and a finished game from the first edition.
+  full storage and a finished game from the first edition. Unfinished splices are checked against a
+  model, through random runs of play.
 - **The dictionary.** Every word's sounds can be read from its spelling, and every word of the three
   scripts matches a second transcription. Both were written by hand, the second by someone who had
   seen the first, and neither has been compared with a published dictionary.
