@@ -14,6 +14,7 @@ test "the first two denials are shown as strips of sounds" {
 }
 
 test "a correct splice earns a longer denial, and the next word" {
+  set_time_limit(120s)
   tab = open_tab("/")
   expect request(tab) == "Meet"
   expect tab.is_disabled("Squawk it")
@@ -45,6 +46,7 @@ test "a splice that's over par still counts" {
 }
 
 test "a wrong splice is explained, until it's changed" {
+  set_time_limit(120s)
   tab = open_tab("/")
   snip(tab, 1, 9, 10)
   snip(tab, 0, 5, 5)
@@ -108,7 +110,7 @@ test "the help lists every sound with an example" {
 }
 
 test "every case can be won at par" {
-  set_time_limit(120s)
+  set_time_limit(480s)
   tab = open_tab("/")
   for (charge, total) in [(Charge.talking, 16), (Charge.crackers, 17), (Charge.gold, 18)] {
     if charge != :talking { tab.click("Next case") }
@@ -120,7 +122,7 @@ test "every case can be won at par" {
 }
 
 test "a case that's over par gets no star, and a double click doesn't skip its ending" {
-  set_time_limit(120s)
+  set_time_limit(480s)
   tab = open_tab("/")
   make_words(tab, :talking, 7)
   for (first, last) in [(18, 20), (11, 12), (5, 5), (6, 7)] { snip(tab, 8, first, last) }

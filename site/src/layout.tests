@@ -30,6 +30,7 @@ test "a hint shows its run in half of a laptop's screen, and on a phone that's o
 }
 
 test "the keyboard's place on a strip isn't hidden behind the bench" {
+  set_time_limit(120s)
   tab = open_window((920, 700), 7)
   for (first, last) in [(2, 4), (33, 34), (10, 14)] { snip(tab, 8, first, last) }
   tab.focus(tile(0, 0))

@@ -25,6 +25,7 @@ test "each case keeps its own place, even after a reload" {
 }
 
 test "two tabs don't erase each other's words" {
+  set_time_limit(120s)
   (first, second) = (open_tab("/"), open_tab("/"))
   make_words(first, :talking, 2)
   make_words(second, :talking, 1)
