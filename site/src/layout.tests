@@ -1,6 +1,6 @@
 // Where things are in the window, since the bench stays in view while the strips scroll under it.
 import test_tabs { BrowserTab, css, wait }
-import ./player { SilentSpeaker, open_at_word, snip, spliced, tile }
+import ./player { SilentSpeaker, open_at_word, snip, spliced, tile, windows }
 import ./voice/speaker { Speaker }
 
 with test_tabs, Speaker = SilentSpeaker {}
@@ -37,12 +37,6 @@ test "the keyboard's place on a strip isn't hidden behind the bench" {
   for _ in 0..12 { tab.press("shift+tab") }
   expect tab.is_focused(tile(6, 0)) and can_be_seen(tab, tile(6, 0), 700)
 }
-
-// These are on both sides of each width and height at which the styles change. The narrowest is
-// 320 pixels less a scroll bar.
-const windows = [
-  (305, 580), (360, 580), (570, 900), (580, 580), (740, 360), (890, 570), (900, 580), (900, 1000),
-]
 
 // Has the court object to six whole denials, which makes the bench as tall as it can be.
 fn overfill_bench(tab: BrowserTab) {

@@ -37,6 +37,12 @@ pub fn open_at_word(charge: Charge, round: Size) -> BrowserTab {
   tab
 }
 
+// These are on both sides of each width and height at which the styles change. The narrowest is
+// 320 pixels less a scroll bar.
+pub const windows = [
+  (305, 580), (360, 580), (570, 900), (580, 580), (740, 360), (890, 570), (900, 580), (900, 1000),
+]
+
 pub fn tile(strip: Int, at: Int) -> Text { css("#sound-{strip}-{at}") }
 
 // Cuts the run from `first` to `last`, including both.
