@@ -13,6 +13,9 @@ pub data Piece { key id: Int, cut: Cut, name: Text }
 // What came of playing the splice. It lasts until the splice is changed.
 pub type Verdict = accepted | rejected
 
+// In pixels. A browser stops scrolling at the end, so nothing has to be measured.
+const past_the_end = 10_000_000
+
 pub var charge = progress.last_opened
 pub var round: Size = progress.trial_of(progress.last_opened).splices.size
 pub var pieces: List<Piece> = []
@@ -70,6 +73,9 @@ fn add_piece(cut: Cut) {
   lay_on_bench(cut)
   note_change()
   speech.perform([lines.spliced(@strips, [cut])])
+
+  // The new piece is the last. Scrolling it into view by its id could scroll the page too.
+  Window.scroll("pieces", 0, past_the_end)
 }
 
 fn lay_on_bench(cut: Cut) {

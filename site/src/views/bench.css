@@ -37,8 +37,9 @@ hgroup:has(.confession) { flex: 1; }
 .score dd { margin: 0; font: bold 1.75rem/1.2 var(--font-typed); }
 
 .block {
+  position: relative;
   display: grid;
-  align-items: center;
+  align-items: safe center;
   min-height: calc(var(--tile-height) + 1.25rem);
   max-height: 11rem;
   overflow-y: auto;

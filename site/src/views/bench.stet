@@ -1,4 +1,5 @@
 // The splicing bench: the word that's wanted, and the pieces that have been cut for it.
+import browser
 import icons { Icon }
 import extra/sortable { Sortable }
 import ../game { Piece }
@@ -103,7 +104,8 @@ view Request(word: Phrase) {
 }
 
 view Pieces() {
-  <div class="block">
+  // A click's focus reveals nothing, or its button could move from under the pointer.
+  <div id="pieces" class="block" on.focusin={reveal_piece(":focus-visible")}>
     if game.pieces.is_empty() {
       <p><Icon name={icons.scissors}/>"The pieces that you cut are joined here."</p>
     } else {
@@ -113,7 +115,11 @@ view Pieces() {
         name={piece => piece.name}
         label="Your splice"
         flow={:across}
-        on.move={game.move_piece(value)}
+        on.move={
+          game.move_piece(value)
+          await next_draw()
+          reveal_piece("#piece-{value.id}")
+        }
       >
         view row(piece) { <BenchPiece piece={piece}/> }
       </Sortable>
@@ -122,7 +128,7 @@ view Pieces() {
 }
 
 view BenchPiece(piece: Piece) {
-  <div class="piece">
+  <div id="piece-{piece.id}" class="piece">
     <Offcut cut={piece.cut}/>
     <button
       class="plain remove"
@@ -132,4 +138,27 @@ view BenchPiece(piece: Piece) {
       <Icon name={icons.x}/>
     </button>
   </div>
+}
+
+// Brings the piece that has this part into view. Unlike scroll_into_view, it never moves the page.
+fn reveal_piece(selector: Str) {
+  row = document.query_selector("#pieces {selector}")?.closest("li") else return
+
+  // A row that's being carried floats free of the list, and Sortable keeps its gap in view.
+  list = row.offset_parent?.as<HTMLUListElement>() else return
+
+  // An offset is where the row will come to rest, even if it's still sliding there.
+  top = F64(list.offset_top + row.offset_top)
+  scroll_pieces_to(top, F64(row.offset_height))
+
+  // If the piece is too tall to show whole, the part that shows has to include the focus.
+  button = row.query_selector(":focus")?.get_bounding_client_rect() else return
+  scroll_pieces_to(top + button.y - row.get_bounding_client_rect().y, button.height)
+}
+
+// Scrolls just far enough to show as much of this stretch as there's room for.
+fn scroll_pieces_to(top: F64, height: F64) {
+  block = document.element("div#pieces")
+  spare = F64(block.client_height) - height
+  block.scroll_top = block.scroll_top.clamp(min(top, top - spare), max(top, top - spare))
 }
