@@ -1,4 +1,5 @@
-import test_tabs { css, open_blank_tab, open_tab }
+import json
+import test_tabs { BrowserTab, css, open_blank_tab, open_tab }
 import ./player { SilentSpeaker, make_words, request, save_splices, snip, spliced }
 import ./rules/docket { Charge }
 import ./voice/speaker { Speaker }
@@ -101,6 +102,82 @@ test "a saved word that no longer fits the script doesn't cost the words after i
   snip(tab, 0, 5, 5)
   tab.click("Squawk it")
   expect tab.texts(css(tallies)) == ["8/8", "0/8", "0/8"]
+}
+
+const notice = "Some saved words couldn't be restored, so they've been left out."
+
+fn open_save(text: Str) -> BrowserTab {
+  tab = open_blank_tab()
+  tab.store(:local, "progress", text)
+  tab.visit("/")
+  tab
+}
+
+// The three cases' counts, and whether the notice shows.
+fn standing(tab: BrowserTab) -> (Text, Bool) {
+  (tab.texts(css(tallies)).join(" "), tab.is_visible(notice))
+}
+
+// The JSON of each of a case's first `count` words.
+fn written_words(charge: Charge, count: Size) -> List<Text> {
+  charge.case().solutions[..count].map(cuts => json.encode(cuts))
+}
+
+fn save_of(cases: [List<Text>]) -> Text {
+  members = List.filled_by(cases.size, at => "\"{Charge.all[at].name}\":[{cases[at].join(",")}]")
+  `{"splices":{` + members.join(",") + "}}"
+}
+
+test "a cut that begins at -1 leaves the earlier words and the other cases, and brings a notice" {
+  var gold = written_words(:gold, 3)
+  gold[2] = gold[2].replace(`"from":15`, `"from":-1`)
+  tab = open_save(save_of([written_words(:talking, 8), written_words(:crackers, 5), gold]))
+  expect standing(tab) == ("8/8 5/8 2/8", true)
+  tab.click(case_tab(2))
+  tab.reload()
+  expect standing(tab) == ("8/8 5/8 2/8", true)
+}
+
+test "making a word that couldn't be read brings back the words after it" {
+  var talking = written_words(:talking, 8)
+  talking[1] = `"x"`
+  tab = open_save(save_of([talking]))
+  expect (standing(tab), request(tab)) == (("1/8 0/8 0/8", true), "naughty")
+  for (first, last) in [(0, 0), (7, 8), (10, 10)] { snip(tab, 1, first, last) }
+  tab.click("Squawk it")
+  expect standing(tab) == ("8/8 0/8 0/8", false)
+  tab.reload()
+  expect standing(tab) == ("8/8 0/8 0/8", false)
+}
+
+test "if nothing can be read, the game says so and starts afresh" {
+  tab = open_save(`{"splices":`)
+  expect standing(tab) == ("0/8 0/8 0/8", true)
+  make_words(tab, :talking, 1)
+  tab.reload()
+  expect standing(tab) == ("1/8 0/8 0/8", false)
+}
+
+test "an unfinished splice that can't be read costs only its bench" {
+  tab = open_save(save_of([written_words(:talking, 1)]))
+  (good, bad) = (`[{"strip":0,"from":0,"to":2}]`, `[{"strip":0,"from":-1,"to":2}]`)
+  talking = "[[0,{good}],[1,{bad}]]"
+  tab.store(:local, "drafts", `{"benches":{"talking":` + talking + `,"gold":[[0,` + good + "]]}}")
+  tab.reload()
+  expect (standing(tab), spliced(tab)) == (("1/8 0/8 0/8", false), "")
+  snip(tab, 1, 0, 0)
+  tab.reload()
+  expect spliced(tab) == "n"
+  tab.click("Splice Meet again, at par")
+  expect spliced(tab) == "eye k"
+  tab.click(case_tab(3))
+  expect spliced(tab) == "eye a"
+}
+
+test "an honest save, or none, brings no notice" {
+  expect standing(open_tab("/")) == ("0/8 0/8 0/8", false)
+  expect standing(open_save(first_edition_save)) == ("8/8 8/8 8/8", false)
+  expect standing(open_save(save_of([[], written_words(:crackers, 3)]))) == ("0/8 3/8 0/8", false)
 }
 
 test "the game can be played when nothing can be saved" {
