@@ -1,7 +1,10 @@
 import json
+import random
 import test_tabs { BrowserTab, css, open_blank_tab, open_tab }
 import ./player { SilentSpeaker, make_words, request, save_splices, snip, spliced }
 import ./rules/docket { Charge }
+import ./rules/fixtures { cut_of }
+import ./rules/splice { Cut }
 import ./voice/speaker { Speaker }
 
 with test_tabs, Speaker = SilentSpeaker {}
@@ -172,6 +175,102 @@ test "an unfinished splice that can't be read costs only its bench" {
   expect spliced(tab) == "eye k"
   tab.click(case_tab(3))
   expect spliced(tab) == "eye a"
+}
+
+// Each of these is JSON, and none is any part of an honest save.
+const rubbish: List<Text> = [
+  "-1", "1.5", "1e999", "99999999999999999999", "null", "true", `"x"`, `"\ud800"`, `{}`,
+  `{"to":1,"to":2}`, "[7]", "[".repeat(300) + "]".repeat(300),
+]
+
+// Puts `value` in place of a whole splice, one of its cuts, or one number of a cut.
+fn spoiled(cuts: [Cut], value: Str, edit dice: random.Rng) -> Text {
+  var written = cuts.map(cut => json.encode(cut))
+  at = dice.below(cuts.size)
+  (name, number) =
+    [("strip", cuts[at].strip), ("from", cuts[at].from), ("to", cuts[at].to)][dice.below(3)]
+  match dice.below(3) {
+    0 => return value
+    1 => written[at] = value
+    else => written[at] = written[at].replace("\"{name}\":{number}", "\"{name}\":{value}")
+  }
+
+  "[{written.join(",")}]"
+}
+
+test "whichever words are damaged, a case keeps those before them, and no other word is erased" {
+  set_time_limit(120s)
+  seed = each(0..2 * rubbish.size)
+  var dice = random.new(seed)
+  honest = Charge.all.map(charge => written_words(charge, 1 + dice.below(8)))
+  var cases = copy honest, counts = honest.map(words => words.size)
+  for value in [rubbish[seed / 2], rubbish[dice.below(rubbish.size)]][..1 + seed % 2] {
+    at = dice.below(3)
+    round = dice.below(honest[at].size)
+    cases[at][round] = spoiled(Charge.all[at].case().solutions[round], value, edit dice)
+    counts[at] = min(counts[at], round)
+  }
+
+  expected = (counts.map(count => "{count}/8").join(" "), true)
+  tab = open_save(save_of(cases))
+  expect standing(tab) == expected
+
+  // Opening a case writes the whole save again.
+  tab.click(case_tab(2))
+  tab.reload()
+  expect standing(tab) == expected
+  stored = json.parse(tab.stored(:local, "progress") else "")
+  expect stored.at("last_opened").text() == "crackers"
+  for at, charge in Charge.all {
+    for round, word in honest[at] {
+      if cases[at][round] == word {
+        expect stored.at("splices").at(charge.name).item(round).json() == word
+      }
+    }
+  }
+}
+
+test "whatever stands in a case's place costs only that case, and in the open case's, nothing" {
+  set_time_limit(120s)
+  index = each(0..rubbish.size)
+  lost = Charge.all[index % 3]
+  honest = save_of(Charge.all.map(charge => written_words(charge, 4)))
+  tab = open_save(honest.replace("[{written_words(lost, 4).join(",")}]", rubbish[index]))
+  counts = Charge.all.map(charge => if charge == lost { "0/8" } else { "4/8" }).join(" ")
+  expect standing(tab) == (counts, true)
+  tab.click(case_tab(index % 3 + 1))
+  make_words(tab, lost, 1)
+  tab.reload()
+  expect standing(tab) == (counts.replace("0/8", "1/8"), false)
+
+  tab.store(:local, "progress", first_edition_save.replace(`"crackers",`, rubbish[index] + ","))
+  tab.reload()
+  expect standing(tab) == ("8/8 8/8 8/8", false)
+}
+
+test "whatever spoils one bench, or all of one case's, the others come back" {
+  set_time_limit(120s)
+  seed = each(0..rubbish.size)
+  var dice = random.new(seed)
+  cuts = [cut_of(0, 0, 2), cut_of(1, 1, 2)]
+  (value, good) = (rubbish[seed], "[0,{json.encode(cuts)}]")
+  var talking: List<Text> = [good, value, "[{value},[]]", "[1,{spoiled(cuts, value, edit dice)}]"]
+  dice.shuffle(edit talking)
+  members = "\"talking\":[{talking.join(",")}],\"crackers\":{value},\"gold\":[{good}]"
+  tab = open_save(save_of([written_words(:talking, 1)]))
+  tab.store(:local, "drafts", `{"benches":{` + members + "}}")
+  tab.reload()
+  expect (standing(tab), spliced(tab)) == (("1/8 0/8 0/8", false), "")
+
+  // A cut writes all of the benches again.
+  snip(tab, 1, 0, 0)
+  tab.reload()
+  tab.click("Splice Meet again, at par")
+  expect spliced(tab) == "eye k oh"
+  tab.click(case_tab(2))
+  expect spliced(tab) == ""
+  tab.click(case_tab(3))
+  expect spliced(tab) == "eye a oh"
 }
 
 test "an honest save, or none, brings no notice" {
