@@ -31,6 +31,7 @@ body { background: var(--desk); }
   padding: 1rem 1.75rem 3rem;
 }
 
+.desk > .alert { margin: 0; }
 .case { display: flex; flex-direction: column; gap: 1.5rem; margin: 0; padding: 0; }
 
 /* One sound's length of tape. It takes its color from the --hue of the strip that it came from. */

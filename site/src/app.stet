@@ -39,6 +39,11 @@ view Page() {
     <Stage/>
     <main class="desk">
       <Toolbar/>
+      if progress.leaves_words_out {
+        <p class="alert warning" role="status">
+          "Some saved words couldn't be restored, so they've been left out."
+        </p>
+      }
       <tabs.Panel id="cases" class="case">
         <Bench/>
         <Strips strips={game.strips}/>

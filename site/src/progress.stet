@@ -6,13 +6,14 @@ import ./rules/saved { Saved }
 import ./rules/splice { Cut }
 import ./rules/trial { Trial }
 
-live saved = storage.slot("progress", Saved())
+live saved = storage.slot("progress", Saved(), from_text: Saved.read)
 
 // These change with every piece, so they're kept apart from the words. If storage is full, a notice
 // with each word is enough.
-live drafts = storage.slot("drafts", Drafts(), shows_notice: false)
+live drafts = storage.slot("drafts", Drafts(), from_text: Drafts.read, shows_notice: false)
 
 pub live last_opened = Charge.from_name(@saved.value.last_opened) else :talking
+pub live leaves_words_out = @saved.is_unreadable or @saved.value.leaves_words_out()
 pub live first_unfinished = Charge.all.first_where(charge => not trial_of(charge).is_closed())
 
 pub fn trial_of(charge: Charge) -> Trial { @saved.value.trial(charge) }

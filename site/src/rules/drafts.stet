@@ -1,6 +1,7 @@
 // The unfinished splice on each word's bench, in the form that the browser keeps.
 import json { Json }
 import ./docket { Charge }
+import ./saved { parse_damaged }
 import ./splice { Cut }
 
 // A bench is known by its charge's name and its round. A closed case's comes after its last word's.
@@ -8,6 +9,25 @@ pub type Drafts { benches: Map<Text, Map<Int, List<Cut>>> = Map() }
 pub Drafts is Json
 
 pub fn Drafts.new() -> Drafts { Drafts {} }
+
+// Keeps each bench that can be read. Returns none if it can't find the cases at all.
+pub fn Drafts.read(text: Str) -> Drafts? {
+  if json.try_decode<Drafts>(text) is some(whole) { return whole }
+  salvage(text) catch _ { return none }
+}
+
+fn salvage(text: Str) -> Drafts {
+  doc = parse_damaged(text)
+  var drafts = Drafts()
+  for case in doc.at("benches").entries() {
+    for bench in case.value.as_list() else json.no_items {
+      (round, cuts) = bench.decode<(Int, List<Cut>)>() catch _ { continue }
+      drafts.benches.get_or_insert(case.name, Map())[round] = cuts
+    }
+  }
+
+  drafts
+}
 
 // These may be from an older script, so they needn't fit the strips.
 pub fn Drafts.bench(self, charge: Charge, round: Size) -> List<Cut> {
@@ -37,3 +57,6 @@ pub fn Drafts.forget(edit self, charge: Charge) {
 
   @benches[charge.name] = Map()
 }
+
+// Nothing is lost on the way through JSON.
+pub proof fn reads_back(drafts: Drafts) { claim Drafts.read(json.encode(drafts)) == drafts }

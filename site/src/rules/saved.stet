@@ -1,7 +1,8 @@
 // A player's progress in every case, in the form that the browser keeps.
 import json { Json }
+import ./case { Case }
 import ./docket { Charge }
-import ./splice { Cut }
+import ./splice { Cut, makes }
 import ./trial { Trial }
 
 // Both fields know a case by its charge's name.
@@ -10,8 +11,36 @@ pub Saved is Json
 
 pub fn Saved.new() -> Saved {
   claim every charge: Charge { result.splices_of(charge).is_empty() }
+  claim not result.leaves_words_out()
 
   Saved {}
+}
+
+// Reads as much of a save as it can. Returns none if it can't find the cases at all.
+pub fn Saved.read(text: Str) -> Saved? {
+  if json.try_decode<Saved>(text) is some(whole) { return whole }
+  salvage(text) catch _ { return none }
+}
+
+// A splice of no pieces makes no word. So one can hold the place of a word that can't be read, or
+// of the first word of such a case.
+const unreadable: List<Cut> = []
+
+fn salvage(text: Str) -> Saved {
+  doc = parse_damaged(text)
+  var saved = Saved { last_opened: doc.at("last_opened").as_text() else "" }
+  for case in doc.at("splices").entries() {
+    saved.splices[case.name] = case.value.list(word => read_word(word)) catch _ { [unreadable] }
+  }
+
+  saved
+}
+
+fn read_word(word: json.Node) -> List<Cut> { word.decode<List<Cut>>() catch _ { unreadable } }
+
+// Accepts any JSON, so that a repeated name or deep nesting spoils only the value that has it.
+pub fn parse_damaged(text: Str) -> json.Doc {
+  json.parse_with(text, json.Options { allow_duplicates: true, keep_deeper_raw: true })
 }
 
 pub fn Saved.trial(self, charge: Charge) -> Trial {
@@ -22,6 +51,19 @@ pub fn Saved.trial(self, charge: Charge) -> Trial {
 }
 
 fn Saved.splices_of(self, charge: Charge) -> List<List<Cut>> { @splices.get(charge.name) else [] }
+
+// Whether the save has a word that its case doesn't count.
+pub fn Saved.leaves_words_out(self) -> Bool {
+  claim result == not every charge: Charge { is_honest(charge.case(), @splices_of(charge)) }
+
+  Charge.all.any(charge => @trial(charge).splices.size < @splices_of(charge).size)
+}
+
+spec fn is_honest(case: Case, splices: [List<Cut>]) -> Bool {
+  splices.size <= case.words.size and every round in 0..splices.size {
+    makes(case.strips(round), splices[round], case.words[round].sounds)
+  }
+}
 
 // Returns whether the splice is correct.
 pub fn Saved.submit(edit self, charge: Charge, round: Size, cuts: [Cut]) -> Bool {
@@ -44,6 +86,9 @@ pub fn Saved.submit(edit self, charge: Charge, round: Size, cuts: [Cut]) -> Bool
         or @splices_of(other).get(at) == (old self).splices_of(other).get(at)
     }
   }
+
+  // Play never spoils an honest save.
+  claim if @leaves_words_out() { (old self).leaves_words_out() }
 
   var newest = @trial(charge)
   if not newest.submit(round, cuts) { return false }
@@ -68,8 +113,10 @@ pub fn Saved.forget(edit self, charge: Charge) {
     @splices_of(other) == if other == charge { [] } else { (old self).splices_of(other) }
   }
 
+  claim if @leaves_words_out() { (old self).leaves_words_out() }
+
   @splices[charge.name] = []
 }
 
 // Nothing is lost on the way through JSON.
-pub proof fn reads_back(saved: Saved) { claim json.try_decode<Saved>(json.encode(saved)) == saved }
+pub proof fn reads_back(saved: Saved) { claim Saved.read(json.encode(saved)) == saved }
