@@ -13,6 +13,35 @@ pub fn loudness(samples: [F32]) -> F64 {
   (samples.sum(sample => F64(sample) * F64(sample)) / F64(samples.size)).sqrt()
 }
 
+// The note of a buzz, from 100 to 1,600 hertz. Its period is the shortest delay at which the wave
+// nearly repeats, since a croaky voice repeats best after two.
+pub fn pitch(samples: [F32]) -> F64 {
+  // Muffling it keeps a formant from passing for the note.
+  var wave: List<F64> = [0.0]
+  for at, sample in samples { wave.push(0.9 * wave[at] + F64(sample)) }
+
+  scores = List.filled_by(162, lag => likeness(wave[..wave.size - lag], wave[lag..]))
+  lags = List.filled_by(151, at => 10 + at)
+  peaks = lags.filter(lag => scores[lag] > max(scores[lag - 1], scores[lag + 1]))
+  period = peaks.first_where(lag => peaks.all(other => scores[lag] > 0.85 * scores[other]))
+    else panic("there's no buzz")
+
+  // The true peak is between two samples, at the top of a parabola through these three.
+  (before, top, after) = (scores[period - 1], scores[period], scores[period + 1])
+  rate / (F64(period) + 0.5 * (before - after) / (before - 2.0 * top + after))
+}
+
+fn likeness(first: [F64], second: [F64]) -> F64 {
+  dot(first, second) / (dot(first, first) * dot(second, second)).sqrt()
+}
+
+fn dot(first: [F64], second: [F64]) -> F64 {
+  var total = 0.0
+  for at, value in first { total += value * second[at] }
+
+  total
+}
+
 // The resonances, lowest first, in hertz. They're found where the spectrum bends most sharply,
 // since two that are close together make only one peak.
 pub fn resonances(samples: [F32]) -> List<Int> {
@@ -88,4 +117,26 @@ test "the ear finds three tones in a little noise" {
   })
 
   expect resonances(tones)[..3] == [400, 1500, 2600]
+}
+
+// A vowel that owes nothing to the synthesizer: these tones are struck once a period, and die away.
+fn struck(tones: [F64], note: F64) -> List<F32> {
+  List.filled_by(560, at => {
+    var wave = F64(at * at * 7919 % 1009) / 1000000.0
+    for earlier in 0..8 {
+      seconds = ((F64(at) / rate * note).floor_mod(1.0) + F64(earlier)) / note
+      wave += (-300.0 * seconds).exp()
+        * tones.sum(hertz => 100.0 / hertz * (tau * hertz * seconds).sin())
+    }
+
+    F32(wave)
+  })
+}
+
+test "the ear finds a buzz's note, and isn't misled by its formants" {
+  for note in 110..=600 by 10 {
+    for tones in [[320.0, 2500.0, 3300.0], [800.0, 1200.0, 2700.0]] {
+      expect 0.995 < pitch(struck(tones, F64(note))) / F64(note) < 1.005
+    }
+  }
 }

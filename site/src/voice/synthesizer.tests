@@ -2,6 +2,7 @@ import ../rules/docket { Charge }
 import ../rules/fixtures { cut_of, said }
 import ../rules/phrase { made_up }
 import ../rules/sound { Sound }
+import ./ear { between, pitch }
 
 fn alone(sound: Sound) -> List<F32> { render(tape.of_denial(made_up([sound]), 0)) }
 
@@ -72,6 +73,41 @@ test "every denial lasts as long as its tape, and never clips" {
     samples = render(beats)
     expect samples.size == 16 * beats.sum(beat => beat.ms())
     expect samples.all(sample => sample.abs() < 0.9)
+  }
+}
+
+test "the buzz of the first denial's I falls from about 167 hertz to about 140" {
+  beats = tape.of_denial(Charge.talking.case().denials[0], 0)
+  (samples, end) = (render(beats), beats[0].ms())
+  expect 163.0 < pitch(between(samples, 0, 25)) < 171.0
+  expect 137.0 < pitch(between(samples, end - 25, end)) < 143.0
+}
+
+// Measures the buzz for 30 ms from `start`, and says how many semitones it is from the beat's note.
+fn mistuning(samples: [F32], beat: Beat, start: Int) -> F64 {
+  (first, last) = beat.pitch
+  wanted = first + (last - first) * F64(start + 15) / F64(beat.ms())
+  (12.0 * (pitch(between(samples, start, start + 30)) / 125.0).log2() - wanted).abs()
+}
+
+test "in every denial, splice and squawk, the buzz is within half a semitone of its tape's note" {
+  set_time_limit(120s)
+  case = each(Charge.talking, Charge.crackers, Charge.gold).case()
+  var beats: List<Beat> = [tape.squawk, tape.pause]
+  for strip, denial in case.denials { beats += tape.of_denial(denial, strip) + [tape.pause] }
+  for cuts in case.solutions { beats += tape.of_splice(case.denials, cuts) + [tape.pause] }
+
+  samples = render(beats)
+  var start = 0
+  for beat in beats {
+    said = between(samples, start, start + beat.ms())
+    start += beat.ms()
+
+    // The other sounds have no buzz, or one that's too faint to measure under their hiss.
+    if beat.phases.any(phase => phase.buzz == 0.0 or phase.hiss is not none) { continue }
+
+    // In the first and last 25 ms the formants are moving fast, which bends the wave's period.
+    expect mistuning(said, beat, 25) < 0.5 and mistuning(said, beat, beat.ms() - 55) < 0.5
   }
 }
 
