@@ -1,13 +1,14 @@
 // Each sound is rendered, measured, and compared with what phonetics says that it should be.
+import ../rules/docket { Charge }
 import ../rules/phrase { made_up }
-import ./ear { between, length_in_ms, loudness, resonances, share }
+import ./ear { between, length_in_ms, loudness, resonances, share, vowel_resonances }
 import ./synthesizer
 import ./tape
 
-// These use the parrot's lowest note, whose harmonics are close enough to outline each resonance.
-fn say(sounds: [Sound]) -> List<F32> {
+// The parrot's lowest note has harmonics that are close enough to outline each resonance.
+fn say(sounds: [Sound], semitones: F64 = 0.0) -> List<F32> {
   var beats = tape.of_denial(made_up(sounds), 0)
-  for edit beat in beats { beat.pitch = (0.0, 0.0) }
+  for edit beat in beats { beat.pitch = (semitones, semitones) }
 
   synthesizer.render(beats)
 }
@@ -21,7 +22,7 @@ fn end_of(samples: [F32]) -> List<F64> {
   formants(between(samples, length_in_ms(samples) - 35, length_in_ms(samples)))
 }
 
-data Vowel { sound: Sound, hertz: [F64; 3] }
+data Vowel { sound: Sound, hertz: List<F64> }
 
 // The averages for American men, after Peterson and Barney (1952).
 const plain_vowels: List<Vowel> = [
@@ -48,7 +49,7 @@ fn heard_as(measured: [F64]) -> Sound {
 }
 
 fn distance(measured: [F64], vowel: Vowel) -> F64 {
-  gaps = List.filled_by(3, at => (measured[at] / vowel.hertz[at]).ln())
+  gaps = List.filled_by(measured.size, at => (measured[at] / vowel.hertz[at]).ln())
   gaps.sum(gap => gap * gap)
 }
 
@@ -72,6 +73,57 @@ test "a plain vowel settles within 15% of the average speaker's formants" {
   for vowel in plain_vowels {
     for at, hertz in end_of(say([vowel.sound])) { expect 0.85 < hertz / vowel.hertz[at] < 1.15 }
   }
+}
+
+// The first two formants in the 35 ms before `end`, by a measure that holds on high notes.
+fn formants_before(samples: [F32], end: Int) -> List<F64> {
+  vowel_resonances(between(samples, end - 35, end)).map(hertz => F64(hertz) / 1.1)
+}
+
+// tape.tests keeps the denials within these notes.
+test "on every note, each vowel starts and ends within 7% of where it does on the lowest" {
+  set_time_limit(120s)
+  vowels = Sound.all.filter(sound => sound.is_vowel)
+  vowel = vowels[each(0..vowels.size)]
+  lowest = say([vowel])
+  for end in [45, length_in_ms(lowest)] {
+    wanted = formants_before(lowest, end)
+    for note in 1..=15 {
+      for at, hertz in formants_before(say([vowel], semitones: F64(note)), end) {
+        expect 0.93 < hertz / wanted[at] < 1.07
+      }
+    }
+  }
+}
+
+// Each plain vowel of a denial, measured in its place, just before it leans toward the next sound.
+fn vowels_in(charge: Charge, strip: Size) -> List<Vowel> {
+  beats = tape.of_denial(charge.case().denials[strip], strip)
+  samples = synthesizer.render(beats)
+  var found = List<Vowel>(), end = 0
+  for beat in beats {
+    end += beat.ms()
+    if beat.cue is :speech(sound, _) and plain_vowels.any(vowel => vowel.sound == sound) {
+      found.push(Vowel { sound, hertz: formants_before(samples, end - 25) })
+    }
+  }
+
+  found
+}
+
+test "every plain vowel of every denial is itself, on its own notes" {
+  set_time_limit(120s)
+  charge = each(Charge.talking, Charge.crackers, Charge.gold)
+  for strip in 0..charge.case().denials.size {
+    for vowel in vowels_in(charge, strip) { expect heard_as(vowel.hertz) == vowel.sound }
+  }
+}
+
+test "the vowel of thing, which starts 10.2 semitones up, is i and not e or a" {
+  beats = tape.of_denial(Charge.gold.case().denials[8], 8)
+  expect beats[beats.size - 2].pitch.0.to_fixed(1) == "10.2"
+  vowel = vowels_in(:gold, 8).last() else panic("the denial has vowels")
+  expect (vowel.sound, heard_as(vowel.hertz)) == (:i, :i)
 }
 
 // Names the consonants whose recordings pass a test.

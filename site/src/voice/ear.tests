@@ -42,13 +42,22 @@ fn dot(first: [F64], second: [F64]) -> F64 {
   total
 }
 
-// The resonances, lowest first, in hertz. They're found where the spectrum bends most sharply,
-// since two that are close together make only one peak.
-pub fn resonances(samples: [F32]) -> List<Int> {
-  levels = envelope(samples)
+// The resonances, lowest first, in hertz. This suits a whisper or a low note. A high note has so
+// few harmonics that each resonance is drawn toward the nearest.
+pub fn resonances(samples: [F32]) -> List<Int> { tones_of(predictor(autocorrelation(samples))) }
+
+// A vowel's two lowest resonances, in hertz, on any note. The third can be lost in a voice's rasp.
+pub fn vowel_resonances(samples: [F32]) -> List<Int> {
+  // A gentler bend is a swell over 400 hertz wide, which is no formant.
+  tones_of(ringing_predictor(samples), least_bend: 1.005)[..2]
+}
+
+// Where the spectrum bends most sharply, since two tones that are close make only one peak.
+fn tones_of(weights: [F64], least_bend: F64 = 1.0) -> List<Int> {
+  levels = envelope(weights)
   var found = List<Int>()
   for at in 2..levels.size - 2 {
-    if bend(levels, at) > max(1.0, max(bend(levels, at - 1), bend(levels, at + 1))) {
+    if bend(levels, at) > max(least_bend, max(bend(levels, at - 1), bend(levels, at + 1))) {
       found.push(10 * at)
     }
   }
@@ -62,13 +71,12 @@ fn bend(levels: [F64], at: Int) -> F64 {
 
 // The share of the energy that's in a band of frequencies.
 pub fn share(samples: [F32], low: Int, high: Int) -> F64 {
-  levels = envelope(samples)
+  levels = envelope(predictor(autocorrelation(samples)))
   levels[low / 10..high / 10].sum() / levels.sum()
 }
 
 // The outline of the spectrum, at every 10 hertz, by linear prediction.
-fn envelope(samples: [F32]) -> List<F64> {
-  weights = predictor(autocorrelation(samples))
+fn envelope(weights: [F64]) -> List<F64> {
   List.filled_by(800, step => {
     var real = 0.0, imaginary = 0.0
     for lag, weight in weights {
@@ -110,6 +118,45 @@ fn predictor(correlation: [F64]) -> List<F64> {
   weights
 }
 
+// Between the pulses of a buzz, a mouth rings at its own tones, whatever the note. So this is
+// fitted again and again, with less trust in the moments that it missed, which are the pulses.
+fn ringing_predictor(samples: [F32]) -> List<F64> {
+  // The wave's slope has sharper pulses than the wave, and an even push between them.
+  slope = List.filled_by(samples.size - 1, at => F64(samples[at + 1]) - F64(samples[at]))
+  wanted = slope[poles..]
+  var clues = List<List<F64>>(), trust = List.filled(wanted.size, 1.0), shares = List<F64>()
+  for lag in 1..=poles { clues.push(slope[poles - lag..slope.size - lag]) }
+  clues.push(List.filled(wanted.size, 1.0))
+  for _ in 0..6 {
+    shares = least_squares(clues, wanted, trust)
+    var misses = wanted.map(value => -value)
+    for index, clue in clues {
+      for at, value in clue { misses[at] += shares[index] * value }
+    }
+
+    median = misses.map(miss => miss * miss).sorted()[misses.size / 2]
+    trust = misses.map(miss => 1.0 / (4.0 * median + miss * miss))
+  }
+
+  [1.0] + shares[..poles].map(it => -it)
+}
+
+// How much of each clue adds up to `wanted` most nearly, by Gauss-Jordan elimination.
+fn least_squares(clues: [List<F64>], wanted: [F64], trust: [F64]) -> List<F64> {
+  var rows = clues.map(clue => {
+    trusted = List.filled_by(clue.size, at => clue[at] * trust[at])
+    clues.map(other => dot(trusted, other)) + [dot(trusted, wanted)]
+  })
+
+  for step in 0..rows.size {
+    pivot = rows[step].map(it => it / rows[step][step])
+    rows = rows.map(row => List.filled_by(row.size, at => row[at] - row[step] * pivot[at]))
+    rows[step] = pivot
+  }
+
+  rows.map(row => row[clues.size])
+}
+
 test "the ear finds three tones in a little noise" {
   tones = List.filled_by(800, at => {
     wave = [400.0, 1500.0, 2600.0].sum(hertz => (tau * hertz * F64(at) / rate).sin())
@@ -138,5 +185,19 @@ test "the ear finds a buzz's note, and isn't misled by its formants" {
     for tones in [[320.0, 2500.0, 3300.0], [800.0, 1200.0, 2700.0]] {
       expect 0.995 < pitch(struck(tones, F64(note))) / F64(note) < 1.005
     }
+  }
+}
+
+test "the ear finds a vowel's two lowest resonances on any note, where its outline misleads" {
+  for tones in [[320.0, 2500.0, 3300.0], [500.0, 1000.0, 2600.0], [800.0, 1200.0, 2700.0]] {
+    var outline_error = 0.0
+    for note in 120..=300 by 10 {
+      // A mouth has a resonance in about each 1,000 hertz, and the ear has poles for that many.
+      vowel = struck(tones + [4000.0, 5000.0, 6000.0, 7000.0], F64(note))
+      for at, hertz in vowel_resonances(vowel) { expect 0.98 <= F64(hertz) / tones[at] <= 1.02 }
+      outline_error = max(outline_error, (F64(resonances(vowel)[0]) / tones[0] - 1.0).abs())
+    }
+
+    expect outline_error > 0.1
   }
 }
