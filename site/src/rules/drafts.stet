@@ -1,7 +1,6 @@
 // The unfinished splice on each word's bench, in the form that the browser keeps.
-import json { Json }
+import json { Json, RawJson }
 import ./docket { Charge }
-import ./saved { parse_damaged }
 import ./splice { Cut }
 
 // A bench is known by its charge's name and its round. A closed case's comes after its last word's.
@@ -10,19 +9,19 @@ pub Drafts is Json
 
 pub fn Drafts.new() -> Drafts { Drafts {} }
 
+// The saved cases, still to be read one by one.
+data Outline is Json { benches: Map<Text, RawJson> }
+
 // Keeps each bench that can be read. Returns none if it can't find the cases at all.
 pub fn Drafts.read(text: Str) -> Drafts? {
   if json.try_decode<Drafts>(text) is some(whole) { return whole }
-  salvage(text) catch _ { return none }
-}
-
-fn salvage(text: Str) -> Drafts {
-  doc = parse_damaged(text)
+  outline = try json.try_decode<Outline>(text)
   var drafts = Drafts()
-  for case in doc.at("benches").entries() {
-    for bench in case.value.as_list() else json.no_items {
-      (round, cuts) = bench.decode<(Int, List<Cut>)>() catch _ { continue }
-      drafts.benches.get_or_insert(case.name, Map())[round] = cuts
+  for name, case in outline.benches {
+    benches = json.try_decode<List<RawJson>>(case.text()) else continue
+    for bench in benches {
+      (round, cuts) = json.try_decode<(Int, List<Cut>)>(bench.text()) else continue
+      drafts.benches.get_or_insert(name, Map())[round] = cuts
     }
   }
 

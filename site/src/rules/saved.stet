@@ -1,5 +1,5 @@
 // A player's progress in every case, in the form that the browser keeps.
-import json { Json }
+import json { Json, RawJson }
 import ./case { Case }
 import ./docket { Charge }
 import ./splice { Cut, makes }
@@ -16,31 +16,30 @@ pub fn Saved.new() -> Saved {
   Saved {}
 }
 
-// Reads as much of a save as it can. Returns none if it can't find the cases at all.
-pub fn Saved.read(text: Str) -> Saved? {
-  if json.try_decode<Saved>(text) is some(whole) { return whole }
-  salvage(text) catch _ { return none }
-}
+// A save whose parts are still to be read, each by itself.
+data Outline is Json { last_opened: RawJson?, splices: Map<Text, RawJson> }
 
 // A splice of no pieces makes no word. So one can hold the place of a word that can't be read, or
 // of the first word of such a case.
 const unreadable: List<Cut> = []
 
-fn salvage(text: Str) -> Saved {
-  doc = parse_damaged(text)
-  var saved = Saved { last_opened: doc.at("last_opened").as_text() else "" }
-  for case in doc.at("splices").entries() {
-    saved.splices[case.name] = case.value.list(word => read_word(word)) catch _ { [unreadable] }
+// Reads as much of a save as it can. Returns none if it can't find the cases at all.
+pub fn Saved.read(text: Str) -> Saved? {
+  if json.try_decode<Saved>(text) is some(whole) { return whole }
+  outline = try json.try_decode<Outline>(text)
+  var saved = Saved()
+  if outline.last_opened is some(raw) and json.try_decode<Text>(raw.text()) is some(name) {
+    saved.last_opened = name
   }
+
+  for name, case in outline.splices { saved.splices[name] = read_words(case) }
 
   saved
 }
 
-fn read_word(word: json.Node) -> List<Cut> { word.decode<List<Cut>>() catch _ { unreadable } }
-
-// Accepts any JSON, so that a repeated name or deep nesting spoils only the value that has it.
-pub fn parse_damaged(text: Str) -> json.Doc {
-  json.parse_with(text, json.Options { allow_duplicates: true, keep_deeper_raw: true })
+fn read_words(case: RawJson) -> List<List<Cut>> {
+  words = json.try_decode<List<RawJson>>(case.text()) else return [unreadable]
+  words.map(word => json.try_decode<List<Cut>>(word.text()) else unreadable)
 }
 
 pub fn Saved.trial(self, charge: Charge) -> Trial {
