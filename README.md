@@ -12,19 +12,6 @@ you can play back or download, joins and all. The page synthesizes the voice its
 
 It's written in Stet, whose pages are experimental. It has been tried only in Chromium.
 
-## Questions for the owner
-
-- **Is the voice clear enough?** Nobody has listened to it. Its vowels measure as they should on the
-  parrot's lowest note, but on higher ones some measure as a neighbor, as "hot" does for "hut".
-- **What should an unreadable save do?** One malformed value, such as a negative number in a cut,
-  starts all three cases afresh, and the page doesn't say why. It could say so, or keep the cases
-  that it can read. The game itself never writes such a save.
-- **Should a saved word outlast a change to a script?** A piece is saved as its place in a denial, so
-  editing a denial or a pronunciation can spoil a word. The player then has to make it again to get
-  the later ones back. Saving each piece's sounds as well would let the game look for it afresh.
-- **Should a word outlast a crash?** A browser that's killed can lose what was just made. Stet's
-  `:unsent` storage would keep it, but the games that are already saved would have to be moved there.
-
 ## How to play
 
 1. **Snip.** Click or tap the first and last sound of a run, or drag a mouse across it. A run can
@@ -62,8 +49,11 @@ These hold for calls that return.
   one was shorter. The other words' splices stay as they were, and a wrong splice changes nothing.
 - A word earns its ★ exactly when it's at par, and a case exactly when all of its words are. A word's
   "+1" is its pieces less its par.
-- An honest saved game comes back whole, through JSON too. In any other that can be read, a case
-  counts its splices up to the first that doesn't make its word. The later ones stay in the save.
+- An honest saved game comes back whole, through JSON too, and so do the unfinished splices. Once
+  any other has been read, a case counts its splices up to the first that doesn't make its word. The
+  later ones stay in the save. Reading a damaged save is only tested.
+- A save that's been read calls for the notice exactly when one of a case's splices doesn't make its
+  word, and no squawk or restart brings that about. Showing the notice is only tested.
 - Making a word, or starting a case again, leaves the other cases as they were.
 - Saving one word's unfinished splice, or clearing one case's, leaves the others as they were.
   Putting them back on the bench is only tested.
@@ -92,17 +82,21 @@ Apart from the rule about handlers, the proofs stop at the files that have no va
   answer. Every word of every case is played and read back. So are some totals, hints and messages,
   and cuts by mouse, touch and keys. Two `tested claim`s in game.stet check the bench after each event.
 - **The layout.** In eight sizes of window, a hint or a focused sound is never behind the bench, and
-  the strips stay still during a cut.
-- **Storage.** That the browser keeps what the rules give it, including with two tabs, damaged data,
-  full storage and a finished game from the first edition. Unfinished splices are checked against a
-  model, through random runs of play.
+  the strips stay still during a cut. On a full bench, scrolling reaches the first and last pieces,
+  and one that's cut, moved or reached by the keyboard comes into view.
+- **Storage.** That the browser keeps what the rules give it, including with two tabs, full storage
+  and a finished game from the first edition. Unfinished splices are checked against a model, through
+  random runs of play. Twelve kinds of wrong value are put in random words, cases and benches, and the
+  rest have to come back, and outlast the next save.
 - **The dictionary.** Every word's sounds can be read from its spelling, and every word of the three
   scripts matches a second transcription. Both were written by hand, the second by someone who had
   seen the first, and neither has been compared with a published dictionary.
 - **The synthesizer.** All 39 sounds are rendered on the parrot's lowest note, and measured: vowels
-  against the usual formants for American English, and consonants for voicing, manner and place. A
-  join is a click and a gap, a pause is silent, and no denial clips. Nobody has yet judged the voice
-  by ear.
+  against the usual formants for American English, and consonants for voicing, manner and place. On
+  each of the 15 semitones above, a vowel's first two formants stay within 7%, and by those two, every
+  plain vowel of every denial measures as itself. The buzz of each vowel, nasal, glide and squawk is
+  within half a semitone of its tape's note. A join is a click and a gap, a pause is silent, and no
+  denial clips. The voice is meant to be buzzy, and nobody has yet judged it by ear.
 - **The speaker.** test/sound.mjs records what the built site sends to Chromium's audio output. It has
   to match the downloaded confession, stop for a new line or the mute button, and come back after
   the browser suspends it.
@@ -117,7 +111,29 @@ Apart from the rule about handlers, the proofs stop at the files that have no va
   it earns the same denial. Each case starts afresh from two short denials.
 - The browser keeps your best splice of each word. It also keeps what you leave on each bench, until
   you clear it, make the word or start the case again. If two tabs change the same bench, the later
-  change is kept. Hints aren't kept.
+  change is kept. Hints aren't kept, and a browser that's killed may lose the last moments of play.
+- A piece is saved as its place in a denial, so a saved word needn't outlast a change to a script or
+  a pronunciation.
+
+### A full bench
+
+Every piece can be seen, moved and removed, however many there are. They scroll within the bench, and
+one that's just been cut or moved, or that the keyboard reaches, is brought into view there, without
+moving the strips or the page. A piece that's too tall to show whole shows as much as fits. In a
+short window the bench scrolls away with the page, and the browser goes back to it if the focus does.
+
+### A damaged save
+
+Damage to one saved word never erases another.
+
+- A word that can't be read counts as one that doesn't make its word. Its case keeps the words before
+  it, and the later ones come back when it's made again.
+- A case that can't be read costs only that case, and an unfinished splice only that bench.
+- If nothing can be read, the game starts afresh. That includes any save that isn't JSON, such as one
+  that's cut short, or that names a case twice.
+- While saved words are left out, a sentence above the bench says so. It goes once they've been made
+  again or their case is restarted, and for an unreadable case, once its first word is made. If
+  nothing could be read, it goes with the next save. A lost bench brings no notice.
 
 ## The code
 
@@ -129,6 +145,7 @@ Apart from the rule about handlers, the proofs stop at the files that have no va
 | views/ | The page, with a style sheet beside most views |
 
 It uses Stet's look, icons, sortable list, tabs, dialogs, tooltips, shortcuts and list keys. It leaves
-out toasts, because a verdict has to stay beside its splice until that changes, and data_table,
-because the key to the sounds is a short list with nothing to sort. Dragging along a strip marks a
-range and moves nothing, so it doesn't use sortable's dragging.
+out toasts, because a verdict has to stay beside its splice until that changes, and the notice about a
+save mustn't cover a phone's strips. It leaves out data_table, because the key to the sounds is a short
+list with nothing to sort. Dragging along a strip marks a range and moves nothing, so it doesn't use
+sortable's dragging.
