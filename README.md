@@ -133,7 +133,8 @@ Damage to one saved word never erases another.
   that's cut short, or that names a case twice.
 - While saved words are left out, a sentence above the bench says so. It goes once they've been made
   again or their case is restarted, and for an unreadable case, once its first word is made. If
-  nothing could be read, it goes with the next save. A lost bench brings no notice.
+  nothing could be read, it goes with the next save. A lost bench brings no notice, and nor does a save
+  whose `splices` is null or missing, which counts as one with no words.
 
 ## The code
 
