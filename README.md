@@ -20,8 +20,28 @@ It's written in Stet, whose pages are experimental. It has been tried only in Ch
 3. **Squawk it.** If the sounds match, the parrot denies everything at greater length, and that
    denial is a new strip for the next word.
 
-A word made at par earns a ★, and any word in the confession can be clicked to try it again. Once a
-case is closed, you can splice whatever you like from it. The ? button lists the sounds and keys.
+A word made at par earns a ★, and any word in the confession can be clicked to try it again. Choose
+one of the wanted sounds to ring every tile that has it. Once a case is closed, you can splice
+whatever you like from it, or cross-examine the parrot. The ? button lists the sounds and keys.
+
+### Cross-examination
+
+A closed case takes further statements, cut from its ten strips. They earn no strip, and never change
+its words, total, star or confession, or another case's statements.
+
+- **Type** one to six dictionary words. The ones that the case can make are suggested, and can be
+  browsed. Capitals, extra spaces, a curly apostrophe and a word's closing . , ! or ? don't matter. A
+  refusal changes nothing. It gives the number of words, or else the first word that's unknown or
+  can't be made, with the sounds that it lacks.
+- **Or let the court choose** a word whose par is three or more, and that no single strip makes at
+  par. It never sounds like a word of the confession, a statement in the transcript or the open request.
+- **A case has one open request,** which is kept with its bench. A different one starts with an empty
+  bench, and dropping it brings back the free bench. Par is for the whole statement, since a piece may
+  run across its words. Hints, objections and stars are as for a word.
+- **The transcript** has one entry for each list of sounds, newest first. An entry keeps its first
+  wording, its place, and the latest correct splice unless an earlier one was shorter. It can be
+  played, downloaded, tried again, or struck out after a yes.
+- **Starting a case again** erases its statements and its request too.
 
 ## Its rules
 
@@ -114,6 +134,12 @@ Apart from the rule about handlers, the proofs stop at the files that have no va
   change is kept. Hints aren't kept, and a browser that's killed may lose the last moments of play.
 - A piece is saved as its place in a denial, so a saved word needn't outlast a change to a script or
   a pronunciation.
+- A request stays open once it's been made, until it's dropped or replaced, and another try at it
+  starts from an empty bench. One that sounds like the open request isn't a different one, so it keeps
+  the bench. A typed word may have one closing mark, as in the denials.
+- Each tab goes on with the request that it shows. The one that was changed last is kept, with its
+  own bench.
+- A wanted sound that comes twice is one sound, so choosing either clears the rings.
 
 ### A full bench
 
@@ -135,6 +161,10 @@ Damage to one saved word never erases another.
   again or their case is restarted, and for an unreadable case, once its first word is made. If
   nothing could be read, it goes with the next save. A lost bench brings no notice, and nor does a save
   whose `splices` is null or missing, which counts as one with no words.
+- While a damaged word holds a case open, its statements and its request are hidden but kept.
+- A statement that can't be read, or doesn't make its sounds, costs only itself. It brings the same
+  notice until that case's transcript next changes or the case is restarted. Statements are saved apart
+  from the words, so if none can be read, the words stay, and the notice goes when any is next saved.
 
 ## The code
 
