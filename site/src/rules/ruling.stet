@@ -1,7 +1,8 @@
-// What the court says about a splice once it has been heard.
+// What the court says about a splice once it has been heard, or about a request that it refuses.
 import ./dictionary
 import ./sound { Sound, respell }
 import ./splice { matching_start }
+import ./statement { Refusal }
 
 pub fn acceptance(pieces: Size, par: Size) -> Text {
   count = pieces.with_noun("piece", "pieces")
@@ -32,8 +33,25 @@ pub fn objection(heard: [Sound], wanted: [Sound]) -> Text {
 
 // Names the word that these sounds make, if it's in the dictionary.
 pub fn transcript(heard: [Sound]) -> Text {
-  words = dictionary.spellings(heard).map(spelling => "“{spelling.upper_ascii()}”")
+  words = dictionary.spellings(heard).map(spelling => quoted(spelling))
   "The court heard {if words.is_empty() { respell(heard) } else { words.join(" or ") }}."
+}
+
+pub fn refusal(reason: Refusal) -> Text {
+  match reason {
+    :word_count(count) => "A statement has one to six words, and that has {count}."
+    :unknown(word) => "{quoted(word)} isn't in the dictionary."
+    :lacking(word, sounds) => {
+      needs = sounds.map(sound => describe(sound)).join(" and ")
+      "{quoted(word)} needs {needs}, which this case's strips lack."
+    }
+  }
+}
+
+// Leaves out a closing mark, unless that's all there is.
+fn quoted(word: Str) -> Text {
+  bare = dictionary.unpunctuated(word)
+  "“{(if bare.is_empty() { word } else { bare }).upper_ascii()}”"
 }
 
 fn describe(sound: Sound) -> Text { "{sound.name} as in “{sound.example.replace("_", "")}”" }
