@@ -5,9 +5,11 @@ import widgets/tooltips
 import ./commands
 import ./game
 import ./progress
+import ./rules/archive { Archive }
 import ./rules/drafts { Drafts }
 import ./rules/saved { Saved }
 import ./speech
+import ./views/asking { Asking }
 import ./views/bench { Bench }
 import ./views/help { Steps }
 import ./views/stage { Stage }
@@ -19,11 +21,15 @@ with Speaker = WebAudio {}
 
 // No handler can start a case again unless the player has said yes, or find another way to save.
 claim before Saved.forget { dialog.confirm returned true }
+claim before Archive.forget { dialog.confirm returned true }
 claim before Drafts.forget { dialog.confirm returned true }
 
 claim never uses Storage.set except [
   progress.submit,
+  progress.submit_statement,
   progress.keep_bench,
+  progress.keep_request,
+  progress.drop_request,
   progress.forget,
   progress.note_opened,
   speech.toggle_mute,
@@ -34,7 +40,10 @@ view Page() {
 
   <div
     class="court"
-    on.keydown={if @listener.press(event, commands.all) is some(order) { commands.run(order) }}
+    on.keydown={
+      if event.in_text_field { return }
+      if @listener.press(event, commands.all) is some(order) { commands.run(order) }
+    }
   >
     <Stage/>
     <main class="desk">
@@ -45,6 +54,7 @@ view Page() {
         </p>
       }
       <tabs.Panel id="cases" class="case">
+        if game.word is none { <Asking key={game.charge}/> }
         <Bench/>
         <Strips strips={game.strips}/>
         if game.round < 2 { <Steps/> }

@@ -1,10 +1,12 @@
-// The state of play: the word that's asked for, and the splice that's on the bench.
+// The state of play: the word or statement that's asked for, and the splice that's on the bench.
 import extra/sortable
 import ./progress
 import ./rules/docket { Charge }
+import ./rules/phrase { Phrase }
 import ./rules/scissors { Scissors, Spot }
 import ./rules/sound { respell }
 import ./rules/splice { Cut }
+import ./rules/statement { Statement }
 import ./speech
 import ./voice/lines
 
@@ -18,6 +20,9 @@ const past_the_end = 10_000_000
 
 pub var charge = progress.last_opened
 pub var round: Size = progress.trial_of(progress.last_opened).splices.size
+
+// The statement that's asked for, which can only be after the last word.
+pub var request: Statement? = none
 pub var pieces: List<Piece> = []
 pub var blades = Scissors()
 pub var verdict: Verdict? = none
@@ -28,23 +33,39 @@ var next_piece_id = 0
 
 pub live case = @charge.case()
 pub live trial = progress.trial_of(@charge)
+pub live transcript = progress.transcript_of(@charge)
 pub live strips = @case.strips(@round)
 
-// After the last word there's none, and the player can splice whatever they like.
+// After the last word there's none, and the player can ask for a statement or splice freely.
 pub live word = @case.words.get(@round)
 pub live is_word_made = @round < @trial.splices.size
 
-// A success brings on the next denial at once, though its strip waits for the next word.
-pub live latest_denial =
-  @case.denials[if @verdict == :accepted { @strips.size } else { @strips.size - 1 }]
+// The word or the statement, and a splice that makes it at par. Free splicing has neither.
+pub live wanted: Phrase? = if @request is some(request) { request.phrase } else { @word }
 
-pub live next_hint = @case.solutions.get(@round)?.get(@hints.size)
+live solution: List<Cut> = if @request is some(request) {
+  request.solution
+} else {
+  @case.solutions.get(@round) else []
+}
+
+pub live par = @solution.size
+
+// Making a word brings on the next denial at once, though its strip waits for the next word.
+live has_earned_denial = @verdict == :accepted and @word is not none
+live latest_exhibit: Size = if @has_earned_denial { @strips.size } else { @strips.size - 1 }
+pub live latest_denial = @case.denials[@latest_exhibit]
+
+pub live next_hint = @solution.get(@hints.size)
 pub live cuts = @pieces.map(piece => piece.cut)
 pub live sounds = splice.sounds_of(@strips, @cuts)
 
 // The bench has only pieces of the strips on offer, and its verdict is about those pieces.
 tested claim @cuts.all(cut => cut.fits(@strips))
-tested claim if @verdict == :accepted { @word?.sounds == @sounds }
+tested claim if @verdict == :accepted { @wanted?.sounds == @sounds }
+
+// A statement is asked only of its own case, and only with all ten strips on offer.
+tested claim if @request is some(request) { request.charge == @charge and @strips == @case.denials }
 
 pub fn press(spot: Spot) { @blades.press(spot) }
 pub fn move_to(spot: Spot) { @blades.move_to(spot) }
@@ -102,13 +123,27 @@ pub fn clear_bench() {
 
 fn note_change() {
   @verdict = none
-  progress.keep_bench(@charge, @round, @cuts)
+  keep_bench(@cuts)
 }
 
-// Brings back the pieces that the player left on this word's bench.
+fn keep_bench(cuts: [Cut]) {
+  match @request {
+    some(request) => progress.keep_request(request, cuts)
+    none => progress.keep_bench(@charge, @round, cuts)
+  }
+}
+
+// Brings back the pieces that the player left in this round, and after the last word, any request.
 fn restore_bench() {
+  @request = if @word is none { progress.request_of(@charge) } else { none }
+  left = if @request is none {
+    progress.bench_of(@charge, @round)
+  } else {
+    progress.request_bench_of(@charge)
+  }
+
   @pieces.clear()
-  for cut in progress.bench_of(@charge, @round) {
+  for cut in left {
     if cut.fits(@strips) { lay_on_bench(cut) }
   }
 }
@@ -119,12 +154,17 @@ pub fn play_splice() {
   if @pieces.is_empty() { return }
   cancel_cut()
   var script: List<lines.Line> = [lines.spliced(@strips, @cuts)]
-  if progress.submit(@charge, @round, @cuts) {
-    @verdict = :accepted
-    script += [lines.outcry, lines.denial(@latest_denial, @strips.size)]
+  is_accepted = match @request {
+    some(request) => progress.submit_statement(request, @cuts)
+    none => progress.submit(@charge, @round, @cuts)
+  }
 
-    // The word is on record, so another try at it starts afresh.
-    progress.keep_bench(@charge, @round, [])
+  if is_accepted {
+    @verdict = :accepted
+    script += [lines.outcry, lines.denial(@latest_denial, @latest_exhibit)]
+
+    // It's on record, so another try at it starts afresh.
+    keep_bench([])
 
     // On a phone, the parrot may have been scrolled out of sight.
     Window.scroll("html", 0, 0)
@@ -168,6 +208,23 @@ fn open_round(number: Size) {
   Window.scroll("html", 0, 0)
 }
 
+// Asking for the sounds that are already wanted keeps the bench, unless they've just been made.
+pub fn ask(statement: Statement) {
+  if @word is not none { open_round(@case.words.size) }
+  if @request is some(request) and request.sounds_like(statement) and @verdict != :accepted {
+    @request = statement
+    keep_bench(@cuts)
+  } else {
+    progress.keep_request(statement, [])
+    open_round(@round)
+  }
+}
+
+pub fn drop_request() {
+  progress.drop_request(@charge)
+  open_round(@round)
+}
+
 pub fn open_case(chosen: Charge) {
   if chosen == @charge { return }
   speech.hush()
@@ -184,7 +241,7 @@ pub fn restart_case() {
 
 // Another tab can start the case again, which takes back what has been earned in this one.
 task follow_restarts {
-  run while @round > @trial.splices.size or (@verdict == :accepted and not @is_word_made)
+  run while @round > @trial.splices.size or (@has_earned_denial and not @is_word_made)
 
   open_round(@trial.splices.size)
 }

@@ -57,6 +57,34 @@ pub fn pieces_and_par(tab: BrowserTab) -> List<Text> { tab.texts(css(".score dd"
 pub fn status(tab: BrowserTab) -> Text { tab.texts(css(".bench footer p")).join("") }
 pub fn request(tab: BrowserTab) -> Text { tab.texts(css(".bench h2")).join("") }
 
+pub const statement_field = "Cross-examine the parrot"
+
+// Opens a case, with all three of them closed at par.
+pub fn open_closed(charge: Charge) -> BrowserTab {
+  tab = open_blank_tab()
+  close_cases(tab, charge)
+  tab.visit("/")
+  tab
+}
+
+pub fn close_cases(tab: BrowserTab, open: Charge) {
+  splices = Map.of(Charge.all, charge => (Text(charge.name), charge.case().solutions))
+  tab.store(:local, "progress", json.fill(`{"last_opened": ?, "splices": ?}`, open.name, splices))
+}
+
+pub fn open_case(tab: BrowserTab, charge: Charge) {
+  tab.click(css("[role=tab]", showing: charge.title))
+}
+
+pub fn ask(tab: BrowserTab, typed: Str) {
+  tab.type(statement_field, typed)
+  tab.press_in(statement_field, "enter")
+}
+
+pub fn snip_all(tab: BrowserTab, cuts: [Cut]) {
+  for cut in cuts { snip(tab, cut.strip, cut.from, cut.to - 1) }
+}
+
 // Makes the first `count` words of a case at par, and moves on from each.
 pub fn make_words(tab: BrowserTab, charge: Charge, count: Size) {
   for round, cuts in charge.case().solutions[..count] {

@@ -1,12 +1,18 @@
 // What's kept in the browser between visits.
 import storage
+import ./rules/archive { Archive }
 import ./rules/docket { Charge }
-import ./rules/drafts { Drafts }
+import ./rules/drafts { Drafts, request_round }
 import ./rules/saved { Saved }
 import ./rules/splice { Cut }
+import ./rules/statement { Statement }
+import ./rules/transcript { Transcript }
 import ./rules/trial { Trial }
 
 live saved = storage.slot("progress", Saved(), from_text: Saved.read)
+
+// Statements are kept apart from the words, so that neither can cost the other.
+live archive = storage.slot("transcripts", Archive(), from_text: Archive.read)
 
 // These change with every piece, so they're kept apart from the words. If storage is full, a notice
 // with each word is enough.
@@ -29,9 +35,32 @@ pub fn keep_bench(charge: Charge, round: Size, cuts: [Cut]) {
   @drafts.change(it => it.keep(charge, round, cuts))
 }
 
+pub fn transcript_of(charge: Charge) -> Transcript { @archive.value.transcript(charge) }
+
+// Returns whether the splice is correct, and the case is still closed.
+pub fn submit_statement(statement: Statement, cuts: [Cut]) -> Bool {
+  is_still_closed(statement.charge) and @archive.change(it => it.submit(statement, cuts))
+}
+
+pub fn request_of(charge: Charge) -> Statement? { @drafts.value.request(charge) }
+pub fn request_bench_of(charge: Charge) -> List<Cut> { bench_of(charge, request_round(charge)) }
+
+pub fn keep_request(statement: Statement, cuts: [Cut]) {
+  if is_still_closed(statement.charge) { @drafts.change(it => it.keep_request(statement, cuts)) }
+}
+
+pub fn drop_request(charge: Charge) { @drafts.change(it => it.drop_request(charge)) }
+
+// This tab may have slept while another started the case again.
+fn is_still_closed(charge: Charge) -> Bool {
+  @saved.read_again()
+  trial_of(charge).is_closed()
+}
+
 pub fn note_opened(charge: Charge) { @saved.change(it => it.last_opened = charge.name) }
 
 pub fn forget(charge: Charge) {
   @saved.change(it => it.forget(charge))
+  @archive.change(it => it.forget(charge))
   @drafts.change(it => it.forget(charge))
 }

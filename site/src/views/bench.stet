@@ -1,4 +1,5 @@
-// The splicing bench: the word that's wanted, and the pieces that have been cut for it.
+// The splicing bench: the word or statement that's wanted, and the pieces that have been cut for
+// it.
 import browser
 import icons { Icon }
 import extra/sortable { Sortable }
@@ -13,13 +14,14 @@ import ./status { cutting_prompt, status }
 
 pub view Bench() {
   <section
+    id="bench"
     class="bench"
     class.accepted={game.verdict == :accepted}
-    class.rejected={game.verdict == :rejected and game.word is not none}
+    class.rejected={game.verdict == :rejected and game.wanted is not none}
     aria-label="Splicing bench"
     tabindex="-1"
   >
-    if game.word is some(word) { <Request word={word}/> } else { <Closed/> }
+    if game.wanted is some(wanted) { <Request phrase={wanted}/> } else { <Closed/> }
     <Pieces/>
     <footer>
       <Status/>
@@ -43,7 +45,12 @@ view Buttons() {
   live is_accepted = game.verdict == :accepted
 
   <div class="buttons">
-    if game.word is not none {
+    if game.request is not none {
+      <button class="ghost" aria-label="Drop the request" on.click={game.drop_request()}>
+        "Drop"
+      </button>
+    }
+    if game.wanted is not none {
       <button class="ghost" disabled={game.next_hint is none} on.click={game.show_hint()}>
         "Hint"
       </button>
@@ -51,7 +58,7 @@ view Buttons() {
     <button class="ghost" disabled={game.pieces.is_empty()} on.click={game.clear_bench()}>
       "Clear"
     </button>
-    if game.word is none and progress.first_unfinished is some(charge) {
+    if game.wanted is none and progress.first_unfinished is some(charge) {
       <button class="onward" on.click={game.open_case(charge)}>"Next case"</button>
     }
     if game.is_word_made {
@@ -81,16 +88,21 @@ view Closed() {
   </header>
 }
 
-view Request(word: Phrase) {
-  live matched = splice.matching_start(game.sounds, word.sounds)
+view Request(phrase: Phrase) {
+  live matched = splice.matching_start(game.sounds, phrase.sounds)
 
   <header>
     <hgroup>
-      <p>"Word {game.round + 1} of {game.case.words.size}. Make it say"</p>
-      <h2>{dictionary.unpunctuated(word.text)}</h2>
+      if game.request is none {
+        <p>"Word {game.round + 1} of {game.case.words.size}. Make it say"</p>
+        <h2>{dictionary.unpunctuated(phrase.text)}</h2>
+      } else {
+        <p>"A statement. Make it say"</p>
+        <h2>{phrase.text}</h2>
+      }
     </hgroup>
     <ol class="wanted" aria-label="The sounds that it needs">
-      for at, sound in word.sounds key at {
+      for at, sound in phrase.sounds key at {
         <li class.matched={at < @matched}>
           <b>{sound.name}</b><small><Example sound={sound}/></small>
         </li>
@@ -98,7 +110,7 @@ view Request(word: Phrase) {
     </ol>
     <dl class="score">
       <div><dt>"Pieces"</dt><dd>"{game.pieces.size}"</dd></div>
-      <div><dt>"Par"</dt><dd>"{game.case.par(game.round)}"</dd></div>
+      <div><dt>"Par"</dt><dd>"{game.par}"</dd></div>
     </dl>
   </header>
 }

@@ -11,18 +11,18 @@ pub const cutting_prompt =
 // What's said when no cut is under way.
 pub fn status() -> Text {
   verdict = game.verdict else return advice()
-  word = game.word else return ruling.transcript(game.sounds)
+  wanted = game.wanted else return ruling.transcript(game.sounds)
   match verdict {
-    :accepted => ruling.acceptance(game.pieces.size, game.case.par(game.round))
-    :rejected => ruling.objection(game.sounds, word.sounds)
+    :accepted => ruling.acceptance(game.pieces.size, game.par)
+    :rejected => ruling.objection(game.sounds, wanted.sounds)
   }
 }
 
 fn advice() -> Text {
-  if game.word is none {
-    "Off the record, every strip is yours. Make it say anything you like. Your name, perhaps?"
-  } else if game.word?.sounds == game.sounds
-      and (game.hints.is_empty() or game.pieces.size == game.case.par(game.round)) {
+  if game.wanted is none {
+    "Off the record, every strip is yours. Splice freely, or ask for a statement above."
+  } else if game.wanted?.sounds == game.sounds
+      and (game.hints.is_empty() or game.pieces.size == game.par) {
     "That looks incriminating. Squawk it!"
   } else if not game.hints.is_empty() {
     ending = if game.next_hint is none { "." } else { ", then…" }

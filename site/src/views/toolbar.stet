@@ -51,7 +51,7 @@ view Tool(label: Str, children: view(), ...button) {
 }
 
 fn confirm_restart() {
-  detail = "Your splices for {game.charge.title} will be erased. The parrot would like that."
+  detail = "Your splices for {game.charge.title} will be erased. So will its statements and any open request. The parrot would like that."
   if await dialog.confirm(
     "Start this case again?",
     detail: detail,

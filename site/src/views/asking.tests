@@ -1,0 +1,146 @@
+import test_tabs { BrowserTab, css, open_tab }
+import ../player {
+  SilentSpeaker, ask, last_played, marked, open_at_word, open_case, open_closed, pieces_and_par,
+  request, snip, snip_all, spliced, statement_field, status, tile,
+}
+import ../rules/fixtures { asked, said }
+import ../voice/lines
+import ../voice/speaker { Speaker }
+
+with test_tabs, Speaker = SilentSpeaker {}
+
+fn refusal(tab: BrowserTab) -> Text { tab.texts(css("#refusal")).join("") }
+
+test "only a closed case can be cross-examined" {
+  expect not open_at_word(:talking, 7).is_visible(statement_field)
+  tab = open_at_word(:talking, 8)
+  expect tab.is_visible(statement_field) and not tab.is_visible("Hint")
+  expect status(tab)
+    == "Off the record, every strip is yours. Splice freely, or ask for a statement above."
+}
+
+test "a typed statement is requested, and has hints and objections as a word does" {
+  tab = open_closed(:talking)
+  ask(tab, "  i LOVE my  lawyer! ")
+  expect (request(tab), pieces_and_par(tab)) == ("i LOVE my lawyer!", ["0", "3"])
+  expect tab.texts(css(".wanted b")).join("-") == "eye-l-uh-v-m-eye-l-oy-er"
+  expect tab.value(statement_field) == ""
+  for _ in 0..3 { tab.press("h") }
+
+  // The first piece lies inside the third.
+  expect tab.is_disabled("Hint") and tab.texts(css(".hinted")).join(" ") == "m eye l oy er uh v"
+  expect status(tab).ends_with("then m-eye-l-oy-er from exhibit H.")
+  snip(tab, 7, 1, 3)
+  tab.click("Squawk it")
+  expect status(tab)
+    == "Objection! The court heard eye-l-oy. Sound 3 should be uh as in “cup”, not oy as in “boy”."
+  expect tab.count(css(".rejected")) == 1
+}
+
+test "a success is performed, and the parrot repeats its last denial and gives no strip" {
+  tab = open_closed(:talking)
+  statement = asked(:talking, "I love my lawyer")
+  ask(tab, "I love my lawyer")
+  snip_all(tab, statement.solution)
+  tab.click("Squawk it")
+  expect status(tab) == "On the record, in 3 pieces! That's par: it can't be done in fewer."
+  retort = said("I do not speak English, and I resent your appalling grammar!")
+  expect last_played() == lines.recording([
+    lines.spliced(statement.charge.case().denials, statement.solution),
+    lines.outcry,
+    lines.denial(retort, 9),
+  ])
+  expect tab.count(css(".strip")) == 10
+
+  // Another try starts afresh.
+  if each(true, false) { tab.reload() } else { ask(tab, "I love my lawyer") }
+  expect (request(tab), pieces_and_par(tab)) == ("I love my lawyer", ["0", "3"])
+}
+
+test "a refusal gives its reason, and the open request and its bench outlast it" {
+  tab = open_closed(:talking)
+  ask(tab, "my lawyer")
+  snip(tab, 7, 0, 1)
+  for (typed, reason) in [
+    ("I stole the cheese", "“CHEESE” needs ch as in “chin”, which this case's strips lack."),
+    ("I love Zelda cheese", "“ZELDA” isn't in the dictionary."),
+    ("no no no no no no no", "A statement has one to six words, and that has 7."),
+    ("", "A statement has one to six words, and that has 0."),
+  ] {
+    ask(tab, typed)
+    expect (refusal(tab), tab.value(statement_field)) == (reason, typed)
+    expect (request(tab), spliced(tab)) == ("my lawyer", "m eye")
+  }
+
+  open_case(tab, :crackers)
+  expect refusal(tab) == ""
+  for (typed, par) in [("I stole the cheese", "6"), ("Grandma’s", "3")] {
+    ask(tab, typed)
+    expect pieces_and_par(tab) == ["0", par]
+  }
+
+  tab.reload()
+  open_case(tab, :talking)
+  expect (request(tab), spliced(tab)) == ("my lawyer", "m eye")
+}
+
+test "typing sets off no shortcut" {
+  tab = open_closed(:talking)
+  ask(tab, "my lawyer")
+  snip(tab, 7, 0, 1)
+  tab.click(tile(7, 2))
+  for key in ["s", "h", "n", "backspace", "escape"] { tab.press_in(statement_field, key) }
+  expect (spliced(tab), marked(tab), tab.count(css(".hinted, .rejected"))) == ("m eye", "l", 0)
+}
+
+test "a request survives a reload with its bench, and dropping it brings back the free bench" {
+  tab = open_closed(:gold)
+  snip(tab, 0, 0, 1)
+  snip(tab, 1, 0, 0)
+  ask(tab, "guilty")
+  expect spliced(tab) == ""
+  snip(tab, 9, 7, 7)
+  tab.reload()
+  expect (request(tab), spliced(tab), pieces_and_par(tab)) == ("guilty", "g", ["1", "4"])
+  tab.click("Drop the request")
+  for _ in 0..2 {
+    expect (tab.count(css(".wanted")), tab.count(css(".piece")), spliced(tab)) == (0, 2, "eye a b")
+    tab.reload()
+  }
+
+  ask(tab, "guilty")
+  expect spliced(tab) == ""
+}
+
+test "a different request starts with an empty bench, and one that sounds the same doesn't" {
+  tab = open_closed(:gold)
+  ask(tab, "good night")
+  snip(tab, 9, 7, 7)
+  tab.click("Hint")
+  ask(tab, "Good knight")
+  expect (request(tab), spliced(tab), tab.count(css(".hinted"))) == ("Good knight", "g", 1)
+  ask(tab, "goodbye")
+  expect (request(tab), spliced(tab), tab.count(css(".hinted"))) == ("goodbye", "", 0)
+}
+
+test "a request waits while a word is tried again" {
+  tab = open_closed(:gold)
+  ask(tab, "guilty")
+  snip(tab, 9, 7, 7)
+  tab.click("Splice Ahoy again, at par")
+  expect (request(tab), spliced(tab), tab.count(css(".strip"))) == ("Ahoy", "", 2)
+  snip(tab, 0, 0, 0)
+  tab.click("Close the case")
+  expect (request(tab), spliced(tab)) == ("guilty", "g")
+}
+
+test "of two tabs' requests, the one that was changed last is kept, with its own bench" {
+  first = open_closed(:gold)
+  second = open_tab("/")
+  ask(first, "guilty")
+  ask(second, "ten")
+  snip(second, 9, 26, 27)
+  snip(first, 9, 7, 7)
+  second.reload()
+  expect (request(second), spliced(second)) == ("guilty", "g")
+}
