@@ -19,14 +19,17 @@ import ./voice/speaker { Speaker, WebAudio }
 
 with Speaker = WebAudio {}
 
-// No handler can start a case again unless the player has said yes, or find another way to save.
+// No handler can start a case again or strike out a statement unless the player has said yes, or
+// find another way to save.
 claim before Saved.forget { dialog.confirm returned true }
 claim before Archive.forget { dialog.confirm returned true }
 claim before Drafts.forget { dialog.confirm returned true }
+claim before Archive.strike { dialog.confirm returned true }
 
 claim never uses Storage.set except [
   progress.submit,
   progress.submit_statement,
+  progress.strike,
   progress.keep_bench,
   progress.keep_request,
   progress.drop_request,

@@ -245,3 +245,12 @@ task follow_restarts {
 
   open_round(@trial.splices.size)
 }
+
+// A statement that's been struck out, here or in another tab, is no longer on the record.
+task follow_strikes {
+  run while @verdict == :accepted
+    and @request is some(request)
+    and @transcript.place_of(request) is none
+
+  @verdict = none
+}

@@ -2,6 +2,7 @@
 import json
 import test_tabs { BrowserTab, css, open_blank_tab }
 import ./rules/docket { Charge }
+import ./rules/fixtures { asked }
 import ./rules/splice { Cut }
 import ./voice/speaker { Speaker }
 
@@ -84,6 +85,14 @@ pub fn ask(tab: BrowserTab, typed: Str) {
 pub fn snip_all(tab: BrowserTab, cuts: [Cut]) {
   for cut in cuts { snip(tab, cut.strip, cut.from, cut.to - 1) }
 }
+
+pub fn make_statement(tab: BrowserTab, charge: Charge, typed: Str) {
+  ask(tab, typed)
+  snip_all(tab, asked(charge, typed).solution)
+  tab.click("Squawk it")
+}
+
+pub fn transcript(tab: BrowserTab) -> List<Text> { tab.texts(css(".statements .wording")) }
 
 // Makes the first `count` words of a case at par, and moves on from each.
 pub fn make_words(tab: BrowserTab, charge: Charge, count: Size) {

@@ -42,6 +42,8 @@ pub fn submit_statement(statement: Statement, cuts: [Cut]) -> Bool {
   is_still_closed(statement.charge) and @archive.change(it => it.submit(statement, cuts))
 }
 
+pub fn strike(statement: Statement) { @archive.change(it => it.strike(statement)) }
+
 pub fn request_of(charge: Charge) -> Statement? { @drafts.value.request(charge) }
 pub fn request_bench_of(charge: Charge) -> List<Cut> { bench_of(charge, request_round(charge)) }
 

@@ -1,12 +1,4 @@
-.record {
-  margin: 0 1.25rem 1.25rem;
-  padding: 0.8rem 1rem 0.6rem;
-  border-radius: 0.3rem;
-  font-family: var(--font-typed);
-  color: var(--foreground);
-  background: var(--paper);
-  box-shadow: 0 4px 14px #0005;
-}
+.record { padding: 0.8rem 1rem 0.6rem; }
 
 h2 {
   margin: 0;
@@ -31,7 +23,3 @@ sup { font-size: 0.7rem; line-height: 0; color: var(--primary-text); }
 footer { display: flex; align-items: center; gap: 0.25rem; }
 footer button { font-family: var(--font-sans); }
 .total { flex: 1; margin: 0; font-size: 0.78rem; }
-
-@media (width < 56rem) {
-  .record { order: 1; margin-inline: 0.75rem; }
-}

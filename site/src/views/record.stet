@@ -11,7 +11,7 @@ pub view Record() {
   live is_empty = game.trial.splices.is_empty()
 
   <section class="record" aria-label="The confession">
-    <h2>{game.charge.accusation}</h2>
+    <Heading text={game.charge.accusation}/>
     <ol>
       for round, word in game.case.words key round {
         <li><Entry round={round} text={word.text}/></li>
@@ -59,9 +59,7 @@ view Entry(round: Size, text: Str) {
       on.click={game.choose_round(round)}
     >
       {text}
-      <sup class.at-par={has_star}>
-        if has_star { "★" } else { "+{extra}" }
-      </sup>
+      <Score has_star={has_star} extra={extra}/>
     </button>
   } else if game.trial.has_asked(round) {
     <button
@@ -80,6 +78,14 @@ view Entry(round: Size, text: Str) {
       style.width="{text.size}ch"
     ></span>
   }
+}
+
+pub view Heading(text: Str) { <h2>{text}</h2> }
+
+pub view Score(has_star: Bool, extra: Int) {
+  <sup class.at-par={has_star}>
+    if has_star { "★" } else { "+{extra}" }
+  </sup>
 }
 
 fn download() {

@@ -61,11 +61,21 @@ h1 em { display: block; font-size: 2.15rem; color: var(--gold); }
 
 .dock { min-height: 0; overflow: hidden; }
 
+.papers {
+  margin: 0 1.25rem 1.25rem;
+  border-radius: 0.3rem;
+  font-family: var(--font-typed);
+  color: var(--foreground);
+  background: var(--paper);
+  box-shadow: 0 4px 14px #0005;
+}
+
 /* In a narrow window the parrot sits above the desk, and the record goes below it. */
 @media (width < 56rem) {
   .stage { display: contents; }
   .scene { grid-template: auto 1fr / 8.5rem minmax(0, 1fr); background: inherit; }
   .dock { grid-area: 1 / 1 / 3; }
+  .papers { order: 1; margin-inline: 0.75rem; }
   h1 { margin: 0.6rem 0.5rem 0.4rem; font-size: 0.9rem; }
   h1 em { font-size: 1.3rem; }
 

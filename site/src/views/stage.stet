@@ -6,6 +6,7 @@ import ../voice/tape { Cue }
 import ./offcut { Offcut }
 import ./parrot { Parrot }
 import ./record { Record }
+import ./statements { Statements }
 
 pub view Stage() {
   <div class="stage">
@@ -16,7 +17,10 @@ pub view Stage() {
         <Parrot gape={gape(speech.cue)} is_ruffled={speech.caption == :outcry}/>
       </div>
     </header>
-    <Record/>
+    <div class="papers">
+      <Record/>
+      if game.trial.is_closed() { <Statements/> }
+    </div>
   </div>
 }
 

@@ -1,6 +1,7 @@
 // The things that the parrot can be made to say, each with what its bubble shows meanwhile.
 import ../rules/phrase { Phrase }
 import ../rules/splice { Cut }
+import ../rules/transcript { Entry }
 import ../rules/trial { Trial }
 import ./synthesizer
 import ./tape { Beat, Cue, spliced_cues, spoken }
@@ -40,6 +41,15 @@ pub fn confession(trial: Trial) -> List<Line> {
   for round, cuts in trial.splices { words.push(spliced(trial.case.strips(round), cuts)) }
 
   words
+}
+
+// A statement from the transcript, in the player's own splice.
+pub fn testimony(entry: Entry) -> Line {
+  spec strips = entry.statement.charge.case().denials
+  claim spoken(result.beats) == entry.statement.phrase.sounds
+  claim result.beats.map(beat => beat.cue) == spliced_cues(strips, entry.cuts) + [Cue.pause]
+
+  spliced(entry.statement.charge.case().denials, entry.cuts)
 }
 
 pub fn recording(lines: [Line]) -> List<F32> {

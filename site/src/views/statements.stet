@@ -1,0 +1,81 @@
+// A closed case's transcript, with the newest statement first.
+import browser
+import icons { Icon }
+import widgets/dialog
+import ../game
+import ../progress
+import ../rules/dictionary
+import ../rules/statement { Statement }
+import ../rules/transcript { Entry }
+import ../speech
+import ../voice/lines
+import ../voice/wav
+import ./record { Heading, Score }
+
+pub view Statements() {
+  // The focus comes here when the row that had it is struck out.
+  <section class="statements" aria-label="The transcript" tabindex="-1">
+    <Heading text="Under cross-examination"/>
+    if game.transcript.entries.is_empty() {
+      <p>"No statements yet."</p>
+    } else {
+      <ul>
+        for entry in reverse game.transcript.entries key entry.statement.phrase.text {
+          <Row entry={entry}/>
+        }
+      </ul>
+    }
+  </section>
+}
+
+view Row(entry: Entry) {
+  live wording = entry.statement.phrase.text
+
+  <li>
+    <span class="wording">
+      {@wording}<Score has_star={entry.over_par() == 0} extra={entry.over_par()}/>
+    </span>
+    <Action verb="Play" wording={@wording} on.click={speech.perform([lines.testimony(entry)])}>
+      <Icon name={icons.play}/>
+    </Action>
+    <Action verb="Download" wording={@wording} on.click={download(entry)}>
+      <Icon name={icons.download}/>
+    </Action>
+    <Action
+      verb="Try again"
+      wording={@wording}
+      on.click={
+        game.ask(entry.statement)
+        Window.focus("bench")
+      }
+    >
+      <Icon name={icons.scissors}/>
+    </Action>
+    <Action verb="Strike out" wording={@wording} on.click={await confirm_strike(entry.statement)}>
+      <Icon name={icons.trash}/>
+    </Action>
+  </li>
+}
+
+view Action(verb: Str, wording: Str, children: view(), ...button) {
+  <button class="small ghost icon" aria-label="{verb}: {wording}" data-tip={verb} ...>
+    children()
+  </button>
+}
+
+fn download(entry: Entry) {
+  words = entry.statement.phrase.words.map(word => dictionary.unpunctuated(word.text).lower_ascii())
+  bytes = wav.encode(lines.recording([lines.testimony(entry)]))
+  Files.download(File([bytes], "parrot-{entry.statement.charge.name}-{words.join("-")}.wav"))
+}
+
+fn confirm_strike(take statement: Statement) {
+  if await dialog.confirm(
+    "Strike this from the transcript?",
+    detail: "Your splice of “{statement.phrase.text.upper_ascii()}” will be erased.",
+    accept: "Strike it out",
+    is_destructive: true,
+  ) {
+    progress.strike(statement)
+  }
+}

@@ -1,0 +1,93 @@
+import test_tabs { css, open_tab }
+import ../player {
+  SilentSpeaker, ask, last_played, make_statement, open_case, open_closed, pieces_and_par, request,
+  snip, snip_all, spliced, status, transcript,
+}
+import ../rules/docket { Charge }
+import ../rules/fixtures { asked, cut_of, sound_by_sound }
+import ../rules/splice { Cut }
+import ../voice/speaker { Speaker }
+import ../voice/synthesizer
+import ../voice/tape
+
+with test_tabs, Speaker = SilentSpeaker {}
+
+// Both are cut from "My lawyer will hear of this insult in writing."
+const in_five: List<Cut> = [
+  cut_of(7, 1, 2), cut_of(7, 2, 3), cut_of(7, 11, 13), cut_of(7, 0, 2), cut_of(7, 2, 5),
+]
+
+const in_three: List<Cut> = [cut_of(7, 1, 3), cut_of(7, 11, 13), cut_of(7, 0, 5)]
+
+test "a statement keeps its best splice, which is played and downloaded with its joins" {
+  set_time_limit(120s)
+  tab = open_closed(:talking)
+  expect tab.is_visible("No statements yet.")
+  ask(tab, "  i LOVE my  lawyer! ")
+  for (cuts, score) in [(in_five, "+2"), (in_three, "★"), (in_five, "★")] {
+    expect (spliced(tab), pieces_and_par(tab)) == ("", ["0", "3"])
+    snip_all(tab, cuts)
+    tab.click("Squawk it")
+    expect tab.count(css(".accepted")) == 1 and transcript(tab) == ["i LOVE my lawyer!{score}"]
+    tab.click("Try again: i LOVE my lawyer!")
+  }
+
+  tab.reload()
+  expect transcript(tab) == ["i LOVE my lawyer!★"]
+  beats = tape.of_splice(Charge.talking.case().denials, in_three)
+  expect beats.count(beat => beat.cue is :join) == 2
+  tab.click("Play: i LOVE my lawyer!")
+  expect last_played() == synthesizer.render(beats + [tape.pause])
+  tab.click("Download: i LOVE my lawyer!")
+  [file] = tab.downloads() else panic("there should be one download")
+  expect file.name == "parrot-talking-i-love-my-lawyer.wav"
+  expect file.body == wav.encode(last_played())
+
+  expect tab.texts(css("[role=tab] small")) == ["8/8", "8/8", "8/8"]
+  expect tab.count(css(".strip")) == 10 and tab.texts(css(".total")) == ["16 pieces, par 16"]
+  tab.click("Drop the request")
+  expect tab.texts(css(".stamp")) == ["Guilty ★"]
+  open_case(tab, :gold)
+  expect transcript(tab) == []
+}
+
+test "statements that sound the same are one entry, and one is struck out only on a yes" {
+  set_time_limit(120s)
+  tab = open_closed(:gold)
+  make_statement(tab, :gold, "good night")
+  expect tab.texts(css(".piece")).map(text => text.replace(" ", "")) == ["g", "uudn", "eyet"]
+  make_statement(tab, :gold, "ten ten")
+  ask(tab, "good knight")
+  snip_all(tab, sound_by_sound(asked(:gold, "good knight")))
+  tab.click("Squawk it")
+  expect status(tab) == "On the record, in 6 pieces! It can be done in 3."
+  expect transcript(tab) == ["ten ten★", "good night★"]
+
+  tab.click("Strike out: ten ten")
+  tab.click("Cancel")
+  expect transcript(tab) == ["ten ten★", "good night★"]
+  tab.click("Strike out: ten ten")
+  tab.click("Strike it out")
+  expect transcript(tab) == ["good night★"] and tab.count(css(".accepted")) == 1
+  tab.reload()
+  expect transcript(tab) == ["good night★"]
+}
+
+test "a success that's been struck out, in any tab, is no longer announced" {
+  tab = open_closed(:gold)
+  make_statement(tab, :gold, "ten")
+  striker = if each(true, false) { tab } else { open_tab("/") }
+  striker.click("Strike out: ten")
+  striker.click("Strike it out")
+  expect (transcript(tab), status(tab)) == ([], "That looks incriminating. Squawk it!")
+}
+
+test "a statement can be tried again while a word is open, and an open one keeps its bench" {
+  tab = open_closed(:gold)
+  make_statement(tab, :gold, "ten")
+  tab.click("Try again: ten")
+  snip(tab, 0, 0, 0)
+  tab.click("Splice Ahoy again, at par")
+  tab.click("Try again: ten")
+  expect (request(tab), spliced(tab), tab.count(css(".strip"))) == ("ten", "eye", 10)
+}
