@@ -51,7 +51,7 @@ view Page() {
     <Stage/>
     <main class="desk">
       <Toolbar/>
-      if progress.leaves_words_out {
+      if progress.leaves_words_out or progress.leaves_statements_out {
         <p class="alert warning" role="status">
           "Some saved words couldn't be restored, so they've been left out."
         </p>

@@ -20,6 +20,7 @@ live drafts = storage.slot("drafts", Drafts(), from_text: Drafts.read, shows_not
 
 pub live last_opened = Charge.from_name(@saved.value.last_opened) else :talking
 pub live leaves_words_out = @saved.is_unreadable or @saved.value.leaves_words_out()
+pub live leaves_statements_out = @archive.is_unreadable or @archive.value.leaves_statements_out()
 pub live first_unfinished = Charge.all.first_where(charge => not trial_of(charge).is_closed())
 
 pub fn trial_of(charge: Charge) -> Trial { @saved.value.trial(charge) }
@@ -35,6 +36,7 @@ pub fn keep_bench(charge: Charge, round: Size, cuts: [Cut]) {
   @drafts.change(it => it.keep(charge, round, cuts))
 }
 
+pub fn has_statements(charge: Charge) -> Bool { @archive.value.has_statements(charge) }
 pub fn transcript_of(charge: Charge) -> Transcript { @archive.value.transcript(charge) }
 
 // Returns whether the splice is correct, and the case is still closed.

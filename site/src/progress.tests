@@ -1,9 +1,12 @@
 import json
 import random
 import test_tabs { BrowserTab, css, open_blank_tab, open_tab }
-import ./player { SilentSpeaker, make_words, request, save_splices, snip, spliced }
+import ./player {
+  SilentSpeaker, ask, close_cases, make_statement, make_words, open_at_word, open_case, open_closed,
+  request, save_splices, snip, snip_all, spliced, statement_field, transcript,
+}
 import ./rules/docket { Charge }
-import ./rules/fixtures { cut_of }
+import ./rules/fixtures { asked, cut_of, sound_by_sound }
 import ./rules/splice { Cut }
 import ./voice/speaker { Speaker }
 
@@ -305,4 +308,187 @@ test "a tab that slept through a restart catches up when its splice is played" {
   tab.click("Squawk it")
   expect (request(tab), spliced(tab)) == ("Meet", "")
   expect tab.count(css(".rejected")) == 0
+}
+
+fn filed(charge: Charge, wording: Str) -> Text {
+  json.fill(`{"wording":?,"cuts":?}`, wording, asked(charge, wording).solution)
+}
+
+const gold_statements: List<Text> = ["guilty", "good night", "ten"]
+
+fn filed_gold() -> List<Text> { gold_statements.map(wording => filed(:gold, wording)) }
+
+// Opens The Gold with this JSON for its transcript. The Talking's has one statement.
+fn open_transcripts(gold: Str) -> BrowserTab {
+  tab = open_blank_tab()
+  close_cases(tab, :gold)
+  members = "\"talking\":[{filed(:talking, "my lawyer")}],\"gold\":{gold}"
+  tab.store(:local, "transcripts", `{"statements":{` + members + "}}")
+  tab.store(:local, "muted", "true")
+  tab.visit("/")
+  tab
+}
+
+fn restart_open_case(tab: BrowserTab) {
+  tab.click("Start this case again")
+  tab.click("Erase the tapes")
+}
+
+test "a statement's cut that begins at -1 costs only that statement, and brings the notice" {
+  set_time_limit(120s)
+  var gold = filed_gold()
+  from = asked(:gold, "good night").solution[0].from
+  gold[1] = gold[1].replace_first("\"from\":{from}", `"from":-1`)
+  tab = open_transcripts("[{gold.join(",")}]")
+  expect (transcript(tab), standing(tab)) == (["ten★", "guilty★"], ("8/8 8/8 8/8", true))
+
+  // A worse splice doesn't change the transcript, and nor does another case's statement.
+  tab.click("Try again: ten")
+  snip_all(tab, sound_by_sound(asked(:gold, "ten")))
+  tab.click("Squawk it")
+  open_case(tab, :talking)
+  make_statement(tab, :talking, "no")
+  tab.reload()
+  expect (transcript(tab), standing(tab)) == (["no★", "my lawyer★"], ("8/8 8/8 8/8", true))
+
+  open_case(tab, :gold)
+  match each("make", "strike", "restart") {
+    "make" => make_statement(tab, :gold, "no")
+    "strike" => {
+      tab.click("Strike out: ten")
+      tab.click("Strike it out")
+    }
+    else => restart_open_case(tab)
+  }
+
+  tab.reload()
+  expect not tab.is_visible(notice)
+}
+
+test "a damaged word hides its case's statements and request, and a restart erases them" {
+  set_time_limit(240s)
+  tab = open_transcripts("[{filed_gold().join(",")}]")
+  ask(tab, "cookie")
+  var gold = written_words(:gold, 8)
+  gold[2] = gold[2].replace(`"from":15`, `"from":-1`)
+  tab.store(:local, "progress", save_of([written_words(:talking, 8), [], gold]))
+  tab.reload()
+  open_case(tab, :gold)
+  expect (standing(tab), request(tab)) == (("8/8 0/8 2/8", true), "Featherbeard")
+  expect tab.count(css(".statements")) == 0 and not tab.is_visible(statement_field)
+
+  snip_all(tab, Charge.gold.case().solutions[2])
+  tab.click("Squawk it")
+  expect transcript(tab) == ["ten★", "good night★", "guilty★"]
+  tab.click("Close the case")
+  expect (standing(tab), request(tab)) == (("8/8 0/8 8/8", false), "cookie")
+
+  tab.click("Start this case again")
+  expect tab.has_text(css("dialog"), "So will its statements and any open request.")
+  tab.click("Erase the tapes")
+  make_words(tab, :gold, 8)
+  expect tab.is_visible("No statements yet.") and tab.count(css(".wanted")) == 0
+  open_case(tab, :talking)
+  expect transcript(tab) == ["my lawyer★"]
+}
+
+test "a case that has lost all its words can still be rid of its statements" {
+  tab = open_transcripts("[7]")
+  tab.store(:local, "progress", `{"last_opened":"gold"}`)
+  tab.reload()
+  expect standing(tab) == ("0/8 0/8 0/8", true)
+  restart_open_case(tab)
+  expect not tab.is_visible(notice) and tab.is_disabled("Start this case again")
+}
+
+test "whatever spoils a statement, or all of one case's, the others outlast the next save" {
+  set_time_limit(240s)
+  seed = each(0..2 * rubbish.size)
+  var dice = random.new(seed)
+  (value, at) = (rubbish[seed / 2], dice.below(3))
+  cuts = asked(:gold, gold_statements[at]).solution
+  var gold = filed_gold(), left = gold_statements.map(wording => "{wording}★")
+  gold[at] = match dice.below(3) {
+    0 => value
+    1 => gold[at].replace(json.quote(gold_statements[at]), value)
+    else => gold[at].replace(json.encode(cuts), spoiled(cuts, value, edit dice))
+  }
+
+  _ = left.remove(at)
+  if seed % 2 == 1 { left.clear() }
+  tab = open_transcripts(if seed % 2 == 0 { "[{gold.join(",")}]" } else { value })
+  open_case(tab, :talking)
+  make_statement(tab, :talking, "no")
+  tab.reload()
+  expect transcript(tab) == ["no★", "my lawyer★"]
+  open_case(tab, :gold)
+  expect (transcript(tab), standing(tab)) == (left.reversed(), ("8/8 8/8 8/8", true))
+}
+
+test "if no statement can be read, the words stay, and the notice goes with the next statement" {
+  tab = open_transcripts("[")
+  expect (transcript(tab), standing(tab)) == ([], ("8/8 8/8 8/8", true))
+  make_statement(tab, :gold, "ten")
+  expect (transcript(tab), standing(tab)) == (["ten★"], ("8/8 8/8 8/8", false))
+}
+
+test "a saved request that can't be read or made costs only itself" {
+  set_time_limit(120s)
+  values = rubbish + [`"cake"`]
+  tab = open_closed(:gold)
+  benches = `{"gold":[[8,[{"strip":0,"from":0,"to":2}]]]}`
+  requests = `{"talking":"my lawyer","gold":` + values[each(0..values.size)] + "}"
+  tab.store(:local, "drafts", `{"benches":` + benches + `,"requests":` + requests + "}")
+  tab.reload()
+  expect (tab.count(css(".wanted")), spliced(tab), tab.is_visible(notice)) == (0, "eye a", false)
+  open_case(tab, :talking)
+  expect request(tab) == "my lawyer"
+}
+
+test "two tabs don't lose each other's statements, even if one hasn't heard of them" {
+  first = open_closed(:gold)
+  second = open_tab("/")
+  ask(first, "ten")
+  ask(second, "guilty")
+  snip_all(first, asked(:gold, "ten").solution)
+  snip_all(second, asked(:gold, "guilty").solution)
+  first.click("Squawk it")
+  expect transcript(second) == ["ten★"]
+  unheard = `{"statements":{"gold":[` + "{filed(:gold, "ten")},{filed(:gold, "no")}" + "]}}"
+  second.store(:local, "transcripts", unheard, is_heard: false)
+  second.click("Squawk it")
+  for tab in [first, second] { expect transcript(tab) == ["guilty★", "no★", "ten★"] }
+}
+
+test "a tab that's being cross-examined follows a restart, and saves nothing, even if it slept" {
+  tab = open_closed(:gold)
+  ask(tab, "ten")
+  snip_all(tab, asked(:gold, "ten").solution)
+  deed = each("hear", "squawk", "cut", "ask")
+  if deed == "hear" {
+    tab.click("Squawk it")
+    restart_open_case(open_tab("/"))
+  } else {
+    tab.store(:local, "progress", `{"last_opened":"gold"}`, is_heard: false)
+    tab.store(:local, "drafts", none, is_heard: false)
+  }
+
+  if deed == "squawk" { tab.click("Squawk it") }
+  if deed == "cut" { snip(tab, 9, 0, 0) }
+  if deed == "ask" { ask(tab, "guilty") }
+  expect (request(tab), spliced(tab), tab.count(css(".accepted, .rejected"))) == ("Ahoy", "", 0)
+  close_cases(tab, :gold)
+  tab.reload()
+  expect tab.is_visible("No statements yet.") and tab.count(css(".wanted")) == 0
+}
+
+test "the parrot can be cross-examined when nothing can be saved" {
+  set_time_limit(120s)
+  tab = open_at_word(:gold, 7)
+  tab.set_storage_full(true)
+  snip_all(tab, Charge.gold.case().solutions[7])
+  tab.click("Squawk it")
+  tab.click("Close the case")
+  for typed in ["ten", "no"] { make_statement(tab, :gold, typed) }
+  expect transcript(tab) == ["no★", "ten★"]
 }

@@ -27,7 +27,7 @@ pub view Toolbar() {
     <div class="tools">
       <Tool
         label="Start this case again"
-        disabled={game.trial.splices.is_empty()}
+        disabled={game.trial.splices.is_empty() and not progress.has_statements(game.charge)}
         on.click={await confirm_restart()}
       >
         <Icon name={icons.rotate_ccw}/>
