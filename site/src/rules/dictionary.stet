@@ -7,6 +7,8 @@ data Entry { spelling: Text, sounds: List<Sound> }
 const source: Str = embed "dictionary.txt"
 const entries: List<Entry> = source.trim().lines().map(line => parse_entry(line))
 
+pub const words: List<Text> = entries.map(entry => entry.spelling)
+
 // Reads a line such as "talk: t aw k".
 fn parse_entry(line: Str) -> Entry {
   (spelling, some(names)) = line.cut_text(": ") else panic("a dictionary line has no colon")

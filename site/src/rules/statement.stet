@@ -39,8 +39,8 @@ pub fn Statement.read(charge: Charge, wording: Str) -> Statement? {
 
 // Reads what the player has typed, or fails with the first thing that's wrong with it.
 pub fn Statement.ask(charge: Charge, typed: Str) -> Statement {
-  straightened = typed.replace("’", "'").replace("‘", "'")
-  words = unicode.words(straightened)
+  straight = straightened(typed)
+  words = unicode.words(straight)
   if words.is_empty() or words.size > max_words { fail Refusal.word_count(words.size) }
   for word in words {
     sounds = dictionary.pronounce(word) else fail Refusal.unknown(word)
@@ -49,6 +49,19 @@ pub fn Statement.ask(charge: Charge, typed: Str) -> Statement {
   }
 
   Statement.read(charge, words.join(" ")) else panic("each of its sounds is on a strip")
+}
+
+fn straightened(typed: Str) -> Text { typed.replace("’", "'").replace("‘", "'") }
+
+// The dictionary's words that this case can make.
+pub fn vocabulary(charge: Charge) -> List<Text> {
+  dictionary.words.filter(word => Statement.read(charge, word) is not none)
+}
+
+// The words that begin with what's been typed of one. An empty start suggests nothing.
+pub fn completions(words: [Text], start: Str) -> List<Text> {
+  prefix = straightened(start).lower_ascii()
+  words.filter(word => not prefix.is_empty() and word.starts_with(prefix))
 }
 
 // Those of the sounds that are on none of the strips, once each.

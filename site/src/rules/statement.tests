@@ -34,3 +34,19 @@ test "whatever is typed is either refused or can be read again" (charge: Charge,
   statement = Statement.ask(charge, "no {typed}") catch _ { return }
   expect Statement.read(charge, statement.phrase.text) == statement
 }
+
+// These were counted by another program.
+expect Charge.all.map(charge => vocabulary(charge).size) == [306, 317, 307]
+
+expect completions(vocabulary(:talking), "chee") == []
+expect completions(vocabulary(:crackers), "Chee") == ["cheese"]
+expect completions(vocabulary(:crackers), "grandma’") == ["grandma's"]
+expect completions(vocabulary(:crackers), "") == []
+
+test "a word is in a case's vocabulary exactly when it wouldn't be refused" (charge: Charge) {
+  words = vocabulary(charge)
+  for word in dictionary.words {
+    is_accepted = (Statement.ask(charge, word).phrase.text == word) catch _ { false }
+    expect words.has(word) == is_accepted
+  }
+}

@@ -1,4 +1,12 @@
-.asking { display: flex; flex-flow: row wrap; align-items: center; gap: 0.3rem 0.5rem; max-width: none; margin: 0 0 -0.75rem; }
+.asking {
+  display: flex;
+  flex-flow: row wrap;
+  align-items: center;
+  gap: 0.3rem 0.5rem;
+  max-width: none;
+  margin: 0 0 -1rem;
+}
+
 .asking > * { margin: 0; }
 
 label {
@@ -9,8 +17,30 @@ label {
 }
 
 input { flex: 1 1 10rem; width: auto; min-width: 0; background: var(--paper); }
-p { width: 100%; overflow-wrap: anywhere; font-size: 0.9rem; font-weight: 600; color: var(--primary-text); }
+.others { display: flex; flex-wrap: wrap; }
+
+p {
+  width: 100%;
+  overflow-wrap: anywhere;
+  font-size: 0.9rem;
+  font-weight: 600;
+  color: var(--primary-text);
+}
+
+.vocabulary { width: 46rem; max-width: calc(100vw - 1.5rem); }
+header { display: flex; align-items: center; justify-content: space-between; gap: 1rem; }
+
+ul {
+  display: grid;
+  grid-template-columns: repeat(auto-fill, minmax(7.5rem, 1fr));
+  margin: 0.5rem 0 0;
+  padding: 0;
+  list-style: none;
+}
+
+li { margin: 0; }
+li button { justify-content: start; width: 100%; }
 
 @media (width < 36rem) {
-  label { width: 100%; }
+  label, .others { width: 100%; }
 }

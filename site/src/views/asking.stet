@@ -1,11 +1,15 @@
 // Where the player asks a closed case for a statement.
+import widgets/combobox
+import widgets/dialog
 import ../game
 import ../rules/ruling
-import ../rules/statement { Statement }
+import ../rules/statement { Statement, completions, vocabulary }
 
 pub view Asking() {
   var typed = ""
   var refusal = ""
+  var is_browsing = false
+  live words = vocabulary(game.charge)
 
   fn ask_for_typed() {
     statement = Statement.ask(game.charge, @typed) catch reason {
@@ -14,26 +18,89 @@ pub view Asking() {
     }
 
     @typed = ""
-    @refusal = ""
     game.ask(statement)
 
     // That frees the shortcuts, and puts a phone's keyboard away.
     Window.focus("bench")
   }
 
+  fn add_word(word: Str) {
+    @typed = "{@typed.trim()} {word} ".trim_start()
+    @is_browsing = false
+    Window.focus("statement")
+    Window.place_caret("statement", @typed)
+  }
+
+  task withdraw_refusal {
+    restart on @typed
+
+    @refusal = ""
+  }
+
   <form class="asking" on.submit={ask_for_typed()}>
-    <label for="statement">"Cross-examine the parrot"</label>
-    <input
-      id="statement"
-      placeholder="One to six words"
-      autocomplete="off"
-      autocapitalize="none"
-      spellcheck="false"
-      aria-describedby="refusal"
-      value={edit @typed}
-      on.input={@refusal = ""}
-    />
+    <Field typed={edit @typed} words={@words}/>
     <button>"Ask"</button>
+    <div class="others">
+      <button type="button" class="ghost" on.click={@is_browsing = true}>"Browse the words"</button>
+    </div>
     <p id="refusal" role="alert">{@refusal}</p>
   </form>
+  if @is_browsing {
+    <Vocabulary words={@words} on.pick={add_word(value)} on.close={@is_browsing = false}/>
+  }
+}
+
+// Suggests endings for the word that was last typed in, wherever in the line that is.
+view Field(edit typed: Text, words: [Text]) {
+  var caret = 0
+  live before = @typed.first_bytes(@caret)
+  live start: Text = @before.cut_last(' ').1 else @before
+  live suggested = completions(words, @start)
+  live list = combobox.choices(@suggested, on.pick: complete(value))
+
+  fn complete(word: Str) {
+    done = "{@before.trim_suffix(@start)}{word} "
+    @typed = "{done}{@typed.trim_prefix(@before).cut(' ').1 else ""}"
+    @caret = done.size
+    Window.place_caret("statement", done)
+  }
+
+  <label for="statement">"Cross-examine the parrot"</label>
+  <input
+    id="statement"
+    role="combobox"
+    placeholder="One to six words"
+    autocomplete="off"
+    autocapitalize="none"
+    spellcheck="false"
+    aria-autocomplete="list"
+    aria-expanded={@list.is_showing}
+    aria-controls={@list.id}
+    aria-activedescendant={@list.active_id}
+    aria-describedby="refusal"
+    value={edit @typed}
+    on.input={
+      @caret = event.selection?.1 else 0
+      @list.start_over()
+    }
+    on.keydown={if not @list.press(event) and event.key == "Enter" { @list.close() }}
+    on.blur={@list.close()}
+  />
+  <combobox.Listbox list={@list}>
+    view row(word) { {word} }
+  </combobox.Listbox>
+}
+
+view Vocabulary(words: [Text], on.pick: Text, on.close) {
+  <dialog.Dialog class="vocabulary" aria-label="The words" on.close={on.close()}>
+    <header>
+      <h2>"{game.charge.title} can make {words.size} words"</h2>
+      <button on.click={on.close()}>"Close"</button>
+    </header>
+    <ul>
+      for word in words {
+        <li><button class="small ghost" on.click={on.pick(word)}>{word}</button></li>
+      }
+    </ul>
+  </dialog.Dialog>
 }

@@ -84,6 +84,47 @@ test "a refusal gives its reason, and the open request and its bench outlast it"
   expect (request(tab), spliced(tab)) == ("my lawyer", "m eye")
 }
 
+fn suggestions(tab: BrowserTab) -> List<Text> { tab.texts(css("[role=option]")) }
+
+test "the words that the case can make are suggested, and picking one completes it" {
+  tab = open_closed(:talking)
+  tab.type(statement_field, "I stole the chee")
+  expect suggestions(tab) == []
+  tab.type(statement_field, "I Sto")
+  expect suggestions(tab) == ["stole"]
+  open_case(tab, :crackers)
+  tab.type(statement_field, "I stole the chee")
+  expect suggestions(tab) == ["cheese"]
+  if each(true, false) {
+    tab.click(css("[role=option]"))
+  } else {
+    for key in ["down", "enter"] { tab.press(key) }
+  }
+
+  expect (tab.value(statement_field), suggestions(tab)) == ("I stole the cheese ", [])
+  tab.press("enter")
+  expect request(tab) == "I stole the cheese"
+}
+
+test "a word that's being mended in the middle of a line is the one that's completed" {
+  tab = open_closed(:crackers)
+  tab.type(statement_field, "Grandma’s chx is stale")
+  for key in List.filled(10, "left") + ["e"] { tab.press(key) }
+  expect suggestions(tab) == ["cheese"]
+  for key in ["down", "enter"] { tab.press(key) }
+  expect tab.value(statement_field) == "Grandma’s cheese is stale"
+}
+
+test "the case's words can be browsed, and one that's picked goes on the end of the line" {
+  tab = open_closed(:talking)
+  tab.type(statement_field, "my")
+  tab.click("Browse the words")
+  words = tab.texts(css("dialog li"))
+  expect words.size == 306 and words.has("your") and not words.has("cheese")
+  tab.click("lawyer")
+  expect tab.value(statement_field) == "my lawyer " and tab.is_focused(statement_field)
+}
+
 test "typing sets off no shortcut" {
   tab = open_closed(:talking)
   ask(tab, "my lawyer")
