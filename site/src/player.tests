@@ -1,9 +1,11 @@
 // What a player does and sees, for the page tests to share.
 import json
 import test_tabs { BrowserTab, css, open_blank_tab }
+import ./rules/archive { Archive }
 import ./rules/docket { Charge }
 import ./rules/fixtures { asked }
 import ./rules/splice { Cut }
+import ./rules/statement { Statement }
 import ./voice/speaker { Speaker }
 
 // The simulated browser has no sound, so a test that uses the real speaker has to run in Chromium.
@@ -71,6 +73,14 @@ pub fn open_closed(charge: Charge) -> BrowserTab {
 pub fn close_cases(tab: BrowserTab, open: Charge) {
   splices = Map.of(Charge.all, charge => (Text(charge.name), charge.case().solutions))
   tab.store(:local, "progress", json.fill(`{"last_opened": ?, "splices": ?}`, open.name, splices))
+}
+
+// Has the browser remember these statements, at par, in place of any others.
+pub fn save_statements(tab: BrowserTab, statements: [Statement]) {
+  var archive = Archive()
+  for statement in statements { _ = archive.submit(statement, statement.solution) }
+
+  tab.store(:local, "transcripts", json.encode(archive))
 }
 
 pub fn open_case(tab: BrowserTab, charge: Charge) {

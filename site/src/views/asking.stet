@@ -2,6 +2,7 @@
 import widgets/combobox
 import widgets/dialog
 import ../game
+import ../rules/court
 import ../rules/ruling
 import ../rules/statement { Statement, completions, vocabulary }
 
@@ -18,6 +19,19 @@ pub view Asking() {
     }
 
     @typed = ""
+    ask(statement)
+  }
+
+  fn let_court_choose() {
+    choices = court.choices(game.transcript, game.request)
+    if choices.is_empty() {
+      @refusal = "The court has no word left to choose in this case. You can still type one."
+    } else {
+      ask(choices[Random.below(choices.size)])
+    }
+  }
+
+  fn ask(statement: Statement) {
     game.ask(statement)
 
     // That frees the shortcuts, and puts a phone's keyboard away.
@@ -32,7 +46,7 @@ pub view Asking() {
   }
 
   task withdraw_refusal {
-    restart on @typed
+    restart on @typed, game.request, game.transcript.entries.size
 
     @refusal = ""
   }
@@ -42,6 +56,9 @@ pub view Asking() {
     <button>"Ask"</button>
     <div class="others">
       <button type="button" class="ghost" on.click={@is_browsing = true}>"Browse the words"</button>
+      <button type="button" class="ghost" on.click={let_court_choose()}>
+        "Let the court choose"
+      </button>
     </div>
     <p id="refusal" role="alert">{@refusal}</p>
   </form>

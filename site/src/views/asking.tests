@@ -1,9 +1,11 @@
 import test_tabs { BrowserTab, css, open_tab }
 import ../player {
   SilentSpeaker, ask, last_played, marked, open_at_word, open_case, open_closed, pieces_and_par,
-  request, snip, snip_all, spliced, statement_field, status, tile,
+  request, save_statements, snip, snip_all, spliced, statement_field, status, tile,
 }
+import ../rules/court
 import ../rules/fixtures { asked, said }
+import ../rules/transcript { Transcript }
 import ../voice/lines
 import ../voice/speaker { Speaker }
 
@@ -184,4 +186,41 @@ test "of two tabs' requests, the one that was changed last is kept, with its own
   snip(first, 9, 7, 7)
   second.reload()
   expect (request(second), spliced(second)) == ("guilty", "g")
+}
+
+test "the court draws its words at random, and never the one that's open" {
+  set_time_limit(120s)
+  tab = open_closed(:gold)
+  allowed = court.choices(Transcript(:gold), none).map(choice => choice.phrase.text)
+  var drawn = Set<Text>()
+  for _ in 0..12 {
+    before = request(tab)
+    tab.click("Let the court choose")
+    expect allowed.has(request(tab)) and request(tab) != before
+    drawn.add(request(tab))
+  }
+
+  expect drawn.size > 6
+}
+
+test "the court says when no word is left, and typing still works" {
+  set_time_limit(240s)
+  tab = open_closed(:gold)
+  all = court.choices(Transcript(:gold), none)
+  save_statements(tab, all.filter(choice => choice.phrase.text != "guilty"))
+  tab.click("Let the court choose")
+  expect (request(tab), pieces_and_par(tab), refusal(tab)) == ("guilty", ["0", "4"], "")
+
+  // The last word is first the open request, and then in the transcript.
+  none_left = "The court has no word left to choose in this case. You can still type one."
+  snip_all(tab, asked(:gold, "guilty").solution)
+  tab.click("Let the court choose")
+  expect (refusal(tab), spliced(tab)) == (none_left, "g i l t ee")
+  tab.click("Squawk it")
+  tab.click("Drop the request")
+  expect (refusal(tab), tab.count(css(".statements li"))) == ("", 60)
+  tab.click("Let the court choose")
+  expect refusal(tab) == none_left
+  ask(tab, "pirate")
+  expect (request(tab), refusal(tab)) == ("pirate", "")
 }

@@ -27,6 +27,10 @@ pub view Help(on.close) {
       <button on.click={on.close()}>"Close"</button>
     </header>
     <Steps/>
+    <h3>"Cross-examination"</h3>
+    <p>
+      "Once a case is closed, type up to six words for the parrot to say, or let the court choose one. What you make goes in that case's transcript."
+    </p>
     <h3>"The sounds"</h3>
     <p>"The parrot has an American accent, which it denies."</p>
     <ul class="sounds">
