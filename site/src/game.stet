@@ -4,7 +4,7 @@ import ./progress
 import ./rules/docket { Charge }
 import ./rules/phrase { Phrase }
 import ./rules/scissors { Scissors, Spot }
-import ./rules/sound { respell }
+import ./rules/sound { Sound, respell }
 import ./rules/splice { Cut }
 import ./rules/statement { Statement }
 import ./speech
@@ -29,6 +29,9 @@ pub var verdict: Verdict? = none
 
 // The first pieces of a splice that makes par, as far as the player has asked to see them.
 pub var hints: List<Cut> = []
+
+// The wanted sound whose tiles are marked on the strips.
+pub var sought: Sound? = none
 var next_piece_id = 0
 
 pub live case = @charge.case()
@@ -183,6 +186,10 @@ pub fn show_hint() {
   Window.scroll_into_view("sound-{cut.strip}-{cut.from}")
 }
 
+pub fn seek(sound: Sound) {
+  @sought = if @sought == sound { none } else { sound }
+}
+
 // Goes to the first word that hasn't been made, or else to the ending.
 pub fn move_on() {
   if not @is_word_made { return }
@@ -202,6 +209,7 @@ pub fn choose_round(number: Size) {
 fn open_round(number: Size) {
   @round = number
   @hints.clear()
+  @sought = none
   @verdict = none
   cancel_cut()
   restore_bench()

@@ -20,19 +20,6 @@ h2 { margin: 0; font: bold 1.9rem/1.15 var(--font-heading); text-transform: uppe
 hgroup:has(.confession) { flex: 1; }
 .confession { margin-top: 0.25rem; font-size: 1.5rem; font-style: italic; text-transform: none; }
 
-.wanted { display: flex; gap: 2px; margin: 0; padding: 0; list-style: none; }
-.wanted li { width: var(--tile-width); margin: 0; text-align: center; }
-.wanted small { display: block; font-size: 0.7rem; }
-
-.wanted b {
-  display: block;
-  border: 1.5px dashed var(--input);
-  border-radius: 0.3rem;
-  font: bold 1rem/2.1rem var(--font-typed);
-}
-
-.wanted .matched b { border-color: transparent; color: var(--paper); background: var(--green); }
-
 .score { display: flex; gap: 1rem; margin: 0 0 0 auto; text-align: center; }
 .score dd { margin: 0; font: bold 1.75rem/1.2 var(--font-typed); }
 
@@ -99,9 +86,6 @@ footer { display: flex; flex-wrap: wrap; align-items: center; gap: 0.4rem 1rem; 
   .bench { top: 0; gap: 0.4rem; padding: 0.6rem 0.7rem; }
   hgroup { flex: 1; }
   h2, .confession { font-size: 1.2rem; }
-  .wanted { order: 1; width: 100%; }
-  .wanted b { line-height: 1.6rem; }
-  .wanted small { font-size: 0.62rem; }
   .score dd { font-size: 1.2rem; }
   .block { --tile-width: 1.4rem; --tile-height: 2.1rem; max-height: 6.5rem; padding: 0.4rem; }
   .buttons { flex-wrap: wrap; justify-content: end; gap: 0.2rem; }

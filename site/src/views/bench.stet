@@ -7,10 +7,9 @@ import ../game { Piece }
 import ../progress
 import ../rules/dictionary
 import ../rules/phrase { Phrase }
-import ../rules/splice
-import ./help { Example }
 import ./offcut { Offcut }
 import ./status { cutting_prompt, status }
+import ./wanted { Wanted }
 
 pub view Bench() {
   <section
@@ -89,8 +88,6 @@ view Closed() {
 }
 
 view Request(phrase: Phrase) {
-  live matched = splice.matching_start(game.sounds, phrase.sounds)
-
   <header>
     <hgroup>
       if game.request is none {
@@ -101,13 +98,7 @@ view Request(phrase: Phrase) {
         <h2>{phrase.text}</h2>
       }
     </hgroup>
-    <ol class="wanted" aria-label="The sounds that it needs">
-      for at, sound in phrase.sounds key at {
-        <li class.matched={at < @matched}>
-          <b>{sound.name}</b><small><Example sound={sound}/></small>
-        </li>
-      }
-    </ol>
+    <Wanted key={phrase.text} phrase={phrase}/>
     <dl class="score">
       <div><dt>"Pieces"</dt><dd>"{game.pieces.size}"</dd></div>
       <div><dt>"Par"</dt><dd>"{game.par}"</dd></div>

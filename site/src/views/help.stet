@@ -32,7 +32,9 @@ pub view Help(on.close) {
       "Once a case is closed, type up to six words for the parrot to say, or let the court choose one. What you make goes in that case's transcript."
     </p>
     <h3>"The sounds"</h3>
-    <p>"The parrot has an American accent, which it denies."</p>
+    <p>
+      "The parrot has an American accent, which it denies. Choose a wanted sound on the bench to ring every tile that has it."
+    </p>
     <ul class="sounds">
       for sound in Sound.all {
         <li><code>{sound.name}</code><Example sound={sound}/></li>

@@ -26,6 +26,16 @@
 
 .tile { flex: 1 0 auto; cursor: pointer; touch-action: manipulation; }
 .tile.hinted { border-color: var(--ink); box-shadow: 0 -4px var(--gold), 0 4px var(--gold); text-decoration: underline 3px; }
+.tile.found { position: relative; }
+
+.tile.found::before {
+  content: "";
+  position: absolute;
+  inset: 0;
+  border: 2.5px solid;
+  border-radius: 50%;
+}
+
 .tile:hover { background: oklch(97% 0.04 var(--hue)); }
 .tile[aria-pressed="true"] { color: #fff; background: oklch(38% 0.1 var(--hue)); }
 .tile:focus-visible { outline: 3px solid var(--foreground); outline-offset: 0; z-index: 1; }

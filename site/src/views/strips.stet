@@ -75,9 +75,11 @@ view Tile(spot: Spot, sound: Sound, is_tab_stop: Bool, on.visit) {
     class="plain tile"
     class.vowel={sound.is_vowel}
     class.sounding={speech.spot == spot}
+    class.found={game.sought == sound}
     class.hinted={game.hints.any(cut => spot.is_in(cut))}
     tabindex={if is_tab_stop { 0 } else { -1 }}
     aria-pressed={@is_marked}
+    aria-description={if game.sought == sound { "The sound that you chose" } else { none }}
     on.pointerdown={if event.button == 0 and not event.touch { game.press(spot) }}
     on.pointerenter={if not event.touch { game.move_to(spot) }}
     on.focus={

@@ -1,0 +1,53 @@
+// The sounds that a request needs. Choosing one marks the tiles that have it.
+import widgets/list_keys
+import ../game
+import ../rules/phrase { Phrase }
+import ../rules/splice
+import ./help { Example }
+import ./strips { exhibit_letter }
+
+// Tab stops at one sound, and the arrow keys move along the row.
+pub view Wanted(phrase: Phrase) {
+  var tab_stop: Size = 0
+  live matched = splice.matching_start(game.sounds, phrase.sounds)
+
+  fn step(event: KeyEvent) {
+    if event.alt or event.ctrl or event.meta { return }
+    move = list_keys.move_for(event.key, :row) else return
+    at = list_keys.item_after(move, @tab_stop, phrase.sounds.size, :stop, _ => true) else return
+    event.prevent_default()
+    Window.focus("wanted-{at}")
+  }
+
+  <div class="needs">
+    <ol class="wanted" aria-label="The sounds that it needs" on.keydown={step(event)}>
+      for at, sound in phrase.sounds key at {
+        <li class.matched={at < @matched}>
+          <button
+            id="wanted-{at}"
+            class="plain"
+            tabindex={if at == @tab_stop { 0 } else { -1 }}
+            aria-pressed={game.sought == sound}
+            on.focus={@tab_stop = at}
+            on.click={game.seek(sound)}
+          >
+            <b>{sound.name}</b><small><Example sound={sound}/></small>
+          </button>
+        </li>
+      }
+    </ol>
+    <p class="finding" role="status">{finding()}</p>
+  </div>
+}
+
+// It's always one line, so choosing a sound never moves the strips.
+fn finding() -> Text {
+  sound = game.sought else return "Choose a sound to find it."
+  var count = 0, exhibits = List<Text>()
+  for index, strip in game.strips {
+    count += strip.sounds.count(other => other == sound)
+    if strip.sounds.has(sound) { exhibits.push(exhibit_letter(index)) }
+  }
+
+  "{sound.name} is on {count.with_noun("tile", "tiles")}, in {exhibits.join(", ")}."
+}
