@@ -173,6 +173,7 @@ pub fn play_splice() {
     Window.scroll("html", 0, 0)
   } else {
     @verdict = :rejected
+    show_end_of_status()
   }
 
   speech.perform(script)
@@ -184,6 +185,12 @@ pub fn show_hint() {
   @verdict = none
   cancel_cut()
   Window.scroll_into_view("sound-{cut.strip}-{cut.from}")
+  show_end_of_status()
+}
+
+// A long statement's hints and objections overflow, and the newest hint or the fault comes last.
+fn show_end_of_status() {
+  if @request is not none { Window.scroll("status", 0, past_the_end) }
 }
 
 pub fn seek(sound: Sound) {

@@ -1,6 +1,6 @@
 // Where things are in the window, since the bench stays in view while the strips scroll under it.
 import test_tabs { BrowserTab, css, wait }
-import ./player { SilentSpeaker, open_at_word, snip, spliced, tile, windows }
+import ./player { SilentSpeaker, ask, open_at_word, snip, spliced, tile, windows }
 import ./voice/speaker { Speaker }
 
 with test_tabs, Speaker = SilentSpeaker {}
@@ -101,5 +101,53 @@ test "in any window, the strips stay still during a cut, whatever the court and 
       expect top_of_strips(tab) == before
       tab.press("escape")
     }
+  }
+}
+
+test "in any window, no example words touch, and the keyboard shows each wanted sound" {
+  set_time_limit(480s)
+  is_statement = each(true, false)
+  tab = open_window((1280, 800), if is_statement { 8 } else { 7 })
+
+  // These have the widest examples, "moon" and "vision".
+  if is_statement {
+    ask(tab, "Massachusetts treasure moo oops Massachusetts Massachusetts")
+  }
+
+  for (width, height) in windows {
+    tab.resize(width, height)
+    examples = tab.bounding_boxes(css(".wanted .example"))
+    for at in 1..examples.size {
+      expect examples[at].x - examples[at - 1].x - examples[at - 1].width >= 3.0
+    }
+
+    tab.focus(css("#wanted-1"))
+    for key in ["end", "home"] {
+      tab.press(key)
+      (sound, row) = (tab.bounding_box(css(":focus")), tab.bounding_box(css(".wanted")))
+      expect row.x - 1.0 <= sound.x <= row.x + row.width - sound.width + 1.0
+    }
+
+    expect not tab.overflows_horizontally(css("html"))
+  }
+}
+
+test "in any window, the longest statement's hints can be seen, and its strips stay still" {
+  set_time_limit(480s)
+  tab = open_window((1280, 800), 8)
+  tab.set_frame_rate(4)
+  ask(tab, "Massachusetts ".repeat(6))
+  overfill_bench(tab)
+  for (width, height) in windows {
+    tab.reload()
+    tab.resize(width, height)
+    for (first, last) in [(2, 4), (33, 34), (9, 13)] {
+      tab.press("h")
+      expect can_be_seen(tab, tile(8, first), height) and can_be_seen(tab, tile(8, last), height)
+    }
+
+    before = top_of_strips(tab)
+    tab.press_in(tile(8, 2), "enter")
+    expect top_of_strips(tab) == before
   }
 }

@@ -1,15 +1,19 @@
 import test_tabs { BrowserTab, css, open_blank_tab }
-import ./player { SilentSpeaker, marked, request, save_words, spliced, tile }
+import ./player {
+  SilentSpeaker, marked, pieces_and_par, request, save_statements, save_words, spliced,
+  statement_field, status, tile, transcript,
+}
+import ./rules/fixtures { asked }
 import ./voice/speaker { Speaker }
 
 with test_tabs, Speaker = SilentSpeaker {}
 
-// Opens the game at its longest word, which also has the most strips.
-fn open_phone() -> BrowserTab {
+// Opens the game at its longest word, which also has the most strips, or else just after it.
+fn open_phone(round: Size = 7) -> BrowserTab {
   tab = open_blank_tab()
   tab.add_touch_screen()
   tab.resize(360, 740)
-  save_words(tab, :gold, 7)
+  save_words(tab, :gold, round)
   tab.visit("/")
   tab
 }
@@ -43,4 +47,55 @@ test "scrolling between the two taps keeps the first" {
   tab.finger_move(tile(8, 5), 10, -100)
   tab.finger_up()
   expect marked(tab) == "m"
+}
+
+// Whether all of it is in the window, and inside the box that it scrolls in.
+fn shows_within(tab: BrowserTab, target: Str, frame: Str) -> Bool {
+  (box, outer) = (tab.bounding_box(target), tab.bounding_box(frame))
+  max(outer.x - 1.0, 0.0) <= box.x <= min(outer.x + outer.width + 1.0, 360.0) - box.width
+    and max(outer.y - 1.0, 0.0) <= box.y <= min(outer.y + outer.height + 1.0, 740.0) - box.height
+}
+
+test "the longest statement leaves room to cut, and can be made at par by touch" {
+  set_time_limit(240s)
+  tab = open_phone(round: 8)
+  tab.set_frame_rate(4)
+  tab.tap("Turn the sound off")
+  tab.type(statement_field, "Massachusetts ".repeat(6))
+  tab.tap("Ask")
+  expect tab.count(css(".wanted li")) == 60 and pieces_and_par(tab) == ["0", "18"]
+  (row, first, last) = (css(".wanted"), css("#wanted-0"), css("#wanted-59"))
+  expect shows_within(tab, first, row) and not shows_within(tab, last, row)
+  tab.scroll_by(row, 5000.0, 0.0)
+  expect shows_within(tab, last, row) and not shows_within(tab, first, row)
+
+  var done = 0
+  for cut in asked(:gold, "Massachusetts ".repeat(6)).solution {
+    for at in [cut.from, cut.to - 1] { tab.tap(tile(cut.strip, at)) }
+    done += cut.length()
+    expect done == 60 or shows_within(tab, css("#wanted-{done}"), row)
+    expect tab.bounding_box(css(".bench")).height < 400.0
+  }
+
+  expect not tab.overflows_horizontally(css("html"))
+  tab.tap("Squawk it")
+  expect status(tab) == "On the record, in 18 pieces! That's par: it can't be done in fewer."
+  expect shows_within(tab, css(".bubble"), css(".court"))
+  expect shows_within(tab, css("#status"), css(".court"))
+}
+
+test "a closed case's confession and transcript unfold above the strips" {
+  set_time_limit(120s)
+  tab = open_phone(round: 8)
+  save_statements(tab, [asked(:gold, "guilty")])
+  expect shows_within(tab, "Confession and transcript", css(".court"))
+  expect not tab.is_visible("Play it back")
+  tab.tap("Confession and transcript")
+  for target in ["Play it back", "Play: guilty", css(".bubble")] {
+    expect shows_within(tab, target, css(".court"))
+  }
+
+  expect transcript(tab) == ["guilty★"]
+  tab.tap("Try again: guilty")
+  expect request(tab) == "guilty" and not tab.is_visible("Play it back")
 }

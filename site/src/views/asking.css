@@ -17,6 +17,7 @@ label {
 }
 
 input { flex: 1 1 10rem; width: auto; min-width: 0; background: var(--paper); }
+.asking > button { background: var(--paper); box-shadow: 0 1px 2px #0003; }
 .others { display: flex; flex-wrap: wrap; }
 
 p {
@@ -28,7 +29,7 @@ p {
 }
 
 .vocabulary { width: 46rem; max-width: calc(100vw - 1.5rem); }
-header { display: flex; align-items: center; justify-content: space-between; gap: 1rem; }
+header { display: flex; flex-wrap: nowrap; align-items: center; justify-content: space-between; gap: 1rem; }
 
 ul {
   display: grid;

@@ -19,6 +19,8 @@ hgroup p, dt { margin: 0; font: 0.75rem var(--font-typed); color: var(--muted-fo
 h2 { margin: 0; font: bold 1.9rem/1.15 var(--font-heading); text-transform: uppercase; }
 hgroup:has(.confession) { flex: 1; }
 .confession { margin-top: 0.25rem; font-size: 1.5rem; font-style: italic; text-transform: none; }
+.several hgroup { flex: 1; }
+.several h2 { max-height: 3lh; overflow: hidden auto; font-size: 1.3rem; word-spacing: 0.2em; }
 
 .score { display: flex; gap: 1rem; margin: 0 0 0 auto; text-align: center; }
 .score dd { margin: 0; font: bold 1.75rem/1.2 var(--font-typed); }
@@ -87,6 +89,12 @@ footer { display: flex; flex-wrap: wrap; align-items: center; gap: 0.4rem 1rem; 
   hgroup { flex: 1; }
   h2, .confession { font-size: 1.2rem; }
   .score dd { font-size: 1.2rem; }
+  .several { gap: 0.25rem 0.5rem; }
+  .several hgroup { display: contents; }
+  .several h2 { order: 1; width: 100%; font-size: 0.9rem; }
+  .several hgroup p { flex: 1; }
+  .several .score { gap: 0.6rem; }
+  .several .score div { display: flex; align-items: baseline; gap: 0.25rem; }
   .block { --tile-width: 1.4rem; --tile-height: 2.1rem; max-height: 6.5rem; padding: 0.4rem; }
   .buttons { flex-wrap: wrap; justify-content: end; gap: 0.2rem; }
   .buttons button { padding-inline: 0.5rem; }

@@ -32,7 +32,7 @@ pub view Bench() {
 // There's always room for both texts, or starting a cut would move the strips under the pointer.
 view Status() {
   <div class="remark">
-    <p role="status">
+    <p id="status" role="status">
       if game.blades.anchor is none { {status()} } else { {cutting_prompt} }
     </p>
     <span class="unseen">{status()}</span>
@@ -88,7 +88,7 @@ view Closed() {
 }
 
 view Request(phrase: Phrase) {
-  <header>
+  <header class.several={phrase.words.size > 1}>
     <hgroup>
       if game.request is none {
         <p>"Word {game.round + 1} of {game.case.words.size}. Make it say"</p>

@@ -70,12 +70,27 @@ h1 em { display: block; font-size: 2.15rem; color: var(--gold); }
   box-shadow: 0 4px 14px #0005;
 }
 
-/* In a narrow window the parrot sits above the desk, and the record goes below it. */
+.fold { display: none; }
+
+/* In a narrow window the parrot sits above the desk, and an open case's record goes below it. */
 @media (width < 56rem) {
   .stage { display: contents; }
   .scene { grid-template: auto 1fr / 8.5rem minmax(0, 1fr); background: inherit; }
   .dock { grid-area: 1 / 1 / 3; }
   .papers { order: 1; margin-inline: 0.75rem; }
+  .folding { order: 0; margin: 0; border-radius: 0; box-shadow: 0 1px var(--border); }
+  .folding:not(.unfolded) .sheets { display: none; }
+
+  .fold {
+    display: flex;
+    align-items: center;
+    justify-content: space-between;
+    width: 100%;
+    padding: 0.5rem 1rem;
+    font: bold 0.8rem var(--font-typed);
+    outline-offset: -2px;
+  }
+
   h1 { margin: 0.6rem 0.5rem 0.4rem; font-size: 0.9rem; }
   h1 em { font-size: 1.3rem; }
 

@@ -1,4 +1,5 @@
 // The dock, where the parrot sits and speaks.
+import icons { Icon }
 import ../game
 import ../speech
 import ../voice/articulation
@@ -17,9 +18,43 @@ pub view Stage() {
         <Parrot gape={gape(speech.cue)} is_ruffled={speech.caption == :outcry}/>
       </div>
     </header>
-    <div class="papers">
+    <Papers/>
+  </div>
+}
+
+// In a narrow window, a closed case's papers fold away above the desk, and not below its ten
+// strips.
+view Papers() {
+  var is_unfolded = false
+  live is_closed = game.trial.is_closed()
+
+  // They mustn't come between the parrot and a new request or a success.
+  task fold_for_request {
+    restart on game.charge, game.round, game.request
+
+    @is_unfolded = false
+  }
+
+  task fold_for_success {
+    run while game.verdict == :accepted
+
+    @is_unfolded = false
+  }
+
+  <div class="papers" class.folding={@is_closed} class.unfolded={@is_unfolded}>
+    if @is_closed {
+      <button
+        class="plain fold"
+        aria-expanded={@is_unfolded}
+        on.click={@is_unfolded = not @is_unfolded}
+      >
+        "Confession and transcript"
+        <Icon name={if @is_unfolded { icons.chevron_up } else { icons.chevron_down }}/>
+      </button>
+    }
+    <div class="sheets">
       <Record/>
-      if game.trial.is_closed() { <Statements/> }
+      if @is_closed { <Statements/> }
     </div>
   </div>
 }

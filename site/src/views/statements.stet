@@ -15,7 +15,7 @@ import ./record { Heading, Score }
 pub view Statements() {
   // The focus comes here when the row that had it is struck out.
   <section class="statements" aria-label="The transcript" tabindex="-1">
-    <Heading text="Under cross-examination"/>
+    <Heading text="Cross-examination transcript"/>
     if game.transcript.entries.is_empty() {
       <p>"No statements yet."</p>
     } else {

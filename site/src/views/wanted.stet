@@ -1,4 +1,5 @@
 // The sounds that a request needs. Choosing one marks the tiles that have it.
+import browser
 import widgets/list_keys
 import ../game
 import ../rules/phrase { Phrase }
@@ -19,10 +20,21 @@ pub view Wanted(phrase: Phrase) {
     Window.focus("wanted-{at}")
   }
 
-  <div class="needs">
-    <ol class="wanted" aria-label="The sounds that it needs" on.keydown={step(event)}>
+  // Several words may be wider than the bench, so the row keeps up with the splice.
+  task show_next_sound {
+    run while phrase.words.size > 1
+    restart on @matched
+
+    await next_draw()
+    row = document.element("ol#wanted")
+    next = row.query_selector("li:not(.matched)")?.as<HTMLLIElement>() else return
+    row.scroll_left = F64(next.offset_left - row.client_width / 4)
+  }
+
+  <div class="needs" class.several={phrase.words.size > 1}>
+    <ol id="wanted" class="wanted" aria-label="The sounds that it needs" on.keydown={step(event)}>
       for at, sound in phrase.sounds key at {
-        <li class.matched={at < @matched}>
+        <li class.matched={at < @matched} class.opening={phrase.words.any(word => word.from == at)}>
           <button
             id="wanted-{at}"
             class="plain"
