@@ -36,7 +36,7 @@
   border-radius: 50%;
 }
 
-.tile:hover { background: oklch(97% 0.04 var(--hue)); }
+.tile:where(:not(.sounding)):hover { background: oklch(97% 0.04 var(--hue)); }
 .tile[aria-pressed="true"] { color: #fff; background: oklch(38% 0.1 var(--hue)); }
 .tile:focus-visible { outline: 3px solid var(--foreground); outline-offset: 0; z-index: 1; }
 
