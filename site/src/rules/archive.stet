@@ -2,7 +2,7 @@
 import json { Json, RawJson }
 import ./docket { Charge }
 import ./splice { Cut, is_correct, makes }
-import ./statement { Statement }
+import ./statement { Statement, is_read_again }
 import ./transcript { Entry, Transcript }
 
 data Filed is Json { wording: Text, cuts: List<Cut> }
@@ -39,12 +39,33 @@ fn Archive.filed(self, charge: Charge) -> List<Filed> { @statements.get(charge.n
 // Whether anything is saved for this case, even if it's damaged.
 pub fn Archive.has_statements(self, charge: Charge) -> Bool { not @filed(charge).is_empty() }
 
+pub fn Archive.transcript(self, charge: Charge) -> Transcript { replayed(charge, @filed(charge)) }
+
 // Saved statements may be from an older script, or written by hand, so each is judged again.
-pub fn Archive.transcript(self, charge: Charge) -> Transcript {
-  claim result.charge == charge
+fn replayed(charge: Charge, statements: [Filed]) -> Transcript {
+  claim result.charge == charge and result.entries.size <= statements.size
+
+  // A damaged statement costs no other its entry.
+  claim every filed in statements {
+    if filed.is_honest(charge) and Statement.read(charge, filed.wording) is some(statement) {
+      result.place_of(statement) is not none
+    }
+  }
+
+  // A transcript that was saved comes back whole, and in order.
+  claim every saved: Transcript {
+    if saved.charge == charge and is_filing_of(statements, saved.entries) { result == saved }
+  }
 
   var transcript = Transcript(charge)
-  for filed in @filed(charge) {
+  for at, filed in statements {
+    invariant transcript.entries.size <= at
+    invariant every saved: Transcript {
+      if saved.charge == charge and is_filing_of(statements, saved.entries) {
+        transcript.entries == saved.entries[..at]
+      }
+    }
+
     statement = Statement.read(charge, filed.wording) else continue
     _ = transcript.submit(statement, filed.cuts)
   }
@@ -52,23 +73,50 @@ pub fn Archive.transcript(self, charge: Charge) -> Transcript {
   transcript
 }
 
-// Whether a saved statement is missing from its case's transcript.
-pub fn Archive.leaves_statements_out(self) -> Bool {
-  Charge.all.any(charge => not @filed(charge).all(filed => filed.is_honest(charge)))
+spec fn is_filing_of(statements: [Filed], entries: [Entry]) -> Bool {
+  statements.size == entries.size and every at, entry in entries {
+    Statement.read(entry.statement.charge, statements[at].wording) == entry.statement
+      and statements[at].cuts == entry.cuts
+  }
 }
 
-fn Filed.is_honest(self, charge: Charge) -> Bool {
-  statement = Statement.read(charge, @wording) else return false
-  is_correct(charge.case().denials, @cuts, statement.phrase.sounds)
+// Whether a saved statement can't be read, or doesn't make its sounds.
+pub fn Archive.leaves_statements_out(self) -> Bool {
+  claim result == not every charge: Charge {
+    every filed in @filed(charge) { filed.is_honest(charge) }
+  }
+
+  for charge in Charge.all {
+    for filed in @filed(charge) {
+      statement = Statement.read(charge, filed.wording) else return true
+      if not is_correct(charge.case().denials, filed.cuts, statement.phrase.sounds) { return true }
+    }
+  }
+
+  false
+}
+
+spec fn Filed.is_honest(self, charge: Charge) -> Bool {
+  Statement.read(charge, @wording) is some(statement)
+    and makes(charge.case().denials, @cuts, statement.phrase.sounds)
 }
 
 // Returns whether the splice is correct.
 pub fn Archive.submit(edit self, statement: Statement, cuts: [Cut]) -> Bool {
   claim result == makes(statement.charge.case().denials, cuts, statement.phrase.sounds)
   claim if not result { identical(self, old self) }
+
+  // The case is read back as its transcript was left, and the other cases are untouched.
+  claim if @transcript(statement.charge) returns after {
+    after == submitted((old self).transcript(statement.charge), statement, cuts)
+  }
+
   claim every other: Charge {
     other == statement.charge or @filed(other) == (old self).filed(other)
   }
+
+  // Play never spoils an honest save.
+  claim if @leaves_statements_out() { (old self).leaves_statements_out() }
 
   var transcript = @transcript(statement.charge)
   if not transcript.submit(statement, cuts) { return false }
@@ -77,20 +125,58 @@ pub fn Archive.submit(edit self, statement: Statement, cuts: [Cut]) -> Bool {
 }
 
 pub fn Archive.strike(edit self, statement: Statement) {
+  claim if @transcript(statement.charge) returns after {
+    after == struck((old self).transcript(statement.charge), statement)
+  }
+
   claim every other: Charge {
     other == statement.charge or @filed(other) == (old self).filed(other)
   }
+
+  claim if @leaves_statements_out() { (old self).leaves_statements_out() }
 
   var transcript = @transcript(statement.charge)
   transcript.strike(statement)
   @keep(transcript)
 }
 
-// A case's damaged statements stay in the save, and so does the notice, until its transcript
-// changes.
+// A claim can't call a method that edits, so these do it on a copy.
+fn submitted(take transcript: Transcript, statement: Statement, cuts: [Cut]) -> Transcript {
+  proved require statement.charge == transcript.charge
+
+  _ = transcript.submit(statement, cuts)
+  transcript
+}
+
+fn struck(take transcript: Transcript, statement: Statement) -> Transcript {
+  transcript.strike(statement)
+  transcript
+}
+
 fn Archive.keep(edit self, transcript: Transcript) {
+  spec charge = transcript.charge
+  claim if @transcript(charge) returns after { after == transcript }
+  claim every other: Charge { other == charge or @filed(other) == (old self).filed(other) }
+
+  // A case's damaged statements stay in the save, for the notice, until its transcript changes.
+  claim if transcript == (old self).transcript(charge) {
+    identical(self, old self)
+  } else {
+    every filed in @filed(charge) { filed.is_honest(charge) }
+  }
+
   if transcript == @transcript(transcript.charge) { return }
+  prove every entry in transcript.entries {
+    Statement.read(charge, entry.statement.phrase.text) == entry.statement
+  } by {
+    is_read_again(entry.statement)
+  }
+
   @statements[transcript.charge.name] = transcript.entries.map(entry => filing(entry))
+  prove is_filing_of(@filed(charge), transcript.entries)
+  prove every at, filed in @filed(charge) {
+    makes(charge.case().denials, filed.cuts, transcript.entries[at].statement.phrase.sounds)
+  }
 }
 
 fn filing(entry: Entry) -> Filed {

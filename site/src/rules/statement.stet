@@ -18,6 +18,9 @@ pub type Statement {
   claim @phrase.is_reading_of(@phrase.text) and 1 <= @phrase.words.size <= max_words
   // Its case's strips can make it, and no splice of them has fewer pieces than its solution.
   claim is_best(@charge.case().denials, @solution, @phrase.sounds)
+  // It follows from its case and its wording, so those are all that a save needs.
+  claim Phrase.read(@phrase.text) == @phrase
+  claim best_splice(@charge.case().denials, @phrase.sounds) == @solution
 
 pub type Refusal = word_count(Size) | unknown(Text) | lacking(word: Text, sounds: List<Sound>)
 
@@ -39,6 +42,8 @@ pub fn Statement.read(charge: Charge, wording: Str) -> Statement? {
 
 // Reads what the player has typed, or fails with the first thing that's wrong with it.
 pub fn Statement.ask(charge: Charge, typed: Str) -> Statement {
+  claim if succeeds { result.charge == charge }
+
   straight = straightened(typed)
   words = unicode.words(straight)
   if words.is_empty() or words.size > max_words { fail Refusal.word_count(words.size) }
@@ -49,6 +54,10 @@ pub fn Statement.ask(charge: Charge, typed: Str) -> Statement {
   }
 
   Statement.read(charge, words.join(" ")) else panic("each of its sounds is on a strip")
+}
+
+pub proof fn is_read_again(statement: Statement) {
+  claim Statement.read(statement.charge, statement.phrase.text) == statement
 }
 
 fn straightened(typed: Str) -> Text { typed.replace("’", "'").replace("‘", "'") }
