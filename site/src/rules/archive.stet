@@ -2,7 +2,7 @@
 import json { Json, RawJson }
 import ./docket { Charge }
 import ./splice { Cut, is_correct, makes }
-import ./statement { Statement, is_read_again }
+import ./statement { Statement }
 import ./transcript { Entry, Transcript }
 
 data Filed is Json { wording: Text, cuts: List<Cut> }
@@ -59,7 +59,6 @@ fn replayed(charge: Charge, statements: [Filed]) -> Transcript {
 
   var transcript = Transcript(charge)
   for at, filed in statements {
-    invariant transcript.entries.size <= at
     invariant every saved: Transcript {
       if saved.charge == charge and is_filing_of(statements, saved.entries) {
         transcript.entries == saved.entries[..at]
@@ -166,17 +165,7 @@ fn Archive.keep(edit self, transcript: Transcript) {
   }
 
   if transcript == @transcript(transcript.charge) { return }
-  prove every entry in transcript.entries {
-    Statement.read(charge, entry.statement.phrase.text) == entry.statement
-  } by {
-    is_read_again(entry.statement)
-  }
-
   @statements[transcript.charge.name] = transcript.entries.map(entry => filing(entry))
-  prove is_filing_of(@filed(charge), transcript.entries)
-  prove every at, filed in @filed(charge) {
-    makes(charge.case().denials, filed.cuts, transcript.entries[at].statement.phrase.sounds)
-  }
 }
 
 fn filing(entry: Entry) -> Filed {

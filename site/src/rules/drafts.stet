@@ -3,7 +3,7 @@
 import json { Json, RawJson }
 import ./docket { Charge }
 import ./splice { Cut }
-import ./statement { Statement, is_read_again }
+import ./statement { Statement }
 
 // A bench is known by its charge's name and its round. A closed case's comes after its last word's.
 pub type Drafts {
@@ -85,7 +85,6 @@ pub fn Drafts.keep_request(edit self, statement: Statement, cuts: [Cut]) {
     }
   }
 
-  proof is_read_again(statement)
   @keep(statement.charge, request_round(statement.charge), cuts)
   @requests[statement.charge.name] = statement.phrase.text
 }

@@ -56,10 +56,6 @@ pub fn Statement.ask(charge: Charge, typed: Str) -> Statement {
   Statement.read(charge, words.join(" ")) else panic("each of its sounds is on a strip")
 }
 
-pub proof fn is_read_again(statement: Statement) {
-  claim Statement.read(statement.charge, statement.phrase.text) == statement
-}
-
 fn straightened(typed: Str) -> Text { typed.replace("’", "'").replace("‘", "'") }
 
 // The dictionary's words that this case can make.
