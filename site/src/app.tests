@@ -1,6 +1,7 @@
 import test_tabs { css, open_tab, wait }
 import ./player {
-  SilentSpeaker, make_words, open_at_word, pieces_and_par, request, snip, spliced, status,
+  SilentSpeaker, make_statement, make_words, open_at_word, open_closed, pieces_and_par, request,
+  snip, spliced, status,
 }
 import ./rules/docket { Charge }
 
@@ -135,6 +136,14 @@ test "no sequence of clicks and keys breaks the page" {
   set_time_limit(480s)
   tab = open_tab("/")
   make_words(tab, :talking, each(0, 7))
+  tab.run_random_steps(150)
+  expect tab.count(css(".bench")) == 1
+}
+
+test "no sequence of clicks and keys breaks a cross-examination" {
+  set_time_limit(480s)
+  tab = open_closed(:gold)
+  make_statement(tab, :gold, each("ten", "good night"))
   tab.run_random_steps(150)
   expect tab.count(css(".bench")) == 1
 }
