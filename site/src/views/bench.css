@@ -20,7 +20,7 @@ h2 { margin: 0; font: bold 1.9rem/1.15 var(--font-heading); text-transform: uppe
 hgroup:has(.confession) { flex: 1; }
 .confession { margin-top: 0.25rem; font-size: 1.5rem; font-style: italic; text-transform: none; }
 .several hgroup { flex: 1; }
-.several h2 { max-height: 3lh; overflow: hidden auto; font-size: 1.3rem; word-spacing: 0.2em; }
+.several h2 { max-height: 3.5lh; overflow: hidden auto; font-size: 1.3rem; word-spacing: 0.2em; }
 
 .score { display: flex; gap: 1rem; margin: 0 0 0 auto; text-align: center; }
 .score dd { margin: 0; font: bold 1.75rem/1.2 var(--font-typed); }
