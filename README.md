@@ -6,7 +6,7 @@ you can play back or download, joins and all. The page synthesizes the voice its
 
     stet run --watch    # serves it at http://127.0.0.1:8080
     stet test           # needs Node 22.15 or later, and Chromium
-    stet test --scripts # also listens to the built site
+    stet test --scripts # also listens to the built site, and checks its styles
     stet prove
     stet release        # writes the site to site/dist
 
@@ -43,6 +43,10 @@ its words, total, star or confession, or another case's statements.
   played, downloaded, tried again, or struck out after a yes.
 - **Starting a case again** erases its statements and its request too.
 
+In a narrow window, a closed case's confession and transcript unfold from a bar under the parrot.
+Wanted sounds that don't fit the bench scroll sideways, and a statement of several words keeps the
+next one in view.
+
 ## Its rules
 
 ### Proved
@@ -63,6 +67,27 @@ These hold for calls that return.
   from one sound to another, in either direction, wherever the pointer strays on the way. That a
   browser's events add up to those gestures is only tested.
 
+**Cross-examination**
+
+- A statement has one to six words, with the sounds that were looked up for them, end to end. Its
+  case's strips can make it, and its par is the true fewest pieces. Any wording that meets those terms
+  can be read as one. Tidying what's typed, the reason for a refusal and the suggestions are only tested.
+- A splice of a statement is accepted exactly when its pieces come from that case's strips and their
+  sounds match. That the case has to be closed is only tested.
+- A transcript has one entry for each list of sounds. A new one goes after the rest. An old one keeps
+  its wording and its place, and has the latest correct splice unless an earlier one was shorter. A
+  wrong splice changes nothing, and striking out removes just that entry.
+- An entry's "+1" is its pieces less its par, and that's zero exactly when no splice is shorter.
+- The court's words are exactly those of the dictionary that the case can make, whose par is three or
+  more, that no single strip makes at par, and that sound like nothing in the confession, the
+  transcript or the open request. Drawing one is only tested.
+- A transcript is read back as it was left, through JSON too, and so is a request with its bench.
+  Changing or erasing one case's leaves the others' as they were. They're stored apart from the words,
+  and that play leaves the words alone is only tested.
+- Once a save has been read, every statement in it that makes its sounds has an entry, whatever the
+  others are. It calls for the notice exactly when one doesn't, and no squawk or strike brings that
+  about. A case's damaged statements stay in the save until its transcript changes.
+
 **Scores and saving**
 
 - The splice that's kept for a word is the player's own: their latest correct one, unless an earlier
@@ -77,10 +102,10 @@ These hold for calls that return.
 - Making a word, or starting a case again, leaves the other cases as they were.
 - Saving one word's unfinished splice, or clearing one case's, leaves the others as they were.
   Putting them back on the bench is only tested.
-- No handler calls for a restart unless the player has said yes in a dialog. Nothing is stored except
-  by the five functions that save a splice, a bench, a restart, the open case and the mute button.
-  That each of those changes only its own part is only tested. These two rest on Stet's experimental
-  model of a page.
+- No handler calls for a restart, or strikes out a statement, unless the player has said yes in a
+  dialog. Nothing is stored except by the nine functions that save a word, a statement, a strike, a
+  bench, a request, its dropping, a restart, the open case and the mute button. That each of those
+  changes only its own part is only tested. These two rest on Stet's experimental model of a page.
 
 **The voice**
 
@@ -88,7 +113,8 @@ These hold for calls that return.
   place on its strip, with a join between each two pieces and nowhere else. A denial's tape has
   exactly its sounds, and no join.
 - Each sound on a tape carries the voice's settings for that sound. The settings are only tested.
-- The confession has a tape for every word made so far, in order, from the player's own pieces.
+- The confession has a tape for every word made so far, in order, from the player's own pieces. A
+  statement's tape is made from its entry's pieces in the same way.
 - A recording lasts as long as its tapes together. A WAV file has every sample in order, and gives
   its true size. What the samples sound like is only tested.
 
@@ -100,14 +126,18 @@ Apart from the rule about handlers, the proofs stop at the files that have no va
 
 - **The page.** That it hands the rules the right case, word and pieces, and shows and plays what they
   answer. Every word of every case is played and read back. So are some totals, hints and messages,
-  and cuts by mouse, touch and keys. Two `tested claim`s in game.stet check the bench after each event.
+  and cuts by mouse, touch and keys, and the marking of a wanted sound. Three `tested claim`s in
+  game.stet check the bench and the request after each event.
 - **The layout.** In eight sizes of window, a hint or a focused sound is never behind the bench, and
   the strips stay still during a cut. On a full bench, scrolling reaches the first and last pieces,
-  and one that's cut, moved or reached by the keyboard comes into view.
+  and one that's cut, moved or reached by the keyboard comes into view. No example words touch, and
+  the longest statement is made by touch on a phone. test/look.mjs checks that a sounding tile can be
+  read under the mouse, that a marked tile has a ring, and that the newest of many hints shows.
 - **Storage.** That the browser keeps what the rules give it, including with two tabs, full storage
-  and a finished game from the first edition. Unfinished splices are checked against a model, through
-  random runs of play. Twelve kinds of wrong value are put in random words, cases and benches, and the
-  rest have to come back, and outlast the next save.
+  and a finished game from the first edition. Unfinished splices and transcripts are checked against
+  models, through random runs of play. Twelve kinds of wrong value are put in random words, statements,
+  cases and benches, and the rest have to come back, and outlast the next save. One that's put in a
+  request costs only that request.
 - **The dictionary.** Every word's sounds can be read from its spelling, and every word of the three
   scripts matches a second transcription. Both were written by hand, the second by someone who had
   seen the first, and neither has been compared with a published dictionary.
@@ -163,20 +193,24 @@ Damage to one saved word never erases another.
   whose `splices` is null or missing, which counts as one with no words.
 - While a damaged word holds a case open, its statements and its request are hidden but kept.
 - A statement that can't be read, or doesn't make its sounds, costs only itself. It brings the same
-  notice until that case's transcript next changes or the case is restarted. Statements are saved apart
-  from the words, so if none can be read, the words stay, and the notice goes when any is next saved.
+  notice until that case's transcript next changes or the case is restarted. A case that has any saved
+  statements can be restarted, even with no words.
+- Statements are saved apart from the words. If none can be read, the words stay, and the notice goes
+  when the transcripts are next saved. A lost request brings no notice.
 
 ## The code
 
 | In site/src | What it has |
 |-|-|
-| rules/ | Sounds, the dictionary, splices, par, scoring and saved games, with no vars or views. The scripts are in docket.stet |
+| rules/ | Sounds, the dictionary, splices, par, scoring, statements, transcripts and saved games, with no vars or views. The scripts are in docket.stet |
 | voice/ | Tapes, the lines that are made of them, the formant synthesizer, the speaker and WAV files |
 | game.stet, progress.stet, speech.stet | The state of play, the browser's storage, and what's being said |
 | views/ | The page, with a style sheet beside most views |
 
-It uses Stet's look, icons, sortable list, tabs, dialogs, tooltips, shortcuts and list keys. It leaves
-out toasts, because a verdict has to stay beside its splice until that changes, and the notice about a
-save mustn't cover a phone's strips. It leaves out data_table, because the key to the sounds is a short
-list with nothing to sort. Dragging along a strip marks a range and moves nothing, so it doesn't use
-sortable's dragging.
+It uses Stet's look, icons, sortable list, tabs, dialogs, tooltips, shortcuts and list keys. The
+suggestions are combobox's list, under a field that completes one word of a line. MultiSelect is left
+out, because a statement can repeat a word. It leaves out toasts, because a verdict has to stay beside
+its splice until that changes, and the notice about a save mustn't cover a phone's strips. It leaves
+out data_table, because the key to the sounds, a case's words and a transcript are plain lists in a
+fixed order. Dragging along a strip marks a range and moves nothing, so it doesn't use sortable's
+dragging.
