@@ -114,6 +114,10 @@ pub fn Archive.submit(edit self, statement: Statement, cuts: [Cut]) -> Bool {
     other == statement.charge or @filed(other) == (old self).filed(other)
   }
 
+  // A splice that doesn't change the transcript doesn't clear its damage away either.
+  spec before = (old self).transcript(statement.charge)
+  claim if submitted(before, statement, cuts) == before { identical(self, old self) }
+
   // Play never spoils an honest save.
   claim if @leaves_statements_out() { (old self).leaves_statements_out() }
 
@@ -132,6 +136,8 @@ pub fn Archive.strike(edit self, statement: Statement) {
     other == statement.charge or @filed(other) == (old self).filed(other)
   }
 
+  spec before = (old self).transcript(statement.charge)
+  claim if struck(before, statement) == before { identical(self, old self) }
   claim if @leaves_statements_out() { (old self).leaves_statements_out() }
 
   var transcript = @transcript(statement.charge)
