@@ -40,12 +40,17 @@ its words, total, star or confession, or another case's statements.
   run across its words. Hints, objections and stars are as for a word.
 - **The transcript** has one entry for each list of sounds, newest first. An entry keeps its first
   wording, its place, and the latest correct splice unless an earlier one was shorter. It can be
-  played, downloaded, tried again, or struck out after a yes.
+  played, downloaded, tried again, reused, or struck out after a yes.
+- **Reuse** copies an entry's pieces, in order, to the end of the bench that's showing, and the parrot
+  says them. They're ordinary pieces, just as if they'd been cut by hand. It abandons a half-made cut
+  and clears the verdict, but judges nothing, and saves nothing but the bench. The request, the hints
+  and the rings stay, and the last piece is brought into view.
 - **Starting a case again** erases its statements and its request too.
 
-In a narrow window, a closed case's confession and transcript unfold from a bar under the parrot.
-Wanted sounds that don't fit the bench scroll sideways, and a statement of several words keeps the
-next one in view.
+In a narrow window, a closed case's confession and transcript unfold from a bar under the parrot, and
+fold away when an entry is reused. Wanted sounds that don't fit the bench scroll sideways, and a
+statement of several words keeps the next one in view. The parrot's bubble lights only the tile that's
+being spoken, and keeps it in view there without moving the page.
 
 ## Its rules
 
@@ -170,6 +175,11 @@ Apart from the rule about handlers, the proofs stop at the files that have no va
 - Each tab goes on with the request that it shows. The one that was changed last is kept, with its
   own bench.
 - A wanted sound that comes twice is one sound, so choosing either clears the rings.
+- While a word is tried again, an entry can be reused only if all its pieces come from that word's
+  strips. Otherwise its button is disabled, and a line under the transcript says why.
+- Reuse moves the page only if the bench wouldn't show otherwise. The focus stays on its button, unless
+  that folds away, and then it goes to the bench.
+- On the bench, every copy of the sounding tile still lights up.
 
 ### A full bench
 
