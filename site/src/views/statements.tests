@@ -1,7 +1,7 @@
-import test_tabs { css, open_tab }
+import test_tabs { css, open_blank_tab, open_tab }
 import ../player {
   SilentSpeaker, ask, last_played, make_statement, open_case, open_closed, pieces_and_par, request,
-  snip, snip_all, spliced, status, transcript,
+  save_splices, snip, snip_all, spliced, status, transcript,
 }
 import ../rules/docket { Charge }
 import ../rules/fixtures { asked, cut_of, sound_by_sound }
@@ -90,4 +90,27 @@ test "a statement can be tried again while a word is open, and an open one keeps
   tab.click("Splice Ahoy again, at par")
   tab.click("Try again: ten")
   expect (request(tab), spliced(tab), tab.count(css(".strip"))) == ("ten", "eye", 10)
+}
+
+test "a statement that sounds like a word of the confession leaves that word's splice alone" {
+  set_time_limit(120s)
+  tab = open_blank_tab()
+  uh_h_oy: List<Cut> = [cut_of(0, 3, 4), cut_of(0, 4, 5), cut_of(1, 6, 7)]
+  save_splices(tab, :gold, [uh_h_oy] + Charge.gold.case().solutions[1..])
+  tab.visit("/")
+  words = tab.stored(:local, "progress")
+  expect tab.texts(css(".total")) == ["19 pieces, par 18"]
+
+  // These are on the word's own two strips, so they'd be its best splice if they were saved as it.
+  ask(tab, "ahoy")
+  snip_all(tab, [cut_of(0, 3, 5), cut_of(1, 6, 7)])
+  tab.click("Squawk it")
+  expect spliced(tab) == "uh h oy"
+  tab.click("Drop the request")
+  for _ in 0..2 {
+    expect transcript(tab) == ["ahoy★"] and tab.texts(css(".made"))[0] == "Ahoy!+1"
+    expect tab.texts(css(".total")) == ["19 pieces, par 18"]
+    expect tab.texts(css(".stamp")) == ["Guilty"] and tab.stored(:local, "progress") == words
+    tab.reload()
+  }
 }
