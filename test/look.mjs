@@ -9,7 +9,8 @@ function prepare(progress) {
   localStorage.setItem("progress", progress);
   localStorage.setItem("muted", "true");
   const requests = { crackers: Array(6).fill("Massachusetts").join(" ") };
-  localStorage.setItem("drafts", JSON.stringify({ benches: {}, requests }));
+  const benches = { crackers: [[9, Array(12).fill({ strip: 0, from: 0, to: 4 })]] };
+  localStorage.setItem("drafts", JSON.stringify({ benches, requests }));
 
   const paint = new OffscreenCanvas(1, 1).getContext("2d");
   function rgb(color) {
@@ -49,8 +50,32 @@ function isStatusScrolledToItsEnd() {
   return scrollTop > 0 && scrollTop + clientHeight >= scrollHeight - 1;
 }
 
+// Says what each frame of the next splice shows in the bubble, once that splice has ended.
+function watchBubble() {
+  const seen = new Set();
+  requestAnimationFrame(function look() {
+    const rows = document.querySelector(".bubble .spliced");
+    if (!rows && seen.size > 0) return (window.seenInBubble = [...seen].sort());
+    const lit = rows?.querySelectorAll(".sounding") ?? [];
+    if (lit.length > 1) seen.add("several lit");
+    if (lit.length === 1) {
+      const [tile, frame] = [lit[0], rows].map((it) => it.getBoundingClientRect());
+      const shows = tile.top > frame.top - 1 && tile.bottom < frame.bottom + 1;
+      seen.add(!shows ? "out of view" : rows.scrollTop > 0 ? "later row" : "first row");
+    }
+
+    requestAnimationFrame(look);
+  });
+}
+
 await withTab({}, async (tab) => {
   await tab.visit(prepare, readFileSync("site/src/first_edition_save.json", "utf8"));
+
+  // The bench has twelve copies of one piece.
+  await tab.run(watchBubble);
+  await tab.click("Squawk it");
+  const seen = await waitFor("the splice to end", () => tab.run(() => window.seenInBubble));
+  assert.deepEqual(seen, ["first row", "later row"]);
 
   // Two clicks cut one sound, which is played while the mouse is still on it.
   for (const sound of ["eye", "v"]) {

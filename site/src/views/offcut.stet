@@ -4,13 +4,13 @@ import ../rules/scissors { Spot }
 import ../rules/splice { Cut }
 import ../speech
 
-pub view Offcut(cut: Cut) {
+pub view Offcut(cut: Cut, can_light: Bool = true) {
   for offset, sound in splice.sounds_of(game.case.denials, [cut]) key offset {
     spot = Spot { strip: cut.strip, at: cut.from + offset }
     <span
       class="tile"
       class.vowel={sound.is_vowel}
-      class.sounding={speech.spot == spot}
+      class.sounding={can_light and speech.spot == spot}
       style.--hue={tape_hue(cut.strip)}
     >
       {sound.name}

@@ -43,10 +43,14 @@ h1 em { display: block; font-size: 2.15rem; color: var(--gold); }
   gap: 0.3rem;
   max-height: 4.7rem;
   overflow: hidden;
+  scroll-snap-type: y mandatory;
   text-transform: none;
 }
 
 .spliced, .run { display: flex; flex-wrap: wrap; }
+
+/* The lit tile is the only place to snap to, so the rows follow it and the page stays still. */
+.spliced :global(.sounding) { scroll-snap-align: start; }
 
 .bubble::after {
   content: "";

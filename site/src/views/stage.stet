@@ -65,7 +65,9 @@ view Bubble() {
       :denial(text) => <p class.brief={text.size < 30}>{text}</p>
       :outcry => <p class="outcry">"Rrawk!"</p>
       :splice(cuts) => <p class="spliced">
-        for index, cut in cuts key index { <span class="run"><Offcut cut={cut}/></span> }
+        for index, cut in cuts key index {
+          <span class="run"><Offcut cut={cut} can_light={index == speech.piece}/></span>
+        }
       </p>
     }
   </div>
