@@ -7,6 +7,7 @@ import ./rules/scissors { Scissors, Spot }
 import ./rules/sound { Sound, respell }
 import ./rules/splice { Cut }
 import ./rules/statement { Statement }
+import ./rules/transcript { Entry }
 import ./speech
 import ./voice/lines
 
@@ -75,14 +76,14 @@ pub fn move_to(spot: Spot) { @blades.move_to(spot) }
 pub fn cancel_cut() { @blades = Scissors() }
 
 pub fn click(spot: Spot) {
-  if @blades.click(spot) is some(cut) { add_piece(cut) }
+  if @blades.click(spot) is some(cut) { add_pieces([cut]) }
 }
 
 // A drag can end anywhere, so it's the window that hears of it.
 task finish_drags {
   loop {
     await Window.wait_for(["pointerup"])
-    if @blades.release() is some(cut) { add_piece(cut) }
+    if @blades.release() is some(cut) { add_pieces([cut]) }
   }
 }
 
@@ -93,12 +94,19 @@ task abandon_drags {
   }
 }
 
-fn add_piece(cut: Cut) {
-  lay_on_bench(cut)
-  note_change()
-  speech.perform([lines.spliced(@strips, [cut])])
+pub fn reuse(entry: Entry) {
+  if not entry.can_be_cut_in(@round) { return }
+  cancel_cut()
+  add_pieces(entry.cuts)
+}
 
-  // The new piece is the last. Scrolling it into view by its id could scroll the page too.
+fn add_pieces(cuts: [Cut]) {
+  for cut in cuts { lay_on_bench(cut) }
+
+  note_change()
+  speech.perform([lines.spliced(@strips, cuts)])
+
+  // The newest piece is the last. Scrolling it into view by its id could scroll the page too.
   Window.scroll("pieces", 0, past_the_end)
 }
 

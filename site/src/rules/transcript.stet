@@ -92,3 +92,10 @@ pub fn Entry.over_par(self) -> Int {
 
   @cuts.size - @statement.solution.size
 }
+
+// A word that's tried again has only the strips that it had at first, which may not be enough.
+pub fn Entry.can_be_cut_in(self, round: Size) -> Bool {
+  require round <= @statement.charge.case().words.size
+
+  @cuts.all(cut => cut.fits(@statement.charge.case().strips(round)))
+}

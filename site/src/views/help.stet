@@ -29,7 +29,7 @@ pub view Help(on.close) {
     <Steps/>
     <h3>"Cross-examination"</h3>
     <p>
-      "Once a case is closed, type up to six words for the parrot to say, or let the court choose one. What you make goes in that case's transcript."
+      "Once a case is closed, type up to six words for the parrot to say, or let the court choose one. What you make goes in that case's transcript, where Reuse copies its pieces back to the bench."
     </p>
     <h3>"The sounds"</h3>
     <p>

@@ -25,6 +25,9 @@ pub view Statements() {
         }
       </ul>
     }
+    if game.transcript.entries.any(entry => not entry.can_be_cut_in(game.round)) {
+      <p>"Statements cut from later exhibits can't be reused for this word."</p>
+    }
   </section>
 }
 
@@ -50,6 +53,14 @@ view Row(entry: Entry) {
       }
     >
       <Icon name={icons.scissors}/>
+    </Action>
+    <Action
+      verb="Reuse"
+      wording={@wording}
+      disabled={not entry.can_be_cut_in(game.round)}
+      on.click={game.reuse(entry)}
+    >
+      <Icon name={icons.copy_plus}/>
     </Action>
     <Action verb="Strike out" wording={@wording} on.click={await confirm_strike(entry.statement)}>
       <Icon name={icons.trash}/>
