@@ -98,6 +98,9 @@ pub fn reuse(entry: Entry) {
   if not entry.can_be_cut_in(@round) { return }
   cancel_cut()
   add_pieces(entry.cuts)
+
+  // In a small window, the bench may be out of sight.
+  if @pieces.last() is some(piece) { Window.scroll_into_view("piece-{piece.id}") }
 }
 
 fn add_pieces(cuts: [Cut]) {

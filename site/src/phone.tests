@@ -1,6 +1,6 @@
 import test_tabs { BrowserTab, css, open_blank_tab }
 import ./player {
-  SilentSpeaker, marked, pieces_and_par, request, save_statements, save_words, spliced,
+  SilentSpeaker, ask, marked, pieces_and_par, request, save_statements, save_words, spliced,
   statement_field, status, tile, transcript,
 }
 import ./rules/fixtures { asked }
@@ -98,4 +98,38 @@ test "a closed case's confession and transcript unfold above the strips" {
   expect transcript(tab) == ["guilty★"]
   tab.tap("Try again: guilty")
   expect request(tab) == "guilty" and not tab.is_visible("Play it back")
+}
+
+test "the longest statement is made by reusing one word six times, by touch" {
+  set_time_limit(240s)
+  tab = open_phone(round: 8)
+  tab.set_frame_rate(4)
+  tab.tap("Turn the sound off")
+  save_statements(tab, [asked(:gold, "Massachusetts")])
+  ask(tab, "Massachusetts ".repeat(6))
+  for count in 1..=6 {
+    tab.tap("Confession and transcript")
+    expect not tab.overflows_horizontally(css("html"))
+    tab.tap("Reuse: Massachusetts")
+    expect not tab.is_visible("Reuse: Massachusetts") and tab.is_focused(css(".bench"))
+    expect shows_within(tab, css(".block li:nth-child({3 * count})"), css(".block"))
+    expect not tab.overflows_horizontally(css("html"))
+  }
+
+  expect spliced(tab) == "m a s uh ch oo s i t s ".repeat(6).trim()
+  tab.tap("Squawk it")
+  expect status(tab) == "On the record, in 18 pieces! That's par: it can't be done in fewer."
+  tab.tap("Confession and transcript")
+  expect transcript(tab) == ["{"Massachusetts ".repeat(6).trim()}★", "Massachusetts★"]
+}
+
+test "on the narrowest phone, the longest word stays whole beside its five buttons" {
+  set_time_limit(120s)
+  tab = open_phone(round: 8)
+  tab.resize(305, 580)
+  save_statements(tab, [asked(:gold, "ten"), asked(:gold, "Massachusetts")])
+  tab.tap("Confession and transcript")
+  [long, short] = tab.bounding_boxes(css(".wording")) else panic("there should be two entries")
+  expect long.height == short.height and not tab.overflows_horizontally(css(".statements ul"))
+  expect tab.bounding_boxes(css(".statements button")).all(box => box.width >= 24.0)
 }

@@ -2,8 +2,10 @@
 import json
 import random
 import test_tabs { BoundingBox, BrowserTab, css, open_blank_tab, wait }
-import ../player { SilentSpeaker, marked, pieces_and_par, save_words, snip, spliced, tile, windows }
-import ../rules/fixtures { cut_of }
+import ../player {
+  SilentSpeaker, marked, pieces_and_par, save_statements, save_words, snip, spliced, tile, windows,
+}
+import ../rules/fixtures { asked, cut_of }
 import ../rules/splice { Cut }
 import ../voice/speaker { Speaker }
 
@@ -186,4 +188,37 @@ test "a finger scrolls the pieces without moving any" {
   tab.finger_move(css(".block"), 55.0, -60.0)
   tab.finger_up()
   expect shows_whole(tab, piece(10)) and spliced(tab) == "eye a m a s k i ng h oo"
+}
+
+test "in any window, the last piece that's reused is shown" {
+  set_time_limit(480s)
+
+  // Only in the last does the transcript stay in sight while the bench scrolls away.
+  size = (windows[..] + [(1000, 500)])[each(0..=windows.size)]
+  var dice = random.new(size.0 + size.1)
+  tab = open_bench(size, 8, List.filled_by(12, _ => cut_of(8, 2, 3 + dice.below(9))))
+  save_statements(tab, [asked(:gold, "guilty")])
+  for count in [16, 20] {
+    // In a short window, this takes the bench out of sight.
+    tab.focus(tile(0, 0))
+    if size.0 < 896 { tab.click("Confession and transcript") }
+    tab.click("Reuse: guilty")
+    box = tab.bounding_box(piece(count))
+    expect shows_whole(tab, piece(count)) and -1.0 < box.y < F64(size.1) - box.height + 1.0
+    expect not tab.overflows_horizontally(css("html"))
+  }
+}
+
+test "where the bench is in sight, reusing leaves the page and the focus where they were" {
+  set_time_limit(120s)
+  tab = open_bench((1280, 800), 8, List.filled(60, cut_of(8, 2, 3)))
+  save_statements(tab, [asked(:gold, "guilty")])
+  tab.focus(tile(0, 0))
+  strips = tab.bounding_box(css(".strips"))
+  expect strips.y < 200.0
+  tab.focus("Reuse: guilty")
+  for count in [64, 68] {
+    tab.press("enter")
+    expect shows_whole(tab, piece(count)) and tab.bounding_box(css(".strips")) == strips
+  }
 }

@@ -41,6 +41,12 @@ view Papers() {
     @is_unfolded = false
   }
 
+  // The button that has the focus folds away too.
+  fn fold_for_reuse() {
+    if @is_unfolded { Window.focus("bench") }
+    @is_unfolded = false
+  }
+
   <div class="papers" class.folding={@is_closed} class.unfolded={@is_unfolded}>
     if @is_closed {
       <button
@@ -54,7 +60,7 @@ view Papers() {
     }
     <div class="sheets">
       <Record/>
-      if @is_closed { <Statements/> }
+      if @is_closed { <Statements on.reuse={fold_for_reuse()}/> }
     </div>
   </div>
 }

@@ -12,7 +12,7 @@ import ../voice/lines
 import ../voice/wav
 import ./record { Heading, Score }
 
-pub view Statements() {
+pub view Statements(on.reuse) {
   // The focus comes here when the row that had it is struck out.
   <section class="statements" aria-label="The transcript" tabindex="-1">
     <Heading text="Cross-examination transcript"/>
@@ -21,7 +21,7 @@ pub view Statements() {
     } else {
       <ul>
         for entry in reverse game.transcript.entries key entry.statement.phrase.text {
-          <Row entry={entry}/>
+          <Row entry={entry} on.reuse={on.reuse()}/>
         }
       </ul>
     }
@@ -31,7 +31,7 @@ pub view Statements() {
   </section>
 }
 
-view Row(entry: Entry) {
+view Row(entry: Entry, on.reuse) {
   live wording = entry.statement.phrase.text
 
   <li>
@@ -58,7 +58,10 @@ view Row(entry: Entry) {
       verb="Reuse"
       wording={@wording}
       disabled={not entry.can_be_cut_in(game.round)}
-      on.click={game.reuse(entry)}
+      on.click={
+        on.reuse()
+        game.reuse(entry)
+      }
     >
       <Icon name={icons.copy_plus}/>
     </Action>
