@@ -95,6 +95,9 @@ task abandon_drags {
 }
 
 pub fn reuse(entry: Entry) {
+  // It saves nothing but the bench.
+  claim never uses Storage.set except [progress.keep_bench, progress.keep_request]
+
   if not entry.can_be_cut_in(@round) { return }
   cancel_cut()
   add_pieces(entry.cuts)

@@ -21,6 +21,15 @@ pub spec fn joined(strips: [Phrase], cuts: [Cut]) -> [Sound] {
   if cut.fits(strips) { earlier + strips[cut.strip].sounds[cut.from..cut.to] } else { earlier }
 }
 
+// Strips that come later change nothing about what these cuts say.
+pub proof fn later_strips_change_nothing(strips: [Phrase], more: [Phrase], cuts: [Cut]) {
+  claim if strips.is_prefix_of(more) and every cut in cuts { cut.fits(strips) } {
+    joined(strips, cuts) == joined(more, cuts)
+  }
+
+  if cuts.size > 0 { later_strips_change_nothing(strips, more, cuts[..cuts.size - 1]) }
+}
+
 // The game's main rule. Spelling has no part in it.
 pub spec fn makes(strips: [Phrase], cuts: [Cut], target: [Sound]) -> Bool {
   joined(strips, cuts) == target and every cut in cuts { cut.fits(strips) }

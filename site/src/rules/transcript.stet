@@ -97,5 +97,13 @@ pub fn Entry.over_par(self) -> Int {
 pub fn Entry.can_be_cut_in(self, round: Size) -> Bool {
   require round <= @statement.charge.case().words.size
 
+  spec case = @statement.charge.case()
+  claim result == every cut in @cuts { cut.strip < case.strips(round).size }
+
+  // After the last word none is refused, and one that's allowed says just what it did before.
+  claim if round == case.words.size { result }
+  claim if result { makes(case.strips(round), @cuts, @statement.phrase.sounds) }
+
+  proof splice.later_strips_change_nothing(case.strips(round), case.denials, @cuts)
   @cuts.all(cut => cut.fits(@statement.charge.case().strips(round)))
 }

@@ -25,3 +25,11 @@ test "of two splices that are as short, the newer is kept, and a wrong one is re
   expect not transcript.submit(eye, [cut_of(0, 1, 2)]) and not transcript.submit(eye, [])
   expect transcript.entries.map(entry => entry.cuts) == [[cut_of(2, 0, 1)]]
 }
+
+test "an entry can be cut again from the first round that has all of its strips" {
+  var made = Transcript(:gold)
+  six = asked(:gold, "I am six")
+  expect made.submit(six, six.solution)
+  expect List.filled_by(9, round => round).filter(round => not made.entries[0].can_be_cut_in(round))
+    == [0]
+}
