@@ -83,6 +83,10 @@ These hold for calls that return.
   its wording and its place, and has the latest correct splice unless an earlier one was shorter. A
   wrong splice changes nothing, and striking out removes just that entry.
 - An entry's "+1" is its pieces less its par, and that's zero exactly when no splice is shorter.
+- An entry counts as reusable exactly when all its pieces come from the strips on offer, which after
+  the last word they always do, and then they make its sounds there too. Reusing stores nothing except
+  by the two functions that save a bench, one of which saves its request with it. That it adds just
+  those pieces, after the ones that were there, is only tested.
 - The court's words are exactly those of the dictionary that the case can make, whose par is three or
   more, that no single strip makes at par, and that sound like nothing in the confession, the
   transcript or the open request. Drawing one is only tested.
@@ -127,17 +131,21 @@ A case's script is checked when the page is built, and one that breaks a rule st
 
 ### Only tested
 
-Apart from the rule about handlers, the proofs stop at the files that have no vars or views.
+Apart from the rules about handlers and what they store, the proofs stop at the files that have no vars or views.
 
 - **The page.** That it hands the rules the right case, word and pieces, and shows and plays what they
   answer. Every word of every case is played and read back. So are some totals, hints and messages,
   and cuts by mouse, touch and keys, and the marking of a wanted sound. Three `tested claim`s in
-  game.stet check the bench and the request after each event.
+  game.stet check the bench and the request after each event. On each kind of bench, reusing an entry
+  shows and saves just what cutting its pieces by hand does. A statement that sounds like a word of the
+  confession leaves that word's splice alone.
 - **The layout.** In eight sizes of window, a hint or a focused sound is never behind the bench, and
   the strips stay still during a cut. On a full bench, scrolling reaches the first and last pieces,
-  and one that's cut, moved or reached by the keyboard comes into view. No example words touch, and
-  the longest statement is made by touch on a phone. test/look.mjs checks that a sounding tile can be
-  read under the mouse, that a marked tile has a ring, and that the newest of many hints shows.
+  and one that's cut, reused, moved or reached by the keyboard comes into view. No example words touch,
+  and the longest statement is made by touch on a phone. Each of its 60 tiles is lit by itself in the
+  bubble, and is in view when it is. That relies on the browser's scroll snapping, so test/look.mjs
+  watches it in real time too. It also checks that a sounding tile can be read under the mouse, that a
+  marked tile has a ring, and that the newest of many hints shows.
 - **Storage.** That the browser keeps what the rules give it, including with two tabs, full storage
   and a finished game from the first edition. Unfinished splices and transcripts are checked against
   models, through random runs of play. Twelve kinds of wrong value are put in random words, statements,
