@@ -27,7 +27,9 @@ pub proof fn later_strips_change_nothing(strips: [Phrase], more: [Phrase], cuts:
     joined(strips, cuts) == joined(more, cuts)
   }
 
-  if cuts.size > 0 { later_strips_change_nothing(strips, more, cuts[..cuts.size - 1]) }
+  if cuts.size > 0 {
+    later_strips_change_nothing(strips, more, cuts[..cuts.size - 1])
+  }
 }
 
 // The game's main rule. Spelling has no part in it.
