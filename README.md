@@ -56,7 +56,13 @@ being spoken, and keeps it in view there without moving the page.
 
 ### Proved
 
-These hold for calls that return.
+The proofs cover the game's rules, and don't rule out a crash or a hang. Three jobs that the rules
+depend on are only tested:
+
+- **Running the page.** That a click reaches the right rule with the right case, word and pieces, and
+  does nothing else, and that the answer is shown, played and stored.
+- **Looking up a word's sounds** in the dictionary.
+- **Picking out what can still be read** from a damaged save.
 
 **Splices and par**
 
@@ -64,74 +70,77 @@ These hold for calls that return.
   offer, and their sounds, end to end, are the word's. Spelling has no part in it.
 - Every word of a case can be made from the strips on offer when it's requested.
 - Par is the true fewest pieces. Some splice has that many, and none has fewer.
-- A case starts with two strips. Making a new word moves it on by one and earns the next denial,
-  which has more sounds than the one before.
-- Each strip and requested word has just its script's words, with the sounds that were looked up for
-  them. Looking them up is only tested.
+- A case starts with two strips. Each new word that's made earns the next denial, which has more sounds
+  than the one before.
+- The strips and the requested words are the script's, word for word, with the dictionary's sounds.
 - Two clicks on a strip cut both of those sounds, the ones between, and no others. So does a drag
-  from one sound to another, in either direction, wherever the pointer strays on the way. That a
-  browser's events add up to those gestures is only tested.
-
-**Cross-examination**
-
-- A statement has one to six words, with the sounds that were looked up for them, end to end. Its
-  case's strips can make it, and its par is the true fewest pieces. Any wording that meets those terms
-  can be read as one. Tidying what's typed, the reason for a refusal and the suggestions are only tested.
-- A splice of a statement is accepted exactly when its pieces come from that case's strips and their
-  sounds match. That the case has to be closed is only tested.
-- A transcript has one entry for each list of sounds. A new one goes after the rest. An old one keeps
-  its wording and its place, and has the latest correct splice unless an earlier one was shorter. A
-  wrong splice changes nothing, and striking out removes just that entry.
-- An entry's "+1" is its pieces less its par, and that's zero exactly when no splice is shorter.
-- An entry counts as reusable exactly when all its pieces come from the strips on offer, which after
-  the last word they always do, and then they make its sounds there too. Reusing stores nothing except
-  by the two functions that save a bench, one of which saves its request with it. That it adds just
-  those pieces, after the ones that were there, is only tested.
-- The court's words are exactly those of the dictionary that the case can make, whose par is three or
-  more, that no single strip makes at par, and that sound like nothing in the confession, the
-  transcript or the open request. Drawing one is only tested.
-- A transcript is read back as it was left, through JSON too, and so is a request with its bench.
-  Changing or erasing one case's leaves the others' as they were. They're stored apart from the words,
-  and that play leaves the words alone is only tested.
-- Once a save has been read, every statement in it that makes its sounds has an entry, whatever the
-  others are. It calls for the notice exactly when one doesn't, and no squawk or strike brings that
-  about. A case's damaged statements stay in the save until its transcript changes.
-
-**Scores and saving**
-
-- The splice that's kept for a word is the player's own: their latest correct one, unless an earlier
-  one was shorter. The other words' splices stay as they were, and a wrong splice changes nothing.
-- A word earns its ★ exactly when it's at par, and a case exactly when all of its words are. A word's
-  "+1" is its pieces less its par.
-- An honest saved game comes back whole, through JSON too, and so do the unfinished splices. Once
-  any other has been read, a case counts its splices up to the first that doesn't make its word. The
-  later ones stay in the save. Reading a damaged save is only tested.
-- A save that's been read calls for the notice exactly when one of a case's splices doesn't make its
-  word, and no squawk or restart brings that about. Showing the notice is only tested.
-- Making a word, or starting a case again, leaves the other cases as they were.
-- Saving one word's unfinished splice, or clearing one case's, leaves the others as they were.
-  Putting them back on the bench is only tested.
-- No handler calls for a restart, or strikes out a statement, unless the player has said yes in a
-  dialog. Nothing is stored except by the nine functions that save a word, a statement, a strike, a
-  bench, a request, its dropping, a restart, the open case and the mute button. That each of those
-  changes only its own part is only tested. These two rest on Stet's experimental model of a page.
-
-**The voice**
-
-- The tape that the voice follows for a splice has exactly that splice's sounds, each from its own
-  place on its strip, with a join between each two pieces and nowhere else. A denial's tape has
-  exactly its sounds, and no join.
-- Each sound on a tape carries the voice's settings for that sound. The settings are only tested.
-- The confession has a tape for every word made so far, in order, from the player's own pieces. A
-  statement's tape is made from its entry's pieces in the same way.
-- A recording lasts as long as its tapes together. A WAV file has every sample in order, and gives
-  its true size. What the samples sound like is only tested.
+  from one sound to another, in either direction, wherever the pointer strays on the way.
 
 A case's script is checked when the page is built, and one that breaks a rule stops the build.
 
-### Only tested
+**Cross-examination**
 
-Apart from the rules about handlers and what they store, the proofs stop at the files that have no vars or views.
+- A statement is any one to six dictionary words that its case's strips can make. Its sounds are theirs,
+  end to end, and its par is the true fewest pieces. Getting those words from what you type, the reason
+  for a refusal and the suggestions are only tested.
+- A splice of a statement is accepted exactly when its pieces come from that case's strips and their
+  sounds match. That the case has to be closed is only tested.
+- A transcript has one entry for each list of sounds, in the order they were first made. An entry keeps
+  its first wording, and your latest correct splice unless an earlier one was shorter. A wrong splice
+  changes nothing, and striking out removes just that entry.
+- An entry's "+1" is its pieces less its par. That's zero, for a ★, exactly when no splice is shorter.
+- An entry can be reused exactly when all its pieces come from the strips on offer, as they always do
+  after the last word. Those pieces make the same sounds on that bench. That Reuse adds just those
+  pieces, to the end of the bench that's showing, is only tested.
+- The court chooses among all the dictionary's words that are hard and new, and no others. A word is
+  hard if the case can make it, its par is three or more, and no single strip makes it at par. It's new
+  if it sounds like nothing in the confession, the transcript or the open request. The random draw is
+  only tested.
+
+**Scores and saving**
+
+- The splice that's kept for a word is your own: your latest correct one, unless an earlier one was
+  shorter. The other words' splices stay as they were, and a wrong splice changes nothing.
+- A word earns its ★ exactly when it's at par, and a case exactly when all of its words are. A word's
+  "+1" is its pieces less its par. A case's total of pieces is only tested.
+- An undamaged save comes back whole, with its words, transcripts, open requests and unfinished splices.
+- Saving or erasing one case's words, statements, request or benches leaves the other cases' as they
+  were, and saving one bench leaves the other benches. That cross-examination leaves its own case's
+  words alone is only tested.
+- In a damaged save, a case counts its words up to the first whose splice doesn't make it. The later
+  ones stay in the save.
+- In a damaged save, every statement that makes its sounds still has an entry. That the entry still has
+  your own pieces isn't proved, and is tested only at par. A case's damaged statements stay in the save
+  until its transcript changes or the case is started again.
+- The notice about a damaged save is due exactly when a saved word or statement doesn't make its sounds.
+  No squawk, strike or restart brings that about.
+
+**What the page may save**
+
+These three rules are about the page itself, so they rest on Stet's experimental model of a page.
+
+- No case is started again, and no statement is struck out, unless you've said yes in a dialog. That
+  it erases only what you were asked about is only tested.
+- The page saves in just nine ways: for a word, a statement, a strike, a bench, a request, a dropped
+  request, a restart, the open case and the mute button. That each changes only its own part of the save
+  is only tested.
+- Copying an entry's pieces for Reuse saves in just two of those ways, for a bench and for a request.
+  That it leaves the request and the other benches as they were is only tested.
+
+**The voice**
+
+The voice follows a *tape*, which lists the sounds to make. The proofs cover the tapes, and how long a
+recording is. What you hear is only tested, including its order, its loudness and its speed.
+
+- A splice's tape has exactly that splice's sounds, each from its own place on its strip, with a join
+  between each two pieces and nowhere else. A denial's tape has exactly its sounds, and no join.
+- Each sound on a tape carries the voice's settings for that sound.
+- The confession has a tape for every word made so far, in order, from your own pieces. A statement's
+  tape is made from its entry's pieces in the same way.
+- A recording lasts as long as its tapes together. Its WAV file has as many samples as the recording,
+  and gives its true size.
+
+### Only tested
 
 - **The page.** That it hands the rules the right case, word and pieces, and shows and plays what they
   answer. Every word of every case is played and read back. So are some totals, hints and messages,
