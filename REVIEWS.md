@@ -55,3 +55,49 @@ none of them. README.md is corrected in the next commit.
 - A recording's sounds come in reverse order, or its WAV file is silent and gives the wrong speed.
 - A statement that's saved after a damaged one comes back at par, in place of the player's own splice.
   archive.tests and progress.tests pass with this too, since their damaged saves have only splices at par.
+
+## 2027-01-08, of 30da9db
+
+**One bug was found.** This review looked where the one above didn't. It too used Chromium alone, and
+nobody listened to the voice.
+
+### The bug: after one near miss, dragging along a strip cuts nothing
+
+- **Input.** Start a new game at 1280 by 800. Press the mouse 10 pixels above the k of exhibit A, in the
+  gap between the strips, drag to that strip's ah, and let go. Then drag properly, from k to ah.
+- **The right answer.** The second drag puts k-a-n-ah on the bench, as it does without the miss. README.md
+  says, under Proved, that a drag from one sound to another cuts that run, and the bench says to drag.
+- **What it did.** It cut nothing and said nothing, and nor did five more drags along exhibit A. The only
+  sign is that the letter A on the strip's button is selected. That outlasts Escape, a cut by two clicks,
+  a success and "Next word". Clicking the line of text under the pieces ends it. Two clicks still cut, and
+  no work is lost.
+- **Other ways in.** Misses of 9 to 15 pixels did it, and those of 8 or less, or 18, didn't. It also happens
+  on word 4, and on the top strip. Ctrl+A stops drags too, and so does a drag from the bench's text down to
+  exhibit A, which stops them on both strips. The sites from `stet build` and `stet release` both have it.
+
+### What else was tried
+
+- **Gestures and keys.** Double and triple clicks, a pen, other mouse buttons, two fingers, turning a phone
+  during a cut, held keys, and where the focus goes when its button does.
+- **The field.** Suggestions in the middle of a line, by touch, under a resting mouse and during IME input.
+- **Coming back.** The Back button and a frozen tab, after another tab's strike or restart. Another tab's
+  change under an open dialog, cleared site data, and storage that fills up and then has room again.
+- **The look.** Dark mode, high contrast, and windows down to 280 pixels wide. The bubble with large text,
+  125% zoom and reduced motion. From 320 to 900 pixels wide, no denial's length moves the desk.
+- **The voice.** Each of the 717 tiles was cut alone, and none is silent or clips. Two downloads have the
+  right speed and number of joins. The game can be played in a browser without Web Audio.
+- **Time.** With the processor slowed six times, closing a case took 1.2 s. Memory stayed level over 180 reuses.
+
+### For the owner to decide
+
+The four above are still open. README.md rules out none of these, so they aren't counted as bugs.
+
+5. **A suggestion can erase the next word.** In The Gold, type "night ten", press Home, type "goo" and pick
+   "good". The line becomes "good ten". That suits mending a word, but not adding one in front of another.
+6. **Drop erases the request's pieces, with no question and no undo.** Ask for "ten no", reuse TEN, press
+   Drop and ask for "ten no" again: the bench is empty. Drop is next to Hint, and looks the same.
+7. **Full storage loses a request without a notice.** Fill it, ask for "ten no", cut t-e-n and reload: both are
+   gone. A word that can't be saved does bring a notice, but a later statement doesn't save it. Make The
+   Gold's last word while storage is full, free some room, make "no" and reload: the case is back at 7/8.
+8. **In high contrast (forced colors), the tile that's being spoken isn't lit.** Play any entry, and all the
+   tiles in the bubble look alike. Marks and rings on the strips do show.
