@@ -1,4 +1,4 @@
-import test_tabs { css, open_tab }
+import test_tabs { BrowserTab, css, open_tab }
 import ./player { SilentSpeaker, marked, pieces_and_par, snip, spliced, status, tile }
 import ./voice/speaker { Speaker }
 
@@ -52,6 +52,35 @@ test "a drag that comes back to its start cuts one sound, once" {
   tab.point_at(tile(0, 3), 10, 10)
   tab.pointer_up()
   expect (marked(tab), spliced(tab)) == ("", "n")
+}
+
+// Presses the mouse at a point of one element, and lets go on a tile. Like a hand, it moves a
+// little before it leaves, which is when a browser decides what the drag is for.
+fn drag_from(tab: BrowserTab, start: Str, x: F64, y: F64, end: Str) {
+  tab.point_at(start, x, y)
+  tab.pointer_down()
+  tab.point_at(start, x + 6.0, y)
+  tab.point_at(end, 10, 10)
+  tab.pointer_up()
+}
+
+test "a drag cuts its run after a near miss, Ctrl+A or a drag from the bench's heading" {
+  set_time_limit(120s)
+  tab = open_tab("/")
+  tab.resize(1280, 800)
+  (k, ah, strips) = (tile(0, 1), tile(0, 4), css(".strips"))
+  match each("miss", "all", "heading") {
+    "miss" => {
+      (box, frame) = (tab.bounding_box(k), tab.bounding_box(strips))
+      drag_from(tab, strips, box.x + box.width / 2.0 - frame.x, box.y - 10.0 - frame.y, ah)
+    }
+    "all" => tab.press("ctrl+a")
+    else => drag_from(tab, css(".bench h2"), 2, 10, ah)
+  }
+
+  expect spliced(tab) == ""
+  drag_from(tab, k, 10, 10, ah)
+  expect (spliced(tab), tab.count(css(".piece"))) == ("k a n ah", 1)
 }
 
 test "pieces can be removed one at a time, or all at once" {
