@@ -1,5 +1,6 @@
 #!/usr/bin/env node
-// Checks the built site's computed styles and scrolling in Chromium, which a page test can't read.
+// Checks the built site's computed styles, scrolling and selection in Chromium, which a page test
+// can't read.
 import assert from "node:assert/strict";
 import { readFileSync } from "node:fs";
 import { waitFor, withTab } from "./support/chromium.mjs";
@@ -93,4 +94,7 @@ await withTab({}, async (tab) => {
 
   for (let hint = 0; hint < 20; hint++) await tab.click("Hint");
   await waitFor("the newest hint to show", () => tab.run(isStatusScrolledToItsEnd));
+
+  await tab.dragAcross(".bench hgroup p");
+  assert.equal(await tab.run(() => getSelection().toString()), "A statement. Make it say");
 });

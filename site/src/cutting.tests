@@ -1,5 +1,7 @@
+import random
 import test_tabs { BrowserTab, css, open_tab }
 import ./player { SilentSpeaker, marked, pieces_and_par, snip, spliced, status, tile }
+import ./rules/docket { Charge }
 import ./voice/speaker { Speaker }
 
 with test_tabs, Speaker = SilentSpeaker {}
@@ -81,6 +83,52 @@ test "a drag cuts its run after a near miss, Ctrl+A or a drag from the bench's h
   expect spliced(tab) == ""
   drag_from(tab, k, 10, 10, ah)
   expect (spliced(tab), tab.count(css(".piece"))) == ("k a n ah", 1)
+}
+
+type Fumble = click | double_click | drag | drag_to_a_sound | mark_a_sound | select_all
+
+test "whatever was pressed, dragged or selected before, a drag cuts just its run" {
+  set_time_limit(120s)
+  var dice = random.new(each(0..6))
+  tab = open_tab("/")
+  tab.resize(1280, 800)
+  tab.click("Turn the sound off")
+  strips = Charge.talking.case().strips(0)
+  places = [
+    "h1",
+    ".total",
+    ".bench h2",
+    "#status",
+    ".strips",
+    ".strip:first-child .word:first-child .spelling",
+    ".strip:last-child .word:last-child .spelling",
+  ].map(selector => css(selector))
+
+  for _ in 0..5 {
+    for _ in 0..2 {
+      (place, other) = (places[dice.below(places.size)], places[dice.below(places.size)])
+      sound = tile(dice.below(2), dice.below(9))
+      match Fumble.all[dice.below(Fumble.all.size)] {
+        :click => tab.click(place)
+        :double_click => tab.double_click(place)
+        :drag => drag_from(tab, place, 60, 5, other)
+        :drag_to_a_sound => drag_from(tab, place, 60, 5, sound)
+        :mark_a_sound => tab.click(sound)
+        :select_all => tab.press("ctrl+a")
+      }
+    }
+
+    strip = dice.below(2)
+    sounds = strips[strip].sounds
+    first = dice.below(sounds.size)
+    last = (first + 1 + dice.below(sounds.size - 1)) % sounds.size
+    before = tab.texts(css(".piece")).map(text => text.replace(" ", ""))
+    drag_from(tab, tile(strip, first), 10, 10, tile(strip, last))
+    run = sounds[min(first, last)..max(first, last) + 1].map(sound => sound.name).join("")
+    expect tab.texts(css(".piece")).map(text => text.replace(" ", "")) == before + [run]
+    expect marked(tab) == ""
+    tab.press("backspace")
+  }
 }
 
 test "pieces can be removed one at a time, or all at once" {

@@ -136,13 +136,21 @@ async function openTab(sendToBrowser, origin, downloadPath) {
     }
   }
 
+  // Drags the mouse along the middle of an element, from one edge to the other.
+  async function dragAcross(selector) {
+    const { left, right, y } = await run(middleLineOf, selector);
+    for (const [type, x] of [["mousePressed", left], ["mouseMoved", right], ["mouseReleased", right]]) {
+      await send("Input.dispatchMouseEvent", { type, x, y, button: "left", clickCount: 1 });
+    }
+  }
+
   async function downloaded(name) {
     const file = join(downloadPath, name);
     await waitFor(name, async () => existsSync(file) && (await readFile(file)).length > 0);
     return readFile(file);
   }
 
-  return { run, visit, click, downloaded };
+  return { run, visit, click, dragAcross, downloaded };
 }
 
 function middleOfButton(label) {
@@ -152,4 +160,9 @@ function middleOfButton(label) {
   button.scrollIntoView({ block: "end", behavior: "instant" });
   const { x, y, width, height } = button.getBoundingClientRect();
   return { x: x + width / 2, y: y + height / 2 };
+}
+
+function middleLineOf(selector) {
+  const { left, right, y, height } = document.querySelector(selector).getBoundingClientRect();
+  return { left: left + 1, right: right - 1, y: y + height / 2 };
 }
