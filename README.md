@@ -74,7 +74,8 @@ depend on are only tested:
   than the one before.
 - The strips and the requested words are the script's, word for word, with the dictionary's sounds.
 - Two clicks on a strip cut both of those sounds, the ones between, and no others. So does a drag
-  from one sound to another, in either direction, wherever the pointer strays on the way.
+  from one sound to another, in either direction, wherever the pointer strays on the way. That the
+  browser lets the page hear the whole drag is only tested.
 
 A case's script is checked when the page is built, and one that breaks a rule stops the build.
 
@@ -148,6 +149,8 @@ recording is. What you hear is only tested, including its order, its loudness an
   game.stet check the bench and the request after each event. On each kind of bench, reusing an entry
   shows and saves just what cutting its pieces by hand does. A statement that sounds like a word of the
   confession leaves that word's splice alone.
+- **Drags.** After random clicks, drags and selections, a drag from one sound to another cuts just that
+  run. test/look.mjs checks that the bench's text can still be selected.
 - **The layout.** In eight sizes of window, a hint or a focused sound is never behind the bench, and
   the strips stay still during a cut. On a full bench, scrolling reaches the first and last pieces,
   and one that's cut, reused, moved or reached by the keyboard comes into view. No example words touch,

@@ -48,7 +48,8 @@ view Tape(strip: Size, phrase: Phrase) {
     Window.focus("sound-{strip}-{at}")
   }
 
-  <div class="tape" on.keydown={step(event)}>
+  // If a selection reaches the tape, the browser would drag that away, and cancel the cut.
+  <div class="tape" on.keydown={step(event)} on.dragstart={event.prevent_default()}>
     for word in phrase.words key word.from {
       <div class="word">
         <div class="tiles">
