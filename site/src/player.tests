@@ -92,6 +92,9 @@ pub fn ask(tab: BrowserTab, typed: Str) {
   tab.press_in(statement_field, "enter")
 }
 
+// What the open question says, or nothing if there isn't one.
+pub fn question(tab: BrowserTab) -> Text { tab.texts(css("dialog p")).join(" ") }
+
 pub fn snip_all(tab: BrowserTab, cuts: [Cut]) {
   for cut in cuts { snip(tab, cut.strip, cut.from, cut.to - 1) }
 }
