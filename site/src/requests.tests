@@ -1,8 +1,8 @@
 // Asking for a request, or dropping one, while there are pieces to lose.
-import test_tabs { BrowserTab, css, open_blank_tab, wait }
+import test_tabs { BrowserTab, css, open_blank_tab, open_tab, wait }
 import ./player {
   SilentSpeaker, ask, close_cases, make_statement, marked, open_closed, pieces_and_par, question,
-  request, save_statements, snip_all, spliced, statement_field, tile,
+  request, save_statements, snip, snip_all, spliced, statement_field, tile,
 }
 import ./rules/dictionary
 import ./rules/fixtures { asked }
@@ -127,4 +127,102 @@ test "pieces whose success has been struck out are unfinished again" {
   ask(tab, "Ten!")
   tab.reload()
   expect (request(tab), spliced(tab)) == ("Ten!", "t e n")
+}
+
+const about_five = "This will erase 5 pieces of “I AM GUILTY”."
+const with_five = ("I am guilty", "eye a m g i l t ee")
+
+fn start_five(tab: BrowserTab) {
+  ask(tab, "I am guilty")
+  snip_all(tab, asked(:gold, "I am guilty").solution)
+}
+
+fn bench(tab: BrowserTab) -> (Text, Text) { (request(tab), spliced(tab)) }
+
+test "Drop leaves another tab's request, and shows it with its pieces" {
+  set_time_limit(120s)
+  older = open_closed(:gold)
+  newer = open_tab("/")
+  ask(older, "no")
+  start_five(newer)
+  older.click("Drop the request")
+  expect (question(older), bench(older)) == ("", with_five)
+  newer.reload()
+  expect bench(newer) == with_five
+}
+
+test "a tab on the free bench takes up the saved request, or asks before it replaces it" {
+  set_time_limit(120s)
+  first = open_closed(:gold)
+  second = open_tab("/")
+  start_five(first)
+  if each(true, false) {
+    ask(second, "I am guilty")
+    expect (question(second), bench(second)) == ("", with_five)
+  } else {
+    ask(second, "no")
+    expect question(second) == about_five
+    second.click("Cancel")
+    expect second.count(css(".stamp")) == 1
+  }
+
+  first.reload()
+  expect bench(first) == with_five
+}
+
+test "asking again for what an older tab shows brings no question, and erases nothing" {
+  set_time_limit(120s)
+  older = open_closed(:gold)
+  newer = open_tab("/")
+  ask(older, "no")
+  start_five(newer)
+  ask(older, "No!")
+  expect (question(older), bench(older)) == ("", ("No!", ""))
+  newer.reload()
+  expect bench(newer) == with_five
+}
+
+test "one question names both this tab's request and the saved one" {
+  set_time_limit(120s)
+  older = open_ten_no()
+  newer = open_tab("/")
+  ask(newer, "I am guilty")
+  newer.click("Replace it")
+  snip_all(newer, asked(:gold, "I am guilty").solution)
+  ask(older, "no")
+  expect question(older) == "This will erase 1 piece of “TEN NO” and 5 pieces of “I AM GUILTY”."
+  older.click("Cancel")
+  older.click("Drop the request")
+  expect question(older) == about_ten_no
+  older.click("Drop it")
+  expect bench(older) == with_five
+}
+
+test "a yes doesn't cover pieces that were cut while the question was open, even unheard" {
+  set_time_limit(120s)
+  first = open_ten_no()
+  second = open_tab("/")
+  one_piece = first.stored(:local, "drafts")
+  snip(second, 0, 0, 0)
+  two_pieces = first.stored(:local, "drafts")
+  first.store(:local, "drafts", one_piece)
+  first.click("Drop the request")
+  expect question(first) == about_ten_no
+  first.store(:local, "drafts", two_pieces, is_heard: each(true, false))
+  first.click("Drop it")
+  expect question(first) == "This will erase 2 pieces of “TEN NO”."
+  first.click("Cancel")
+  first.reload()
+  expect bench(first) == ("ten no", "t e n eye")
+}
+
+test "another tab's later pieces withdraw the verdict when they're brought up" {
+  set_time_limit(120s)
+  first = open_ten_no()
+  second = open_tab("/")
+  first.click("Squawk it")
+  expect first.count(css(".rejected")) == 1
+  snip_all(second, asked(:gold, "no").solution)
+  ask(first, "ten no")
+  expect (bench(first), first.count(css(".rejected"))) == (("ten no", "t e n n oh"), 0)
 }
