@@ -1,11 +1,16 @@
 // Asking for a request, or dropping one, while there are pieces to lose.
+import random
 import test_tabs { BrowserTab, css, open_blank_tab, open_tab, wait }
 import ./player {
   SilentSpeaker, ask, close_cases, make_statement, marked, open_closed, pieces_and_par, question,
   request, save_statements, snip, snip_all, spliced, statement_field, tile,
 }
 import ./rules/dictionary
+import ./rules/docket { Charge }
+import ./rules/drafts { Drafts, request_round }
 import ./rules/fixtures { asked }
+import ./rules/sound { Sound }
+import ./rules/splice
 import ./voice/speaker { Speaker }
 
 with test_tabs, Speaker = SilentSpeaker {}
@@ -225,4 +230,83 @@ test "another tab's later pieces withdraw the verdict when they're brought up" {
   snip_all(second, asked(:gold, "no").solution)
   ask(first, "ten no")
   expect (bench(first), first.count(css(".rejected"))) == (("ten no", "t e n n oh"), 0)
+}
+
+// Some pieces for a request, and what a question would call them.
+data Work { sounds: List<Sound>, tiles: Text, name: Text }
+
+fn work_of(wording: Str, tiles: Str, count: Size) -> Work? {
+  if count == 0 { return none }
+  name = "{count.with_noun("piece", "pieces")} of “{wording.upper_ascii()}”"
+  Work { sounds: asked(:gold, wording).phrase.sounds, tiles, name }
+}
+
+fn saved_work(tab: BrowserTab) -> Work? {
+  drafts = try Drafts.read(try tab.stored(:local, "drafts"))
+  cuts = drafts.bench(:gold, request_round(:gold))
+  tiles = splice.sounds_of(Charge.gold.case().denials, cuts).map(sound => sound.name).join(" ")
+  work_of((try drafts.request(:gold)).phrase.text, tiles, cuts.size)
+}
+
+fn shown_work(tab: BrowserTab) -> Work? {
+  if not tab.is_visible("Drop the request") or tab.count(css(".accepted")) == 1 { return none }
+  work_of(request(tab), spliced(tab), tab.count(css(".piece")))
+}
+
+// Whether these very pieces are still saved or shown.
+fn is_kept(tab: BrowserTab, work: Work) -> Bool {
+  [saved_work(tab), shown_work(tab)].any(
+    it => it?.sounds == work.sounds and it?.tiles == work.tiles
+  )
+}
+
+type Chore = cut | reuse | squawk | try_a_word | reload
+type Demand = ask | try_again | let_the_court_choose | drop
+
+test "whichever tab cut them, pieces go only after a yes to a question that names them" {
+  set_time_limit(240s)
+  var dice = random.new(each(0..6))
+  tabs = [open_closed(:gold), open_tab("/")]
+  save_statements(tabs[0], [asked(:gold, "ten")])
+  tabs[0].click("Turn the sound off")
+  for _ in 0..14 {
+    for _ in 0..2 {
+      worker = tabs[dice.below(2)]
+      match [Chore.cut, Chore.all[dice.below(Chore.all.size)]][dice.below(2)] {
+        :cut => snip(worker, 0, 0, dice.below(3))
+        :reuse => if worker.is_enabled("Reuse: ten") { worker.click("Reuse: ten") }
+        :squawk => if worker.is_enabled("Squawk it") { worker.click("Squawk it") }
+        :try_a_word => worker.click("Splice Ahoy again, at par")
+        :reload => worker.reload()
+      }
+    }
+
+    tab = tabs[dice.below(2)]
+    (saved, shown) = (saved_work(tab), shown_work(tab))
+    before = (tab.stored(:local, "drafts"), bench(tab))
+
+    // Of two sets of pieces for one request, the saved one is the later, and is the one that
+    // counts.
+    unfinished = [saved, if shown?.sounds == saved?.sounds { none } else { shown }]
+    match [Demand.ask, Demand.all[dice.below(Demand.all.size)]][dice.below(2)] {
+      :ask if tab.is_visible(statement_field) =>
+        ask(tab, ["ten", "night", "Knight!"][dice.below(3)])
+      :let_the_court_choose if tab.is_visible(statement_field) => tab.click("Let the court choose")
+      :drop if tab.is_visible("Drop the request") => tab.click("Drop the request")
+      else => tab.click("Try again: ten")
+    }
+
+    warning = question(tab)
+    if not warning.is_empty() and dice.below(3) == 0 {
+      tab.click("Cancel")
+      expect (tab.stored(:local, "drafts"), bench(tab)) == before
+      continue
+    }
+
+    if not warning.is_empty() { tab.click(css("dialog button", showing: " it")) }
+    lost = unfinished.filter_map(work => work).filter(work => not is_kept(tab, work))
+    expect lost.filter(work => not warning.contains(" {work.name}")) == []
+    expect warning.is_empty() == lost.is_empty()
+    if saved is some(work) and not lost.has(work) { expect saved_work(tab)?.tiles == work.tiles }
+  }
 }
