@@ -38,6 +38,12 @@ its words, total, star or confession, or another case's statements.
 - **A case has one open request,** which is kept with its bench. A different one starts with an empty
   bench, and dropping it brings back the free bench. Par is for the whole statement, since a piece may
   run across its words. Hints, objections and stars are as for a word.
+- **Replacing or dropping a request asks first** if it has pieces that haven't just been accepted, even
+  while a word is being tried again. The question names the request and its number of pieces. A no, or
+  Escape, changes nothing. Clear doesn't ask, and nor does asking for the sounds that are already wanted.
+- **With several tabs,** Drop removes only the request that its tab shows. If the saved one sounds
+  different, it stays, and the tab shows it with its pieces. Asking for the saved request's sounds brings
+  up its pieces, and replacing it asks first.
 - **The transcript** has one entry for each list of sounds, newest first. An entry keeps its first
   wording, its place, and the latest correct splice unless an earlier one was shorter. It can be
   played, downloaded, tried again, reused, or struck out after a yes.
@@ -193,7 +199,13 @@ recording is. What you hear is only tested, including its order, its loudness an
   starts from an empty bench. One that sounds like the open request isn't a different one, so it keeps
   the bench. A typed word may have one closing mark, as in the denials.
 - Each tab goes on with the request that it shows. The one that was changed last is kept, with its
-  own bench.
+  own bench. So cutting, moving, removing, reusing, clearing or a success in an older tab still saves
+  over another tab's request, with no question.
+- If a tab's request isn't the saved one, and both would lose pieces, one question names both. If they
+  sound the same, the saved pieces are the ones that are counted or brought up, unless there are none.
+  Asking again for what the tab shows leaves a different saved request alone if that has pieces.
+- A yes covers only the pieces that were asked about. If another tab changes them meanwhile, the
+  question comes again.
 - A wanted sound that comes twice is one sound, so choosing either clears the rings.
 - While a word is tried again, an entry can be reused only if all its pieces come from that word's
   strips. Otherwise its button is disabled, and a line under the transcript says why.

@@ -1,8 +1,11 @@
 // The state of play: the word or statement that's asked for, and the splice that's on the bench.
 import extra/sortable
+import widgets/dialog
 import ./progress
 import ./rules/docket { Charge }
 import ./rules/phrase { Phrase }
+import ./rules/requests { Change, Request, Requests }
+import ./rules/ruling
 import ./rules/scissors { Scissors, Spot }
 import ./rules/sound { Sound, respell }
 import ./rules/splice { Cut }
@@ -159,8 +162,12 @@ fn restore_bench() {
     progress.request_bench_of(@charge)
   }
 
+  fill_bench(left)
+}
+
+fn fill_bench(cuts: [Cut]) {
   @pieces.clear()
-  for cut in left {
+  for cut in cuts {
     if cut.fits(@strips) { lay_on_bench(cut) }
   }
 }
@@ -237,21 +244,72 @@ fn open_round(number: Size) {
   Window.scroll("html", 0, 0)
 }
 
-// Asking for the sounds that are already wanted keeps the bench, unless they've just been made.
-pub fn ask(statement: Statement) {
-  if @word is not none { open_round(@case.words.size) }
-  if @request is some(request) and request.sounds_like(statement) and @verdict != :accepted {
-    @request = statement
-    keep_bench(@cuts)
-  } else {
-    progress.keep_request(statement, [])
-    open_round(@round)
+// Returns false if the player would rather keep the open request.
+pub fn ask(take statement: Statement) -> Bool {
+  if not await change_request(:ask(statement)) { return false }
+
+  // That frees the shortcuts, and puts a phone's keyboard away.
+  Window.focus("bench")
+  true
+}
+
+pub fn drop_request() { _ = await change_request(:drop) }
+
+// Asks first if the change would erase any pieces, and returns whether it was made.
+fn change_request(take change: Change) -> Bool {
+  var agreed = List<Request>()
+
+  // Another tab may cut pieces while the question is open, and a yes doesn't cover those.
+  loop {
+    requests = latest_requests() else return false
+    losses = requests.losses(change)
+    if losses.all(loss => agreed.has(loss)) {
+      carry_out(requests, change)
+      return true
+    }
+
+    verb = if change is :drop { "Drop" } else { "Replace" }
+    is_agreed = await dialog.confirm(
+      "{verb} the request?",
+      detail: ruling.warning(losses),
+      accept: "{verb} it",
+      is_destructive: true,
+    )
+
+    if not is_agreed { return false }
+    agreed = losses
   }
 }
 
-pub fn drop_request() {
-  progress.drop_request(@charge)
-  open_round(@round)
+// Returns none if another tab has started the case again.
+fn latest_requests() -> Requests? {
+  if not progress.is_still_closed(@charge) { return none }
+  unfinished: List<Cut> = if @verdict == :accepted { [] } else { @cuts }
+  Requests {
+    shown: @request.map(statement => Request { statement, cuts: unfinished }),
+    saved: progress.latest_request(@charge),
+  }
+}
+
+fn carry_out(requests: Requests, change: Change) {
+  after = requests.after(change)
+  match after.saved {
+    some(saved) => progress.keep_request(saved.statement, saved.cuts)
+    none => progress.drop_request(@charge)
+  }
+
+  // Asking for the sounds that are already wanted keeps the hints, unless they've just been made.
+  is_already_wanted = change is :ask(statement)
+    and @request is some(request)
+    and request.sounds_like(statement)
+  if not is_already_wanted or @verdict == :accepted { open_round(@case.words.size) }
+
+  shown = after.shown else return
+  @request = shown.statement
+  if shown.cuts != @cuts {
+    @verdict = none
+    fill_bench(shown.cuts)
+  }
 }
 
 pub fn open_case(chosen: Charge) {

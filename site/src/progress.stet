@@ -3,6 +3,7 @@ import storage
 import ./rules/archive { Archive }
 import ./rules/docket { Charge }
 import ./rules/drafts { Drafts, request_round }
+import ./rules/requests { Request }
 import ./rules/saved { Saved }
 import ./rules/splice { Cut }
 import ./rules/statement { Statement }
@@ -49,6 +50,13 @@ pub fn strike(statement: Statement) { @archive.change(it => it.strike(statement)
 pub fn request_of(charge: Charge) -> Statement? { @drafts.value.request(charge) }
 pub fn request_bench_of(charge: Charge) -> List<Cut> { bench_of(charge, request_round(charge)) }
 
+// This tab may have slept while another changed the request.
+pub fn latest_request(charge: Charge) -> Request? {
+  @drafts.read_again()
+  cuts = request_bench_of(charge).filter(cut => cut.fits(charge.case().denials))
+  Request { statement: try request_of(charge), cuts }
+}
+
 pub fn keep_request(statement: Statement, cuts: [Cut]) {
   if is_still_closed(statement.charge) { @drafts.change(it => it.keep_request(statement, cuts)) }
 }
@@ -56,7 +64,7 @@ pub fn keep_request(statement: Statement, cuts: [Cut]) {
 pub fn drop_request(charge: Charge) { @drafts.change(it => it.drop_request(charge)) }
 
 // This tab may have slept while another started the case again.
-fn is_still_closed(charge: Charge) -> Bool {
+pub fn is_still_closed(charge: Charge) -> Bool {
   @saved.read_again()
   trial_of(charge).is_closed()
 }

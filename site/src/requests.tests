@@ -232,6 +232,29 @@ test "another tab's later pieces withdraw the verdict when they're brought up" {
   expect (bench(first), first.count(css(".rejected"))) == (("ten no", "t e n n oh"), 0)
 }
 
+test "a yes saves nothing once another tab has started the case again" {
+  set_time_limit(120s)
+  tab = open_ten_no()
+  tab.click(each("Drop the request", "Try again: ten"))
+  tab.store(:local, "progress", `{"last_opened":"gold"}`, is_heard: false)
+  tab.store(:local, "drafts", none, is_heard: false)
+  tab.click(css("dialog button", showing: " it"))
+  expect (bench(tab), tab.stored(:local, "drafts")) == (("Ahoy", ""), none)
+}
+
+test "pieces that couldn't be saved are kept, and asked about, like any others" {
+  set_time_limit(120s)
+  tab = open_ten_no()
+  tab.set_storage_full(true)
+  snip(tab, 0, 0, 0)
+  ask(tab, "ten no")
+  tab.click("Splice Ahoy again, at par")
+  tab.click("Try again: ten")
+  expect question(tab) == "This will erase 2 pieces of “TEN NO”."
+  tab.click("Replace it")
+  expect bench(tab) == ("ten", "")
+}
+
 // Some pieces for a request, and what a question would call them.
 data Work { sounds: List<Sound>, tiles: Text, name: Text }
 

@@ -1,5 +1,7 @@
-// What the court says about a splice once it has been heard, or about a request that it refuses.
+// What the court says about a splice once it has been heard, a request that it refuses, or pieces
+// that are about to be erased.
 import ./dictionary
+import ./requests { Request }
 import ./sound { Sound, respell }
 import ./splice { matching_start }
 import ./statement { Refusal }
@@ -46,6 +48,14 @@ pub fn refusal(reason: Refusal) -> Text {
       "{quoted(word)} needs {needs}, which this case's strips lack."
     }
   }
+}
+
+pub fn warning(losses: [Request]) -> Text {
+  names = losses.map(loss => {
+    "{loss.cuts.size.with_noun("piece", "pieces")} of “{loss.statement.phrase.text.upper_ascii()}”"
+  })
+
+  "This will erase {names.join(" and ")}."
 }
 
 // Leaves out a closing mark, unless that's all there is.

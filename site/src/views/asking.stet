@@ -18,8 +18,7 @@ pub view Asking() {
       return
     }
 
-    @typed = ""
-    ask(statement)
+    if await game.ask(statement) { @typed = "" }
   }
 
   fn let_court_choose() {
@@ -27,15 +26,8 @@ pub view Asking() {
     if choices.is_empty() {
       @refusal = "The court has no word left to choose in this case. You can still type one."
     } else {
-      ask(choices[Random.below(choices.size)])
+      _ = await game.ask(choices[Random.below(choices.size)])
     }
-  }
-
-  fn ask(statement: Statement) {
-    game.ask(statement)
-
-    // That frees the shortcuts, and puts a phone's keyboard away.
-    Window.focus("bench")
   }
 
   fn add_word(word: Str) {
@@ -51,12 +43,12 @@ pub view Asking() {
     @refusal = ""
   }
 
-  <form class="asking" on.submit={ask_for_typed()}>
+  <form class="asking" on.submit={await ask_for_typed()}>
     <Field typed={edit @typed} words={@words}/>
     <button>"Ask"</button>
     <div class="others">
       <button type="button" class="ghost" on.click={@is_browsing = true}>"Browse the words"</button>
-      <button type="button" class="ghost" on.click={let_court_choose()}>
+      <button type="button" class="ghost" on.click={await let_court_choose()}>
         "Let the court choose"
       </button>
     </div>

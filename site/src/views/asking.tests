@@ -146,6 +146,7 @@ test "a request survives a reload with its bench, and dropping it brings back th
   tab.reload()
   expect (request(tab), spliced(tab), pieces_and_par(tab)) == ("guilty", "g", ["1", "4"])
   tab.click("Drop the request")
+  tab.click("Drop it")
   for _ in 0..2 {
     expect (tab.count(css(".wanted")), tab.count(css(".piece")), spliced(tab)) == (0, 2, "eye a b")
     tab.reload()
@@ -163,6 +164,7 @@ test "a different request starts with an empty bench, and one that sounds the sa
   ask(tab, "Good knight")
   expect (request(tab), spliced(tab), tab.count(css(".hinted"))) == ("Good knight", "g", 1)
   ask(tab, "goodbye")
+  tab.click("Replace it")
   expect (request(tab), spliced(tab), tab.count(css(".hinted"))) == ("goodbye", "", 0)
 }
 

@@ -45,7 +45,7 @@ view Buttons() {
 
   <div class="buttons">
     if game.request is not none {
-      <button class="ghost" aria-label="Drop the request" on.click={game.drop_request()}>
+      <button class="ghost" aria-label="Drop the request" on.click={await game.drop_request()}>
         "Drop"
       </button>
     }

@@ -44,14 +44,7 @@ view Row(entry: Entry, on.reuse) {
     <Action verb="Download" wording={@wording} on.click={download(entry)}>
       <Icon name={icons.download}/>
     </Action>
-    <Action
-      verb="Try again"
-      wording={@wording}
-      on.click={
-        game.ask(entry.statement)
-        Window.focus("bench")
-      }
-    >
+    <Action verb="Try again" wording={@wording} on.click={_ = await game.ask(entry.statement)}>
       <Icon name={icons.scissors}/>
     </Action>
     <Action

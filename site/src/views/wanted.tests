@@ -48,8 +48,14 @@ test "the marks outlast cuts, and go when the request changes" {
   ask(tab, "Zelda")
   expect found(tab) == "CDGHI"
   match each("ask", "drop", "word", "case") {
-    "ask" => ask(tab, "cat")
-    "drop" => tab.click("Drop the request")
+    "ask" => {
+      ask(tab, "cat")
+      tab.click("Replace it")
+    }
+    "drop" => {
+      tab.click("Drop the request")
+      tab.click("Drop it")
+    }
     "word" => tab.click("Splice Captain again, at par")
     else => open_case(tab, :talking)
   }
