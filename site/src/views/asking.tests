@@ -117,6 +117,43 @@ test "a word that's being mended in the middle of a line is the one that's compl
   expect tab.value(statement_field) == "Grandma’s cheese is stale"
 }
 
+test "a suggestion keeps a dictionary word that follows the caret, and replaces anything else" {
+  set_time_limit(120s)
+  tab = open_closed(:gold)
+  for (line, keys, rest) in [
+    ("night ten", "home g o o", "night ten"),
+    ("Night!", "home g o o", "Night!"),
+    ("god ten", "home right right o", "ten"),
+  ] {
+    tab.type(statement_field, line)
+    for key in keys.split(' ') { tab.press(key) }
+
+    tab.click(css("[role=option]", text: "good"))
+    expect tab.value(statement_field) == "good {rest}"
+
+    // This shows where the caret is.
+    tab.press("x")
+    expect tab.value(statement_field) == "good x{rest}"
+  }
+}
+
+test "a word isn't offered for replacing once the caret has moved in front of it" {
+  set_time_limit(120s)
+  tab = open_closed(:gold)
+  tab.type(statement_field, "a")
+  expect suggestions(tab).has("ahoy")
+  if each(true, false) {
+    tab.press("home")
+  } else {
+    tab.point_at(statement_field, 3, 15)
+    tab.click(statement_field)
+  }
+
+  expect suggestions(tab) == []
+  for key in ["down", "enter"] { tab.press(key) }
+  expect request(tab) == "a"
+}
+
 test "the case's words can be browsed, and one that's picked goes on the end of the line" {
   tab = open_closed(:talking)
   tab.type(statement_field, "my")
