@@ -69,6 +69,9 @@ pub fn completions(words: [Text], start: Str) -> List<Text> {
   words.filter(word => not prefix.is_empty() and word.starts_with(prefix))
 }
 
+// What's kept of the text after the caret when a suggestion is picked.
+pub fn kept_by_completion(after: Str) -> Str { after.cut(' ').1 else "" }
+
 // Those of the sounds that are on none of the strips, once each.
 fn lacking_sounds(strips: [Phrase], sounds: [Sound]) -> List<Sound> {
   claim every sound: Sound {

@@ -4,7 +4,7 @@ import widgets/dialog
 import ../game
 import ../rules/court
 import ../rules/ruling
-import ../rules/statement { Statement, completions, vocabulary }
+import ../rules/statement { Statement, completions, kept_by_completion, vocabulary }
 
 pub view Asking() {
   var typed = ""
@@ -69,7 +69,7 @@ view Field(edit typed: Text, words: [Text]) {
 
   fn complete(word: Str) {
     done = "{@before.trim_suffix(@start)}{word} "
-    @typed = "{done}{@typed.trim_prefix(@before).cut(' ').1 else ""}"
+    @typed = "{done}{kept_by_completion(@typed.trim_prefix(@before))}"
     @caret = done.size
     Window.place_caret("statement", done)
   }
