@@ -33,6 +33,11 @@ its words, total, star or confession, or another case's statements.
   browsed. Capitals, extra spaces, a curly apostrophe and a word's closing . , ! or ? don't matter. A
   refusal changes nothing. It gives the number of words, or else the first word that's unknown or
   can't be made, with the sounds that it lacks.
+- **Picking a suggestion** completes the word before the caret. What stands between the caret and the
+  next space is kept, as the next word, if it's a dictionary word by itself, allowing for capitals,
+  apostrophes and a closing mark. Otherwise it's replaced. The game can't tell adding a word from
+  mending one, so picking "cannot" with the caret after the "can" of "cannot" gives "cannot not", and a
+  misspelled word that touches the caret is lost.
 - **Or let the court choose** a word whose par is three or more, and that no single strip makes at
   par. It never sounds like a word of the confession, a statement in the transcript or the open request.
 - **A case has one open request,** which is kept with its bench. A different one starts with an empty
@@ -157,6 +162,8 @@ recording is. What you hear is only tested, including its order, its loudness an
   confession leaves that word's splice alone.
 - **Drags.** After random clicks, drags and selections, a drag from one sound to another cuts just that
   run. test/look.mjs checks that the bench's text can still be selected.
+- **Suggestions.** Every dictionary word is put after the caret, with capitals, marks and odd spaces, and
+  has to outlast a suggestion.
 - **The layout.** In eight sizes of window, a hint or a focused sound is never behind the bench, and
   the strips stay still during a cut. On a full bench, scrolling reaches the first and last pieces,
   and one that's cut, reused, moved or reached by the keyboard comes into view. No example words touch,

@@ -69,8 +69,16 @@ pub fn completions(words: [Text], start: Str) -> List<Text> {
   words.filter(word => not prefix.is_empty() and word.starts_with(prefix))
 }
 
-// What's kept of the text after the caret when a suggestion is picked.
-pub fn kept_by_completion(after: Str) -> Str { after.cut(' ').1 else "" }
+// What's kept of the text after the caret when a suggestion is picked. Whatever touches the caret
+// is taken for the end of the word that's being mended, unless it's a word by itself.
+pub fn kept_by_completion(after: Str) -> Str {
+  next = unicode.words(after).first() else ""
+  is_word = dictionary.pronounce(straightened(next)) is not none
+  rest = if is_word { after } else { after.trim_prefix(next) }
+
+  // The suggestion brings a space of its own.
+  rest.trim_prefix(" ")
+}
 
 // Those of the sounds that are on none of the strips, once each.
 fn lacking_sounds(strips: [Phrase], sounds: [Sound]) -> List<Sound> {

@@ -59,7 +59,7 @@ pub view Asking() {
   }
 }
 
-// Suggests endings for the word that was last typed in, wherever in the line that is.
+// Suggests endings for the word that's before the caret, wherever in the line that is.
 view Field(edit typed: Text, words: [Text]) {
   var caret = 0
   live before = @typed.first_bytes(@caret)
@@ -73,6 +73,9 @@ view Field(edit typed: Text, words: [Text]) {
     @caret = done.size
     Window.place_caret("statement", done)
   }
+
+  // A pointer's events don't say where it puts the caret, so a press closes the list instead.
+  fn follow_caret(selection: (Int, Int)?) { @caret = selection?.1 else 0 }
 
   <label for="statement">"Cross-examine the parrot"</label>
   <input
@@ -89,10 +92,15 @@ view Field(edit typed: Text, words: [Text]) {
     aria-describedby="refusal"
     value={edit @typed}
     on.input={
-      @caret = event.selection?.1 else 0
+      follow_caret(event.selection)
       @list.start_over()
     }
-    on.keydown={if not @list.press(event) and event.key == "Enter" { @list.close() }}
+    on.keydown={
+      follow_caret(event.selection)
+      if not @list.press(event) and event.key == "Enter" { @list.close() }
+    }
+    on.keyup={follow_caret(event.selection)}
+    on.pointerdown={@list.close()}
     on.blur={@list.close()}
   />
   <combobox.Listbox list={@list}>

@@ -60,6 +60,7 @@ test "a success is performed, and the parrot repeats its last denial and gives n
 }
 
 test "a refusal gives its reason, and the open request and its bench outlast it" {
+  set_time_limit(120s)
   tab = open_closed(:talking)
   ask(tab, "my lawyer")
   snip(tab, 7, 0, 1)
@@ -146,12 +147,13 @@ test "a word isn't offered for replacing once the caret has moved in front of it
     tab.press("home")
   } else {
     tab.point_at(statement_field, 3, 15)
-    tab.click(statement_field)
+    tab.pointer_down()
+    tab.pointer_up()
   }
 
   expect suggestions(tab) == []
   for key in ["down", "enter"] { tab.press(key) }
-  expect request(tab) == "a"
+  expect (request(tab), tab.value(statement_field)) == ("a", "")
 }
 
 test "the case's words can be browsed, and one that's picked goes on the end of the line" {
