@@ -87,6 +87,18 @@ test "a refusal gives its reason, and the open request and its bench outlast it"
   expect (request(tab), spliced(tab)) == ("my lawyer", "m eye")
 }
 
+test "a word with several closing marks is refused, and quoted with all of them" {
+  set_time_limit(120s)
+  tab = open_closed(:gold)
+  for (typed, quoted) in [("no!!", "NO!!"), ("no...", "NO..."), ("zelda!", "ZELDA")] {
+    ask(tab, typed)
+    expect refusal(tab) == "“{quoted}” isn't in the dictionary."
+  }
+
+  ask(tab, "no!")
+  expect (refusal(tab), request(tab)) == ("", "no!")
+}
+
 fn suggestions(tab: BrowserTab) -> List<Text> { tab.texts(css("[role=option]")) }
 
 test "the words that the case can make are suggested, and picking one completes it" {
