@@ -204,7 +204,8 @@ recording is. What you hear is only tested, including its order, its loudness an
   a pronunciation.
 - A request stays open once it's been made, until it's dropped or replaced, and another try at it
   starts from an empty bench. One that sounds like the open request isn't a different one, so it keeps
-  the bench. A typed word may have one closing mark, as in the denials.
+  the bench. A typed word may have one closing mark, as in the denials. One that has several is refused,
+  and quoted with all of them.
 - Each tab goes on with the request that it shows. The one that was changed last is kept, with its
   own bench. So cutting, moving, removing, reusing, clearing or a success in an older tab still saves
   over another tab's request, with no question.

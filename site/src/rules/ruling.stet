@@ -58,10 +58,11 @@ pub fn warning(losses: [Request]) -> Text {
   "This will erase {names.join(" and ")}."
 }
 
-// Leaves out a closing mark, unless that's all there is.
+// Leaves out a closing mark, unless that's all there is, or there are several.
 fn quoted(word: Str) -> Text {
   bare = dictionary.unpunctuated(word)
-  "“{(if bare.is_empty() { word } else { bare }).upper_ascii()}”"
+  keeps_marks = bare.is_empty() or dictionary.unpunctuated(bare) != bare
+  "“{(if keeps_marks { word } else { bare }).upper_ascii()}”"
 }
 
 fn describe(sound: Sound) -> Text { "{sound.name} as in “{sound.example.replace("_", "")}”" }
