@@ -104,6 +104,12 @@ A case's script is checked when the page is built, and one that breaks a rule st
 - An entry can be reused exactly when all its pieces come from the strips on offer, as they always do
   after the last word. Those pieces make the same sounds on that bench. That Reuse adds just those
   pieces, to the end of the bench that's showing, is only tested.
+- When you ask for a request or drop one, the saved request's pieces either stay saved or are counted
+  as a loss. The unfinished pieces that your tab shows either stay or are counted too, unless the save
+  has pieces for the same sounds, which take their place. Nothing else is counted, so there's no loss on
+  an empty bench, or in asking for the sounds that are already wanted.
+- Drop removes the saved request exactly when it sounds like the one that's shown. Asking for the saved
+  request's sounds brings up its pieces, and a new request starts with none.
 - The court chooses among all the dictionary's words that are hard and new, and no others. A word is
   hard if the case can make it, its par is three or more, and no single strip makes it at par. It's new
   if it sounds like nothing in the confession, the transcript or the open request. The random draw is
@@ -129,10 +135,13 @@ A case's script is checked when the page is built, and one that breaks a rule st
 
 **What the page may save**
 
-These three rules are about the page itself, so they rest on Stet's experimental model of a page.
+These four rules are about the page itself, so they rest on Stet's experimental model of a page.
 
 - No case is started again, and no statement is struck out, unless you've said yes in a dialog. That
   it erases only what you were asked about is only tested.
+- Asking or dropping never goes ahead with a loss unless you've said yes in a dialog. That the loss is
+  worked out from what's really shown and saved, that your yes was about those very pieces, and that the
+  page then saves and shows what the rules say, are only tested.
 - The page saves in just nine ways: for a word, a statement, a strike, a bench, a request, a dropped
   request, a restart, the open case and the mute button. That each changes only its own part of the save
   is only tested.
@@ -162,6 +171,8 @@ recording is. What you hear is only tested, including its order, its loudness an
   confession leaves that word's splice alone.
 - **Drags.** After random clicks, drags and selections, a drag from one sound to another cuts just that
   run. test/look.mjs checks that the bench's text can still be selected.
+- **The question about a request's pieces.** Two tabs cut, ask and drop at random. Pieces may go only
+  after a yes to a question that names them, and a no has to change nothing.
 - **Suggestions.** Every dictionary word is put after the caret, with capitals, marks and odd spaces, and
   has to outlast a suggestion.
 - **The layout.** In eight sizes of window, a hint or a focused sound is never behind the bench, and
@@ -252,7 +263,7 @@ Damage to one saved word never erases another.
 
 | In site/src | What it has |
 |-|-|
-| rules/ | Sounds, the dictionary, splices, par, scoring, statements, transcripts and saved games, with no vars or views. The scripts are in docket.stet |
+| rules/ | Sounds, the dictionary, splices, par, scoring, statements, requests, transcripts and saved games, with no vars or views. The scripts are in docket.stet |
 | voice/ | Tapes, the lines that are made of them, the formant synthesizer, the speaker and WAV files |
 | game.stet, progress.stet, speech.stet | The state of play, the browser's storage, and what's being said |
 | views/ | The page, with a style sheet beside most views |

@@ -26,6 +26,15 @@ claim before Archive.forget { dialog.confirm returned true }
 claim before Drafts.forget { dialog.confirm returned true }
 claim before Archive.strike { dialog.confirm returned true }
 
+// Nor can one replace or drop a request without a yes, if that would erase any pieces. The only
+// other way to save a request is with a change to its own bench.
+claim before game.carry_out(requests, change) {
+  requests.losses(change).is_empty() or dialog.confirm returned true
+}
+
+claim never uses progress.drop_request except [game.carry_out]
+claim never uses progress.keep_request except [game.carry_out, game.keep_bench]
+
 claim never uses Storage.set except [
   progress.submit,
   progress.submit_statement,

@@ -299,9 +299,8 @@ fn carry_out(requests: Requests, change: Change) {
   }
 
   // Asking for the sounds that are already wanted keeps the hints, unless they've just been made.
-  is_already_wanted = change is :ask(statement)
-    and @request is some(request)
-    and request.sounds_like(statement)
+  is_already_wanted =
+    change is :ask(statement) and @request is some(request) and request.sounds_like(statement)
   if not is_already_wanted or @verdict == :accepted { open_round(@case.words.size) }
 
   shown = after.shown else return
