@@ -37,6 +37,16 @@ test "a correct splice earns a longer denial, and the next word" {
     == "That was the teapot. Nobody taught me. I cannot talk."
 }
 
+test "the first word is made as README.md shows" {
+  tab = open_tab("/")
+  snip(tab, 1, 9, 10)
+  snip(tab, 0, 5, 5)
+  expect (request(tab), spliced(tab), pieces_and_par(tab)) == ("Meet", "m ee t", ["2", "2"])
+  tab.click("Squawk it")
+  expect status(tab) == "On the record, in 2 pieces! That's par: it can't be done in fewer."
+  expect tab.texts(css(".made")) == ["Meet★"]
+}
+
 test "a splice that's over par still counts" {
   tab = open_tab("/")
   for at in [9, 10, 8] { snip(tab, 1, at, at) }

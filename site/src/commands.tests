@@ -1,4 +1,4 @@
-import test_tabs { open_tab }
+import test_tabs { css, open_tab }
 import ./player { SilentSpeaker, marked, request, snip, spliced, status, tile }
 import ./voice/speaker { Speaker }
 
@@ -11,6 +11,16 @@ test "a word can be made with the keyboard alone" {
   expect marked(tab) == "m ee"
   for key in ["enter", "left", "space", "space", "s", "n"] { tab.press(key) }
   expect request(tab) == "naughty"
+}
+
+test "the arrows stop at each end of a strip and of the wanted sounds, and leave Ctrl alone" {
+  tab = open_tab("/")
+  (row, last) = each(("#sound-0", 8), ("#wanted", 2))
+  tab.focus(css("{row}-0"))
+  for (key, at) in [("left", 0), ("ctrl+right", 0), ("right", 1), ("end", last), ("right", last)] {
+    tab.press(key)
+    expect tab.is_focused(css("{row}-{at}"))
+  }
 }
 
 test "keys do nothing that the buttons wouldn't" {

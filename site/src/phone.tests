@@ -100,6 +100,22 @@ test "a closed case's confession and transcript unfold above the strips" {
   expect request(tab) == "guilty" and not tab.is_visible("Play it back")
 }
 
+test "the papers stay unfolded through an objection and a cut, and fold away for a success" {
+  set_time_limit(120s)
+  tab = open_phone(round: 8)
+  ask(tab, "ten no")
+  for at in [28, 30] { tab.tap(tile(9, at)) }
+
+  tab.tap("Confession and transcript")
+  tab.tap("Squawk it")
+  expect status(tab).starts_with("Objection!") and tab.is_visible("Play it back")
+  for at in [5, 6] { tab.tap(tile(9, at)) }
+
+  expect spliced(tab) == "t e n n oh" and tab.is_visible("Play it back")
+  tab.tap("Squawk it")
+  expect status(tab).starts_with("On the record") and not tab.is_visible("Play it back")
+}
+
 test "the longest statement is made by reusing one word six times, by touch" {
   set_time_limit(240s)
   tab = open_phone(round: 8)

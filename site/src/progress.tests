@@ -289,6 +289,17 @@ test "the game can be played when nothing can be saved" {
   expect request(tab) == "Polly"
 }
 
+test "when storage is full, a word brings a notice, and a piece doesn't" {
+  failure = "Your changes couldn't be saved on this device."
+  tab = open_at_word(:gold, 0)
+  tab.set_storage_full(true)
+  snip(tab, 0, 3, 4)
+  snip(tab, 1, 6, 6)
+  expect spliced(tab) == "uh h oy" and not tab.is_visible(failure)
+  tab.click("Squawk it")
+  expect tab.texts(css(tallies)) == ["0/8", "0/8", "1/8"] and tab.is_visible(failure)
+}
+
 test "a success that another tab has erased is no longer announced" {
   (first, second) = (open_tab("/"), open_tab("/"))
   snip(first, 1, 9, 10)
@@ -363,6 +374,15 @@ test "a statement's cut that begins at -1 costs only that statement, and brings 
 
   tab.reload()
   expect not tab.is_visible(notice)
+}
+
+test "a statement that's saved after a damaged one keeps the player's own pieces" {
+  set_time_limit(120s)
+  in_three = [cut_of(9, 28, 29), cut_of(9, 29, 30), cut_of(9, 30, 31)]
+  tab = open_transcripts(json.fill(`[7,{"wording":"ten","cuts":?}]`, in_three))
+  expect (transcript(tab), standing(tab)) == (["ten+2"], ("8/8 8/8 8/8", true))
+  tab.click("Reuse: ten")
+  expect tab.texts(css(".piece")) == ["t", "e", "n"]
 }
 
 test "a damaged word hides its case's statements and request, and a restart erases them" {

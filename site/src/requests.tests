@@ -333,3 +333,49 @@ test "whichever tab cut them, pieces go only after a yes to a question that name
     if saved is some(work) and not lost.has(work) { expect saved_work(tab)?.tiles == work.tiles }
   }
 }
+
+test "a saved request, the free bench and a word's bench each open with their own pieces" {
+  set_time_limit(120s)
+  tab = open_blank_tab()
+  close_cases(tab, :gold)
+  tab.store(
+    :local,
+    "drafts",
+    `{"benches":{"gold":[[0,[{"strip":0,"from":0,"to":1}]],[8,[{"strip":0,"from":1,"to":3}]],[9,[{"strip":9,"from":28,"to":31}]]]},"requests":{"gold":"ten no"}}`,
+  )
+
+  tab.visit("/")
+  expect bench(tab) == ("ten no", "t e n")
+  tab.click("Splice Ahoy again, at par")
+  expect bench(tab) == ("Ahoy", "eye")
+  tab.click("Close the case")
+  tab.click("Drop the request")
+  expect tab.texts(css("dialog h2")) == ["Drop the request?"]
+  tab.click("Drop it")
+  for _ in 0..2 {
+    expect (tab.count(css(".stamp")), spliced(tab)) == (1, "a m")
+    tab.reload()
+  }
+
+  ask(tab, "ten no")
+  expect (question(tab), bench(tab)) == ("", ("ten no", ""))
+}
+
+fn hinted_and_ringed(tab: BrowserTab) -> (Int, Int) {
+  (tab.count(css(".hinted")), tab.count(css(".found")))
+}
+
+test "asking for the same sounds keeps the hints and the rings, unless they've just been made" {
+  set_time_limit(120s)
+  tab = open_closed(:gold)
+  ask(tab, "ten")
+  tab.click("Hint")
+  tab.click(css("#wanted-0"))
+  snip(tab, 9, 28, 30)
+  ask(tab, "Ten!")
+  expect (bench(tab), hinted_and_ringed(tab)) == (("Ten!", "t e n"), (3, 16))
+  tab.click("Squawk it")
+  expect (tab.count(css(".accepted")), hinted_and_ringed(tab)) == (1, (3, 16))
+  ask(tab, "ten")
+  expect (question(tab), bench(tab), hinted_and_ringed(tab)) == ("", ("ten", ""), (0, 0))
+}

@@ -150,6 +150,15 @@ test "a suggestion keeps a dictionary word that follows the caret, and replaces 
   }
 }
 
+test "the end of a word is kept too, if it's a word by itself" {
+  tab = open_closed(:gold)
+  tab.type(statement_field, "cannot")
+  for _ in 0..3 { tab.press("left") }
+
+  tab.click(css("[role=option]", text: "cannot"))
+  expect tab.value(statement_field) == "cannot not"
+}
+
 test "a word isn't offered for replacing once the caret has moved in front of it" {
   set_time_limit(120s)
   tab = open_closed(:gold)
