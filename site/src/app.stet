@@ -66,7 +66,7 @@ view Page() {
         </p>
       }
       <tabs.Panel id="cases" class="case">
-        if game.word is none { <Asking key={game.charge}/> }
+        if game.goal is not :word(_, _) { <Asking key={game.charge}/> }
         <Bench/>
         <Strips strips={game.strips}/>
         if game.round < 2 { <Steps/> }

@@ -3,7 +3,7 @@ import extra/sortable
 import widgets/dialog
 import ./progress
 import ./rules/docket { Charge }
-import ./rules/phrase { Phrase }
+import ./rules/goal { Goal }
 import ./rules/requests { Change, Request, Requests }
 import ./rules/ruling
 import ./rules/scissors { Scissors, Spot }
@@ -22,11 +22,10 @@ pub type Verdict = accepted | rejected
 // In pixels. A browser stops scrolling at the end, so nothing has to be measured.
 const past_the_end = 10_000_000
 
-pub var charge = progress.last_opened
-pub var round: Size = progress.trial_of(progress.last_opened).splices.size
+// Which bench is showing.
+pub var goal =
+  Goal.of_round(progress.last_opened, progress.trial_of(progress.last_opened).splices.size)
 
-// The statement that's asked for, which can only be after the last word.
-pub var request: Statement? = none
 pub var pieces: List<Piece> = []
 pub var blades = Scissors()
 pub var verdict: Verdict? = none
@@ -38,28 +37,24 @@ pub var hints: List<Cut> = []
 pub var sought: Sound? = none
 var next_piece_id = 0
 
+pub live charge = @goal.charge()
+pub live round = @goal.round()
 pub live case = @charge.case()
 pub live trial = progress.trial_of(@charge)
 pub live transcript = progress.transcript_of(@charge)
-pub live strips = @case.strips(@round)
-
-// After the last word there's none, and the player can ask for a statement or splice freely.
-pub live word = @case.words.get(@round)
+pub live strips = @goal.strips()
 pub live is_word_made = @round < @trial.splices.size
 
+// The statement that's asked for, which can only be after the last word.
+pub live request: Statement? = if @goal is :request(statement) { statement } else { none }
+
 // The word or the statement, and a splice that makes it at par. Free splicing has neither.
-pub live wanted: Phrase? = if @request is some(request) { request.phrase } else { @word }
-
-live solution: List<Cut> = if @request is some(request) {
-  request.solution
-} else {
-  @case.solutions.get(@round) else []
-}
-
+pub live wanted = @goal.phrase()
+live solution = @goal.solution()
 pub live par = @solution.size
 
 // Making a word brings on the next denial at once, though its strip waits for the next word.
-live has_earned_denial = @verdict == :accepted and @word is not none
+live has_earned_denial = @verdict == :accepted and @goal is :word(_, _)
 live latest_exhibit: Size = if @has_earned_denial { @strips.size } else { @strips.size - 1 }
 pub live latest_denial = @case.denials[@latest_exhibit]
 
@@ -147,22 +142,21 @@ fn note_change() {
 }
 
 fn keep_bench(cuts: [Cut]) {
-  match @request {
-    some(request) => progress.keep_request(request, cuts)
-    none => progress.keep_bench(@charge, @round, cuts)
+  match @goal {
+    :word(_, _) | :free(_) => progress.keep_bench(@charge, @round, cuts)
+    :request(statement) => progress.keep_request(statement, cuts)
   }
 }
 
 // Brings back the pieces that the player left in this round, and after the last word, any request.
-fn restore_bench() {
-  @request = if @word is none { progress.request_of(@charge) } else { none }
-  left = if @request is none {
-    progress.bench_of(@charge, @round)
+fn restore_bench(chosen: Charge, number: Size) {
+  @goal = Goal.of_round(chosen, number)
+  if @goal is :free(_) and progress.request_of(chosen) is some(statement) {
+    @goal = :request(statement)
+    fill_bench(progress.request_bench_of(chosen))
   } else {
-    progress.request_bench_of(@charge)
+    fill_bench(progress.bench_of(chosen, number))
   }
-
-  fill_bench(left)
 }
 
 fn fill_bench(cuts: [Cut]) {
@@ -172,15 +166,16 @@ fn fill_bench(cuts: [Cut]) {
   }
 }
 
-task restore_first_bench { restore_bench() }
+task restore_first_bench { restore_bench(@charge, @round) }
 
 pub fn play_splice() {
   if @pieces.is_empty() { return }
   cancel_cut()
   var script: List<lines.Line> = [lines.spliced(@strips, @cuts)]
-  is_accepted = match @request {
-    some(request) => progress.submit_statement(request, @cuts)
-    none => progress.submit(@charge, @round, @cuts)
+  is_accepted = match @goal {
+    // The free bench has no word to make, but a tab that slept still learns of a restart this way.
+    :word(_, _) | :free(_) => progress.submit(@charge, @round, @cuts)
+    :request(statement) => progress.submit_statement(statement, @cuts)
   }
 
   if is_accepted {
@@ -221,8 +216,8 @@ pub fn seek(sound: Sound) {
 // Goes to the first word that hasn't been made, or else to the ending.
 pub fn move_on() {
   if not @is_word_made { return }
-  open_round(@trial.splices.size)
-  if @word is none {
+  open_round(@charge, @trial.splices.size)
+  if @goal is not :word(_, _) {
     speech.perform(
       lines.confession(@trial) + [lines.outcry, lines.denial(@latest_denial, @strips.size - 1)]
     )
@@ -231,16 +226,15 @@ pub fn move_on() {
 
 // Choosing the word that's already open does nothing, unless it has just been made.
 pub fn choose_round(number: Size) {
-  if number != @round or @verdict == :accepted { open_round(number) }
+  if number != @round or @verdict == :accepted { open_round(@charge, number) }
 }
 
-fn open_round(number: Size) {
-  @round = number
+fn open_round(chosen: Charge, number: Size) {
   @hints.clear()
   @sought = none
   @verdict = none
   cancel_cut()
-  restore_bench()
+  restore_bench(chosen, number)
   Window.scroll("html", 0, 0)
 }
 
@@ -301,10 +295,10 @@ fn carry_out(requests: Requests, change: Change) {
   // Asking for the sounds that are already wanted keeps the hints, unless they've just been made.
   is_already_wanted =
     change is :ask(statement) and @request is some(request) and request.sounds_like(statement)
-  if not is_already_wanted or @verdict == :accepted { open_round(@case.words.size) }
+  if not is_already_wanted or @verdict == :accepted { open_round(@charge, @case.words.size) }
 
   shown = after.shown else return
-  @request = shown.statement
+  @goal = :request(shown.statement)
   if shown.cuts != @cuts {
     @verdict = none
     fill_bench(shown.cuts)
@@ -314,22 +308,21 @@ fn carry_out(requests: Requests, change: Change) {
 pub fn open_case(chosen: Charge) {
   if chosen == @charge { return }
   speech.hush()
-  @charge = chosen
   progress.note_opened(chosen)
-  open_round(@trial.splices.size)
+  open_round(chosen, progress.trial_of(chosen).splices.size)
 }
 
 pub fn restart_case() {
   speech.hush()
   progress.forget(@charge)
-  open_round(0)
+  open_round(@charge, 0)
 }
 
 // Another tab can start the case again, which takes back what has been earned in this one.
 task follow_restarts {
   run while @round > @trial.splices.size or (@has_earned_denial and not @is_word_made)
 
-  open_round(@trial.splices.size)
+  open_round(@charge, @trial.splices.size)
 }
 
 // A statement that's been struck out, here or in another tab, is no longer on the record.
