@@ -150,20 +150,24 @@ fn keep_bench(cuts: [Cut]) {
 
 // Brings back the pieces that the player left in this round, and after the last word, any request.
 fn restore_bench(chosen: Charge, number: Size) {
-  @goal = Goal.of_round(chosen, number)
-  if @goal is :free(_) and progress.request_of(chosen) is some(statement) {
-    @goal = :request(statement)
-    fill_bench(progress.request_bench_of(chosen))
+  usual = Goal.of_round(chosen, number)
+  if usual is :free(_) and progress.request_of(chosen) is some(left) {
+    show_bench(:request(left.statement), left.cuts)
   } else {
-    fill_bench(progress.bench_of(chosen, number))
+    show_bench(usual, progress.cuts_for(usual))
   }
 }
 
-fn fill_bench(cuts: [Cut]) {
+fn show_bench(chosen: Goal, cuts: [Cut]) {
+  @goal = chosen
+  cancel_cut()
+  replace_pieces(cuts)
+}
+
+fn replace_pieces(cuts: [Cut]) {
+  @verdict = none
   @pieces.clear()
-  for cut in cuts {
-    if cut.fits(@strips) { lay_on_bench(cut) }
-  }
+  for cut in cuts { lay_on_bench(cut) }
 }
 
 task restore_first_bench { restore_bench(@charge, @round) }
@@ -230,11 +234,13 @@ pub fn choose_round(number: Size) {
 }
 
 fn open_round(chosen: Charge, number: Size) {
+  restore_bench(chosen, number)
+  start_afresh()
+}
+
+fn start_afresh() {
   @hints.clear()
   @sought = none
-  @verdict = none
-  cancel_cut()
-  restore_bench(chosen, number)
   Window.scroll("html", 0, 0)
 }
 
@@ -278,10 +284,11 @@ fn change_request(take change: Change) -> Bool {
 // Returns none if another tab has started the case again.
 fn latest_requests() -> Requests? {
   if not progress.is_still_closed(@charge) { return none }
+  progress.read_drafts_again()
   unfinished: List<Cut> = if @verdict == :accepted { [] } else { @cuts }
   Requests {
     shown: @request.map(statement => Request { statement, cuts: unfinished }),
-    saved: progress.latest_request(@charge),
+    saved: progress.request_of(@charge),
   }
 }
 
@@ -292,16 +299,18 @@ fn carry_out(requests: Requests, change: Change) {
     none => progress.drop_request(@charge)
   }
 
+  // What's shown isn't read back from the save, which may still have another tab's request.
+  shown = after.shown else return open_round(@charge, @case.words.size)
+
   // Asking for the sounds that are already wanted keeps the hints, unless they've just been made.
   is_already_wanted =
     change is :ask(statement) and @request is some(request) and request.sounds_like(statement)
-  if not is_already_wanted or @verdict == :accepted { open_round(@charge, @case.words.size) }
-
-  shown = after.shown else return
-  @goal = :request(shown.statement)
-  if shown.cuts != @cuts {
-    @verdict = none
-    fill_bench(shown.cuts)
+  if is_already_wanted and @verdict != :accepted {
+    @goal = :request(shown.statement)
+    if shown.cuts != @cuts { replace_pieces(shown.cuts) }
+  } else {
+    show_bench(:request(shown.statement), shown.cuts)
+    start_afresh()
   }
 }
 

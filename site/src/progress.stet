@@ -3,6 +3,7 @@ import storage
 import ./rules/archive { Archive }
 import ./rules/docket { Charge }
 import ./rules/drafts { Drafts, request_round }
+import ./rules/goal { Goal }
 import ./rules/requests { Request }
 import ./rules/saved { Saved }
 import ./rules/splice { Cut }
@@ -31,7 +32,12 @@ pub fn submit(charge: Charge, round: Size, cuts: [Cut]) -> Bool {
   @saved.change(it => it.submit(charge, round, cuts))
 }
 
-pub fn bench_of(charge: Charge, round: Size) -> List<Cut> { @drafts.value.bench(charge, round) }
+// The pieces that were left on a bench. They may be from an older script, so any that aren't on its
+// strips are left off.
+pub fn cuts_for(goal: Goal) -> List<Cut> {
+  round = if goal is :request(_) { request_round(goal.charge()) } else { goal.round() }
+  @drafts.value.bench(goal.charge(), round).filter(cut => cut.fits(goal.strips()))
+}
 
 pub fn keep_bench(charge: Charge, round: Size, cuts: [Cut]) {
   @drafts.change(it => it.keep(charge, round, cuts))
@@ -47,15 +53,13 @@ pub fn submit_statement(statement: Statement, cuts: [Cut]) -> Bool {
 
 pub fn strike(statement: Statement) { @archive.change(it => it.strike(statement)) }
 
-pub fn request_of(charge: Charge) -> Statement? { @drafts.value.request(charge) }
-pub fn request_bench_of(charge: Charge) -> List<Cut> { bench_of(charge, request_round(charge)) }
-
-// This tab may have slept while another changed the request.
-pub fn latest_request(charge: Charge) -> Request? {
-  @drafts.read_again()
-  cuts = request_bench_of(charge).filter(cut => cut.fits(charge.case().denials))
-  Request { statement: try request_of(charge), cuts }
+pub fn request_of(charge: Charge) -> Request? {
+  statement = try @drafts.value.request(charge)
+  Request { cuts: cuts_for(:request(statement)), statement }
 }
+
+// This tab may have slept while another changed a request.
+pub fn read_drafts_again() { @drafts.read_again() }
 
 pub fn keep_request(statement: Statement, cuts: [Cut]) {
   if is_still_closed(statement.charge) { @drafts.change(it => it.keep_request(statement, cuts)) }
