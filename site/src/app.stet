@@ -2,15 +2,17 @@ import widgets/dialog
 import widgets/shortcuts
 import widgets/tabs
 import widgets/tooltips
+import ./bench
 import ./commands
 import ./game
 import ./progress
+import ./requesting
 import ./rules/archive { Archive }
 import ./rules/drafts { Drafts }
 import ./rules/saved { Saved }
 import ./speech
 import ./views/asking { Asking }
-import ./views/bench { Bench }
+import ./views/bench as bench_view { Bench }
 import ./views/help { Steps }
 import ./views/stage { Stage }
 import ./views/strips { Strips }
@@ -28,12 +30,12 @@ claim before Archive.strike { dialog.confirm returned true }
 
 // Nor can one replace or drop a request without a yes, if that would erase any pieces. The only
 // other way to save a request is with a change to its own bench.
-claim before game.carry_out(requests, change) {
+claim before requesting.carry_out(requests, change) {
   requests.losses(change).is_empty() or dialog.confirm returned true
 }
 
-claim never uses progress.drop_request except [game.carry_out]
-claim never uses progress.keep_request except [game.carry_out, game.keep_bench]
+claim never uses progress.drop_request except [requesting.carry_out]
+claim never uses progress.keep_request except [requesting.carry_out, bench.keep]
 
 claim never uses Storage.set except [
   progress.submit,
@@ -66,9 +68,9 @@ view Page() {
         </p>
       }
       <tabs.Panel id="cases" class="case">
-        if game.goal is not :word(_, _) { <Asking key={game.charge}/> }
+        if game.is_past_last_word { <Asking key={game.charge}/> }
         <Bench/>
-        <Strips strips={game.strips}/>
+        <Strips strips={bench.strips}/>
         if game.round < 2 { <Steps/> }
       </tabs.Panel>
     </main>

@@ -1,6 +1,8 @@
 // The keyboard shortcuts. Each does what one of the bench's buttons does.
 import widgets/shortcuts { Command }
+import ./bench
 import ./game
+import ./hints
 
 pub type Order = squawk | take_back | cancel | hint | move_on
 
@@ -15,10 +17,10 @@ pub live all: List<Command<Order>> = [
 
 pub fn run(order: Order) {
   match order {
-    :squawk => game.play_splice()
-    :take_back => if game.pieces.last() is some(piece) { game.remove_piece(piece.id) }
-    :cancel => game.cancel_cut()
-    :hint => game.show_hint()
+    :squawk => bench.play_splice()
+    :take_back => if bench.pieces.last() is some(piece) { bench.remove_piece(piece.id) }
+    :cancel => bench.cancel_cut()
+    :hint => hints.give_next()
     :move_on => game.move_on()
   }
 }

@@ -110,17 +110,17 @@ test "each word's bench is as the player left it, wherever they've been since" {
   tab.click("Turn the sound off")
   var open = Charge.talking, left = Map<(Charge, Text), List<Text>>()
   for _ in 0..12 {
-    edit bench = left.get_or_insert((open, request(tab)), [])
+    edit sounds = left.get_or_insert((open, request(tab)), [])
 
     // No word can be made of exhibit A's first three sounds, so every splice stays unfinished.
     at = dice.below(3)
     snip(tab, 0, at, at)
     match Alteration.all[dice.below(Alteration.all.size)] {
-      :cut => bench.push(open.case().denials[0].sounds[at].name)
+      :cut => sounds.push(open.case().denials[0].sounds[at].name)
       :cut_and_take_back => tab.press("backspace")
       :cut_and_clear => {
         tab.click("Clear")
-        bench.clear()
+        sounds.clear()
       }
     }
 

@@ -1,7 +1,9 @@
 // Where the player asks a closed case for a statement.
 import widgets/combobox
 import widgets/dialog
+import ../bench
 import ../game
+import ../requesting
 import ../rules/court
 import ../rules/ruling
 import ../rules/statement { Statement, completions, kept_by_completion, vocabulary }
@@ -18,15 +20,15 @@ pub view Asking() {
       return
     }
 
-    if await game.ask(statement) { @typed = "" }
+    if await requesting.ask_for(statement) { @typed = "" }
   }
 
   fn let_court_choose() {
-    choices = court.choices(game.transcript, game.request)
+    choices = court.choices(game.transcript, bench.statement)
     if choices.is_empty() {
       @refusal = "The court has no word left to choose in this case. You can still type one."
     } else {
-      _ = await game.ask(choices[Random.below(choices.size)])
+      _ = await requesting.ask_for(choices[Random.below(choices.size)])
     }
   }
 
@@ -38,7 +40,7 @@ pub view Asking() {
   }
 
   task withdraw_refusal {
-    restart on @typed, game.request, game.transcript.entries.size
+    restart on @typed, bench.statement, game.transcript.entries.size
 
     @refusal = ""
   }

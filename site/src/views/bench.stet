@@ -3,8 +3,11 @@
 import browser
 import icons { Icon }
 import extra/sortable { Sortable }
-import ../game { Piece }
+import ../bench { Piece }
+import ../game
+import ../hints
 import ../progress
+import ../requesting
 import ../rules/dictionary
 import ../rules/phrase { Phrase }
 import ./offcut { Offcut }
@@ -15,12 +18,12 @@ pub view Bench() {
   <section
     id="bench"
     class="bench"
-    class.accepted={game.verdict == :accepted}
-    class.rejected={game.verdict == :rejected and game.wanted is not none}
+    class.accepted={bench.verdict == :accepted}
+    class.rejected={bench.verdict == :rejected and bench.wanted is not none}
     aria-label="Splicing bench"
     tabindex="-1"
   >
-    if game.wanted is some(wanted) { <Request phrase={wanted}/> } else { <Closed/> }
+    if bench.wanted is some(wanted) { <Request phrase={wanted}/> } else { <Closed/> }
     <Pieces/>
     <footer>
       <Status/>
@@ -33,7 +36,7 @@ pub view Bench() {
 view Status() {
   <div class="remark">
     <p id="status" role="status">
-      if game.blades.anchor is none { {status()} } else { {cutting_prompt} }
+      if bench.blades.anchor is none { {status()} } else { {cutting_prompt} }
     </p>
     <span class="unseen">{status()}</span>
     <span class="unseen">{cutting_prompt}</span>
@@ -41,23 +44,23 @@ view Status() {
 }
 
 view Buttons() {
-  live is_accepted = game.verdict == :accepted
+  live is_accepted = bench.verdict == :accepted
 
   <div class="buttons">
-    if game.request is not none {
-      <button class="ghost" aria-label="Drop the request" on.click={await game.drop_request()}>
+    if bench.statement is not none {
+      <button class="ghost" aria-label="Drop the request" on.click={await requesting.drop()}>
         "Drop"
       </button>
     }
-    if game.wanted is not none {
-      <button class="ghost" disabled={game.next_hint is none} on.click={game.show_hint()}>
+    if bench.wanted is not none {
+      <button class="ghost" disabled={hints.next is none} on.click={hints.give_next()}>
         "Hint"
       </button>
     }
-    <button class="ghost" disabled={game.pieces.is_empty()} on.click={game.clear_bench()}>
+    <button class="ghost" disabled={bench.pieces.is_empty()} on.click={bench.clear()}>
       "Clear"
     </button>
-    if game.wanted is none and progress.first_unfinished is some(charge) {
+    if bench.wanted is none and progress.first_unfinished is some(charge) {
       <button class="onward" on.click={game.open_case(charge)}>"Next case"</button>
     }
     if game.is_word_made {
@@ -67,8 +70,8 @@ view Buttons() {
     }
     <button
       class.primary={not @is_accepted}
-      disabled={game.pieces.is_empty()}
-      on.click={game.play_splice()}
+      disabled={bench.pieces.is_empty()}
+      on.click={bench.play_splice()}
     >
       <Icon name={icons.play}/>"Squawk it"
     </button>
@@ -90,7 +93,7 @@ view Closed() {
 view Request(phrase: Phrase) {
   <header class.several={phrase.words.size > 1}>
     <hgroup>
-      if game.request is none {
+      if bench.statement is none {
         <p>"Word {game.round + 1} of {game.case.words.size}. Make it say"</p>
         <h2>{dictionary.unpunctuated(phrase.text)}</h2>
       } else {
@@ -100,8 +103,8 @@ view Request(phrase: Phrase) {
     </hgroup>
     <Wanted key={phrase.text} phrase={phrase}/>
     <dl class="score">
-      <div><dt>"Pieces"</dt><dd>"{game.pieces.size}"</dd></div>
-      <div><dt>"Par"</dt><dd>"{game.par}"</dd></div>
+      <div><dt>"Pieces"</dt><dd>"{bench.pieces.size}"</dd></div>
+      <div><dt>"Par"</dt><dd>"{bench.par}"</dd></div>
     </dl>
   </header>
 }
@@ -109,17 +112,17 @@ view Request(phrase: Phrase) {
 view Pieces() {
   // A click's focus reveals nothing, or its button could move from under the pointer.
   <div id="pieces" class="block" on.focusin={reveal_piece(":focus-visible")}>
-    if game.pieces.is_empty() {
+    if bench.pieces.is_empty() {
       <p><Icon name={icons.scissors}/>"The pieces that you cut are joined here."</p>
     } else {
       <Sortable
-        items={game.pieces}
+        items={bench.pieces}
         id={piece => piece.id}
         name={piece => piece.name}
         label="Your splice"
         flow={:across}
         on.move={
-          game.move_piece(value)
+          bench.move_piece(value)
           await next_draw()
           reveal_piece("#piece-{value.id}")
         }
@@ -136,7 +139,7 @@ view BenchPiece(piece: Piece) {
     <button
       class="plain remove"
       aria-label="Remove {piece.name}"
-      on.click={game.remove_piece(piece.id)}
+      on.click={bench.remove_piece(piece.id)}
     >
       <Icon name={icons.x}/>
     </button>

@@ -1,5 +1,6 @@
 // The dock, where the parrot sits and speaks.
 import icons { Icon }
+import ../bench
 import ../game
 import ../speech
 import ../voice/articulation
@@ -30,13 +31,13 @@ view Papers() {
 
   // They mustn't come between the parrot and a new request or a success.
   task fold_for_request {
-    restart on game.charge, game.round, game.request
+    restart on game.charge, game.round, bench.statement
 
     @is_unfolded = false
   }
 
   task fold_for_success {
-    run while game.verdict == :accepted
+    run while bench.verdict == :accepted
 
     @is_unfolded = false
   }
@@ -67,7 +68,7 @@ view Papers() {
 
 view Bubble() {
   <div class="bubble">
-    match speech.caption else :denial(game.latest_denial.text) {
+    match speech.caption else :denial(bench.latest_denial.text) {
       :denial(text) => <p class.brief={text.size < 30}>{text}</p>
       :outcry => <p class="outcry">"Rrawk!"</p>
       :splice(cuts) => <p class="spliced">

@@ -2,8 +2,10 @@
 import browser
 import icons { Icon }
 import widgets/dialog
+import ../bench
 import ../game
 import ../progress
+import ../requesting
 import ../rules/dictionary
 import ../rules/statement { Statement }
 import ../rules/transcript { Entry }
@@ -44,7 +46,11 @@ view Row(entry: Entry, on.reuse) {
     <Action verb="Download" wording={@wording} on.click={download(entry)}>
       <Icon name={icons.download}/>
     </Action>
-    <Action verb="Try again" wording={@wording} on.click={_ = await game.ask(entry.statement)}>
+    <Action
+      verb="Try again"
+      wording={@wording}
+      on.click={_ = await requesting.ask_for(entry.statement)}
+    >
       <Icon name={icons.scissors}/>
     </Action>
     <Action
@@ -53,7 +59,7 @@ view Row(entry: Entry, on.reuse) {
       disabled={not entry.can_be_cut_in(game.round)}
       on.click={
         on.reuse()
-        game.reuse(entry)
+        bench.reuse(entry)
       }
     >
       <Icon name={icons.copy_plus}/>

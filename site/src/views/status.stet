@@ -1,5 +1,6 @@
 // The line under the bench, which says what has happened or what to do next.
-import ../game
+import ../bench
+import ../hints
 import ../rules/ruling
 import ../rules/sound { respell }
 import ../rules/splice { Cut }
@@ -10,24 +11,24 @@ pub const cutting_prompt =
 
 // What's said when no cut is under way.
 pub fn status() -> Text {
-  verdict = game.verdict else return advice()
-  wanted = game.wanted else return ruling.transcript(game.sounds)
+  verdict = bench.verdict else return advice()
+  wanted = bench.wanted else return ruling.transcript(bench.sounds)
   match verdict {
-    :accepted => ruling.acceptance(game.pieces.size, game.par)
-    :rejected => ruling.objection(game.sounds, wanted.sounds)
+    :accepted => ruling.acceptance(bench.pieces.size, bench.par)
+    :rejected => ruling.objection(bench.sounds, wanted.sounds)
   }
 }
 
 fn advice() -> Text {
-  if game.wanted is none {
+  if bench.wanted is none {
     "Off the record, every strip is yours. Splice freely, or ask for a statement above."
-  } else if game.wanted?.sounds == game.sounds
-      and (game.hints.is_empty() or game.pieces.size == game.par) {
+  } else if bench.wanted?.sounds == bench.sounds
+      and (hints.given.is_empty() or bench.pieces.size == bench.par) {
     "That looks incriminating. Squawk it!"
-  } else if not game.hints.is_empty() {
-    ending = if game.next_hint is none { "." } else { ", then…" }
-    "For par, cut {game.hints.map(cut => describe(cut)).join(", then ")}{ending}"
-  } else if game.pieces.is_empty() {
+  } else if not hints.given.is_empty() {
+    ending = if hints.next is none { "." } else { ", then…" }
+    "For par, cut {hints.given.map(cut => describe(cut)).join(", then ")}{ending}"
+  } else if bench.pieces.is_empty() {
     "Cut a run from a strip below: pick its first and last sound, or drag a mouse across it."
   } else {
     "Cut another piece, drag these into order, or hear what you have."
@@ -35,5 +36,5 @@ fn advice() -> Text {
 }
 
 fn describe(cut: Cut) -> Text {
-  "{respell(splice.sounds_of(game.strips, [cut]))} from exhibit {exhibit_letter(cut.strip)}"
+  "{respell(splice.sounds_of(bench.strips, [cut]))} from exhibit {exhibit_letter(cut.strip)}"
 }

@@ -1,8 +1,9 @@
 // The denials, as strips of tape.
 import icons { Icon }
 import widgets/list_keys
+import ../bench
+import ../hints
 import ../rules/phrase { Phrase }
-import ../game
 import ../rules/scissors { Spot }
 import ../rules/sound { Sound }
 import ../speech
@@ -69,25 +70,25 @@ view Tape(strip: Size, phrase: Phrase) {
 }
 
 view Tile(spot: Spot, sound: Sound, is_tab_stop: Bool, on.visit) {
-  live is_marked = game.blades.marked() is some(cut) and spot.is_in(cut)
+  live is_marked = bench.blades.marked() is some(cut) and spot.is_in(cut)
 
   <button
     id="sound-{spot.strip}-{spot.at}"
     class="plain tile"
     class.vowel={sound.is_vowel}
     class.sounding={speech.spot == spot}
-    class.found={game.sought == sound}
-    class.hinted={game.hints.any(cut => spot.is_in(cut))}
+    class.found={hints.sought == sound}
+    class.hinted={hints.given.any(cut => spot.is_in(cut))}
     tabindex={if is_tab_stop { 0 } else { -1 }}
     aria-pressed={@is_marked}
-    aria-description={if game.sought == sound { "The sound that you chose" } else { none }}
-    on.pointerdown={if event.button == 0 and not event.touch { game.press(spot) }}
-    on.pointerenter={if not event.touch { game.move_to(spot) }}
+    aria-description={if hints.sought == sound { "The sound that you chose" } else { none }}
+    on.pointerdown={if event.button == 0 and not event.touch { bench.press(spot) }}
+    on.pointerenter={if not event.touch { bench.move_to(spot) }}
     on.focus={
       on.visit()
-      game.move_to(spot)
+      bench.move_to(spot)
     }
-    on.click={game.click(spot)}
+    on.click={bench.click(spot)}
   >
     {sound.name}
   </button>

@@ -1,7 +1,8 @@
 // The sounds that a request needs. Choosing one marks the tiles that have it.
 import browser
 import widgets/list_keys
-import ../game
+import ../bench
+import ../hints
 import ../rules/phrase { Phrase }
 import ../rules/splice
 import ./help { Example }
@@ -10,7 +11,7 @@ import ./strips { exhibit_letter }
 // Tab stops at one sound, and the arrow keys move along the row.
 pub view Wanted(phrase: Phrase) {
   var tab_stop: Size = 0
-  live matched = splice.matching_start(game.sounds, phrase.sounds)
+  live matched = splice.matching_start(bench.sounds, phrase.sounds)
 
   fn step(event: KeyEvent) {
     if event.alt or event.ctrl or event.meta { return }
@@ -39,9 +40,9 @@ pub view Wanted(phrase: Phrase) {
             id="wanted-{at}"
             class="plain"
             tabindex={if at == @tab_stop { 0 } else { -1 }}
-            aria-pressed={game.sought == sound}
+            aria-pressed={hints.sought == sound}
             on.focus={@tab_stop = at}
-            on.click={game.seek(sound)}
+            on.click={hints.seek(sound)}
           >
             <b>{sound.name}</b><small><Example sound={sound}/></small>
           </button>
@@ -54,9 +55,9 @@ pub view Wanted(phrase: Phrase) {
 
 // It's always one line, so choosing a sound never moves the strips.
 fn finding() -> Text {
-  sound = game.sought else return "Choose a sound to find it."
+  sound = hints.sought else return "Choose a sound to find it."
   var count = 0, exhibits = List<Text>()
-  for index, strip in game.strips {
+  for index, strip in bench.strips {
     count += strip.sounds.count(other => other == sound)
     if strip.sounds.has(sound) { exhibits.push(exhibit_letter(index)) }
   }

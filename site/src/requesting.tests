@@ -142,7 +142,7 @@ fn start_five(tab: BrowserTab) {
   snip_all(tab, asked(:gold, "I am guilty").solution)
 }
 
-fn bench(tab: BrowserTab) -> (Text, Text) { (request(tab), spliced(tab)) }
+fn on_bench(tab: BrowserTab) -> (Text, Text) { (request(tab), spliced(tab)) }
 
 test "Drop leaves another tab's request, and shows it with its pieces" {
   set_time_limit(120s)
@@ -151,9 +151,9 @@ test "Drop leaves another tab's request, and shows it with its pieces" {
   ask(older, "no")
   start_five(newer)
   older.click("Drop the request")
-  expect (question(older), bench(older)) == ("", with_five)
+  expect (question(older), on_bench(older)) == ("", with_five)
   newer.reload()
-  expect bench(newer) == with_five
+  expect on_bench(newer) == with_five
 }
 
 test "a tab on the free bench takes up the saved request, or asks before it replaces it" {
@@ -163,7 +163,7 @@ test "a tab on the free bench takes up the saved request, or asks before it repl
   start_five(first)
   if each(true, false) {
     ask(second, "I am guilty")
-    expect (question(second), bench(second)) == ("", with_five)
+    expect (question(second), on_bench(second)) == ("", with_five)
   } else {
     ask(second, "no")
     expect question(second) == about_five
@@ -172,7 +172,7 @@ test "a tab on the free bench takes up the saved request, or asks before it repl
   }
 
   first.reload()
-  expect bench(first) == with_five
+  expect on_bench(first) == with_five
 }
 
 test "asking again for what an older tab shows brings no question, and erases nothing" {
@@ -182,9 +182,9 @@ test "asking again for what an older tab shows brings no question, and erases no
   ask(older, "no")
   start_five(newer)
   ask(older, "No!")
-  expect (question(older), bench(older)) == ("", ("No!", ""))
+  expect (question(older), on_bench(older)) == ("", ("No!", ""))
   newer.reload()
-  expect bench(newer) == with_five
+  expect on_bench(newer) == with_five
 }
 
 test "one question names both this tab's request and the saved one" {
@@ -200,7 +200,7 @@ test "one question names both this tab's request and the saved one" {
   older.click("Drop the request")
   expect question(older) == about_ten_no
   older.click("Drop it")
-  expect bench(older) == with_five
+  expect on_bench(older) == with_five
 }
 
 test "a yes doesn't cover pieces that were cut while the question was open, even unheard" {
@@ -218,7 +218,7 @@ test "a yes doesn't cover pieces that were cut while the question was open, even
   expect question(first) == "This will erase 2 pieces of “TEN NO”."
   first.click("Cancel")
   first.reload()
-  expect bench(first) == ("ten no", "t e n eye")
+  expect on_bench(first) == ("ten no", "t e n eye")
 }
 
 test "another tab's later pieces withdraw the verdict when they're brought up" {
@@ -229,7 +229,7 @@ test "another tab's later pieces withdraw the verdict when they're brought up" {
   expect first.count(css(".rejected")) == 1
   snip_all(second, asked(:gold, "no").solution)
   ask(first, "ten no")
-  expect (bench(first), first.count(css(".rejected"))) == (("ten no", "t e n n oh"), 0)
+  expect (on_bench(first), first.count(css(".rejected"))) == (("ten no", "t e n n oh"), 0)
 }
 
 test "a yes saves nothing once another tab has started the case again" {
@@ -239,7 +239,7 @@ test "a yes saves nothing once another tab has started the case again" {
   tab.store(:local, "progress", `{"last_opened":"gold"}`, is_heard: false)
   tab.store(:local, "drafts", none, is_heard: false)
   tab.click(css("dialog button", showing: " it"))
-  expect (bench(tab), tab.stored(:local, "drafts")) == (("Ahoy", ""), none)
+  expect (on_bench(tab), tab.stored(:local, "drafts")) == (("Ahoy", ""), none)
 }
 
 test "pieces that couldn't be saved are kept, and asked about, like any others" {
@@ -252,7 +252,7 @@ test "pieces that couldn't be saved are kept, and asked about, like any others" 
   tab.click("Try again: ten")
   expect question(tab) == "This will erase 2 pieces of “TEN NO”."
   tab.click("Replace it")
-  expect bench(tab) == ("ten", "")
+  expect on_bench(tab) == ("ten", "")
 }
 
 // Some pieces for a request, and what a question would call them.
@@ -306,7 +306,7 @@ test "whichever tab cut them, pieces go only after a yes to a question that name
 
     tab = tabs[dice.below(2)]
     (saved, shown) = (saved_work(tab), shown_work(tab))
-    before = (tab.stored(:local, "drafts"), bench(tab))
+    before = (tab.stored(:local, "drafts"), on_bench(tab))
 
     // Of two sets of pieces for one request, the saved one is the later, and is the one that
     // counts.
@@ -322,7 +322,7 @@ test "whichever tab cut them, pieces go only after a yes to a question that name
     warning = question(tab)
     if not warning.is_empty() and dice.below(3) == 0 {
       tab.click("Cancel")
-      expect (tab.stored(:local, "drafts"), bench(tab)) == before
+      expect (tab.stored(:local, "drafts"), on_bench(tab)) == before
       continue
     }
 
@@ -345,9 +345,9 @@ test "a saved request, the free bench and a word's bench each open with their ow
   )
 
   tab.visit("/")
-  expect bench(tab) == ("ten no", "t e n")
+  expect on_bench(tab) == ("ten no", "t e n")
   tab.click("Splice Ahoy again, at par")
-  expect bench(tab) == ("Ahoy", "eye")
+  expect on_bench(tab) == ("Ahoy", "eye")
   tab.click("Close the case")
   tab.click("Drop the request")
   expect tab.texts(css("dialog h2")) == ["Drop the request?"]
@@ -358,7 +358,7 @@ test "a saved request, the free bench and a word's bench each open with their ow
   }
 
   ask(tab, "ten no")
-  expect (question(tab), bench(tab)) == ("", ("ten no", ""))
+  expect (question(tab), on_bench(tab)) == ("", ("ten no", ""))
 }
 
 fn hinted_and_ringed(tab: BrowserTab) -> (Int, Int) {
@@ -373,9 +373,9 @@ test "asking for the same sounds keeps the hints and the rings, unless they've j
   tab.click(css("#wanted-0"))
   snip(tab, 9, 28, 30)
   ask(tab, "Ten!")
-  expect (bench(tab), hinted_and_ringed(tab)) == (("Ten!", "t e n"), (3, 16))
+  expect (on_bench(tab), hinted_and_ringed(tab)) == (("Ten!", "t e n"), (3, 16))
   tab.click("Squawk it")
   expect (tab.count(css(".accepted")), hinted_and_ringed(tab)) == (1, (3, 16))
   ask(tab, "ten")
-  expect (question(tab), bench(tab), hinted_and_ringed(tab)) == ("", ("ten", ""), (0, 0))
+  expect (question(tab), on_bench(tab), hinted_and_ringed(tab)) == ("", ("ten", ""), (0, 0))
 }
