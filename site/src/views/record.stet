@@ -1,11 +1,11 @@
 // The confession so far. The words that are still to come are blacked out.
-import browser
 import icons { Icon }
 import ../game
 import ../rules/dictionary
 import ../speech
+import ../voice/download { download }
 import ../voice/lines
-import ../voice/wav
+import ./icon_button { IconButton }
 
 pub view Record() {
   live is_empty = game.trial.splices.is_empty()
@@ -25,15 +25,14 @@ pub view Record() {
           "{game.trial.total_pieces().with_noun("piece", "pieces")}, par {game.trial.total_par()}"
         }
       </p>
-      <button
-        class="small ghost icon"
-        aria-label="Download the confession"
-        data-tip="Download the confession"
+      <IconButton
+        class="small"
+        label="Download the confession"
         disabled={@is_empty}
-        on.click={download()}
+        on.click={download(lines.confession(game.trial), "confession-{game.charge.name}")}
       >
         <Icon name={icons.download}/>
-      </button>
+      </IconButton>
       <button
         class="small"
         disabled={@is_empty}
@@ -86,9 +85,4 @@ pub view Score(has_star: Bool, extra: Int) {
   <sup class.at-par={has_star}>
     if has_star { "★" } else { "+{extra}" }
   </sup>
-}
-
-fn download() {
-  bytes = wav.encode(lines.recording(lines.confession(game.trial)))
-  Files.download(File([bytes], "parrot-confession-{game.charge.name}.wav"))
 }

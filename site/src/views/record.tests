@@ -5,6 +5,7 @@ import ../rules/splice { Cut }
 import ../voice/speaker { Speaker }
 import ../voice/synthesizer
 import ../voice/tape
+import ../voice/wav
 
 with test_tabs, Speaker = SilentSpeaker {}
 

@@ -1,5 +1,4 @@
 // A closed case's transcript, with the newest statement first.
-import browser
 import icons { Icon }
 import widgets/dialog
 import ../bench
@@ -10,8 +9,9 @@ import ../rules/dictionary
 import ../rules/statement { Statement }
 import ../rules/transcript { Entry }
 import ../speech
+import ../voice/download { download }
 import ../voice/lines
-import ../voice/wav
+import ./icon_button { IconButton }
 import ./record { Heading, Score }
 
 pub view Statements(on.reuse) {
@@ -43,7 +43,11 @@ view Row(entry: Entry, on.reuse) {
     <Action verb="Play" wording={@wording} on.click={speech.perform([lines.testimony(entry)])}>
       <Icon name={icons.play}/>
     </Action>
-    <Action verb="Download" wording={@wording} on.click={download(entry)}>
+    <Action
+      verb="Download"
+      wording={@wording}
+      on.click={download([lines.testimony(entry)], file_name(entry.statement))}
+    >
       <Icon name={icons.download}/>
     </Action>
     <Action
@@ -71,15 +75,12 @@ view Row(entry: Entry, on.reuse) {
 }
 
 view Action(verb: Str, wording: Str, children: view(), ...button) {
-  <button class="small ghost icon" aria-label="{verb}: {wording}" data-tip={verb} ...>
-    children()
-  </button>
+  <IconButton class="small" label="{verb}: {wording}" tip={verb} ...>children()</IconButton>
 }
 
-fn download(entry: Entry) {
-  words = entry.statement.phrase.words.map(word => dictionary.unpunctuated(word.text).lower_ascii())
-  bytes = wav.encode(lines.recording([lines.testimony(entry)]))
-  Files.download(File([bytes], "parrot-{entry.statement.charge.name}-{words.join("-")}.wav"))
+fn file_name(statement: Statement) -> Text {
+  words = statement.phrase.words.map(word => dictionary.unpunctuated(word.text).lower_ascii())
+  "{statement.charge.name}-{words.join("-")}"
 }
 
 fn confirm_strike(take statement: Statement) {

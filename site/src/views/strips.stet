@@ -1,6 +1,5 @@
 // The denials, as strips of tape.
 import icons { Icon }
-import widgets/list_keys
 import ../bench
 import ../hints
 import ../rules/phrase { Phrase }
@@ -9,6 +8,7 @@ import ../rules/sound { Sound }
 import ../speech
 import ../voice/lines
 import ./offcut { tape_hue }
+import ./row_keys { move_focus }
 
 // The newest comes first, so that it's next to the bench.
 pub view Strips(strips: [Phrase]) {
@@ -41,16 +41,12 @@ view Strip(index: Size, phrase: Phrase) {
 view Tape(strip: Size, phrase: Phrase) {
   var tab_stop: Size = 0
 
-  fn step(event: KeyEvent) {
-    if event.alt or event.ctrl or event.meta { return }
-    move = list_keys.move_for(event.key, :row) else return
-    at = list_keys.item_after(move, @tab_stop, phrase.sounds.size, :stop, _ => true) else return
-    event.prevent_default()
-    Window.focus("sound-{strip}-{at}")
-  }
-
   // If a selection reaches the tape, the browser would drag that away, and cancel the cut.
-  <div class="tape" on.keydown={step(event)} on.dragstart={event.prevent_default()}>
+  <div
+    class="tape"
+    on.keydown={move_focus(event, "sound-{strip}-", @tab_stop, phrase.sounds.size)}
+    on.dragstart={event.prevent_default()}
+  >
     for word in phrase.words key word.from {
       <div class="word">
         <div class="tiles">

@@ -7,6 +7,7 @@ import ../progress
 import ../rules/docket { Charge }
 import ../speech
 import ./help { Help }
+import ./icon_button { IconButton }
 
 pub view Toolbar() {
   var shows_help = false
@@ -25,29 +26,25 @@ pub view Toolbar() {
       }
     </tabs.Tabs>
     <div class="tools">
-      <Tool
+      <IconButton
         label="Start this case again"
         disabled={game.trial.splices.is_empty() and not progress.has_statements(game.charge)}
         on.click={await confirm_restart()}
       >
         <Icon name={icons.rotate_ccw}/>
-      </Tool>
-      <Tool
+      </IconButton>
+      <IconButton
         label={if speech.is_muted { "Turn the sound on" } else { "Turn the sound off" }}
         on.click={speech.toggle_mute()}
       >
         <Icon name={if speech.is_muted { icons.volume_x } else { icons.volume_2 }}/>
-      </Tool>
-      <Tool label="How to play" on.click={@shows_help = true}>
+      </IconButton>
+      <IconButton label="How to play" on.click={@shows_help = true}>
         <Icon name={icons.circle_question_mark}/>
-      </Tool>
+      </IconButton>
     </div>
     if @shows_help { <Help on.close={@shows_help = false}/> }
   </div>
-}
-
-view Tool(label: Str, children: view(), ...button) {
-  <button class="ghost icon" aria-label={label} data-tip={label} ...>children()</button>
 }
 
 fn confirm_restart() {

@@ -1,25 +1,17 @@
 // The sounds that a request needs. Choosing one marks the tiles that have it.
 import browser
-import widgets/list_keys
 import ../bench
 import ../hints
 import ../rules/phrase { Phrase }
 import ../rules/splice
 import ./help { Example }
+import ./row_keys { move_focus }
 import ./strips { exhibit_letter }
 
 // Tab stops at one sound, and the arrow keys move along the row.
 pub view Wanted(phrase: Phrase) {
   var tab_stop: Size = 0
   live matched = splice.matching_start(bench.sounds, phrase.sounds)
-
-  fn step(event: KeyEvent) {
-    if event.alt or event.ctrl or event.meta { return }
-    move = list_keys.move_for(event.key, :row) else return
-    at = list_keys.item_after(move, @tab_stop, phrase.sounds.size, :stop, _ => true) else return
-    event.prevent_default()
-    Window.focus("wanted-{at}")
-  }
 
   // Several words may be wider than the bench, so the row keeps up with the splice.
   task show_next_sound {
@@ -33,7 +25,12 @@ pub view Wanted(phrase: Phrase) {
   }
 
   <div class="needs" class.several={phrase.words.size > 1}>
-    <ol id="wanted" class="wanted" aria-label="The sounds that it needs" on.keydown={step(event)}>
+    <ol
+      id="wanted"
+      class="wanted"
+      aria-label="The sounds that it needs"
+      on.keydown={move_focus(event, "wanted-", @tab_stop, phrase.sounds.size)}
+    >
       for at, sound in phrase.sounds key at {
         <li class.matched={at < @matched} class.opening={phrase.words.any(word => word.from == at)}>
           <button
