@@ -19,5 +19,3 @@ header { display: flex; align-items: center; justify-content: space-between; gap
 .sounds { columns: 6rem; margin: 0 0 1rem; padding: 0; list-style: none; }
 .sounds li { margin: 0; }
 code { display: inline-block; width: 4ch; padding: 0; font: bold 1em var(--font-typed); background: none; }
-.example { color: var(--muted-foreground); }
-u { font-weight: bold; color: var(--foreground); }

@@ -2,6 +2,7 @@ import widgets/dialog
 import widgets/shortcuts
 import ../commands
 import ../rules/sound { Sound }
+import ./example { Example }
 
 pub view Steps() {
   <ol class="steps" aria-label="The rules">
@@ -46,13 +47,4 @@ pub view Help(on.close) {
     </p>
     <shortcuts.Sheet commands={commands.all}/>
   </dialog.Dialog>
-}
-
-// A word that has the sound, with the letters that make it underlined.
-pub view Example(sound: Sound) {
-  <span class="example">
-    for at, part in sound.example.split('_').list() key at {
-      if at == 1 { <u>{part}</u> } else { {part} }
-    }
-  </span>
 }

@@ -3,6 +3,7 @@ import ../game
 import ../rules/scissors { Spot }
 import ../rules/splice { Cut }
 import ../speech
+import ./exhibit { tape_hue }
 
 pub view Offcut(cut: Cut, can_light: Bool = true) {
   for offset, sound in splice.sounds_of(game.case.denials, [cut]) key offset {
@@ -17,6 +18,3 @@ pub view Offcut(cut: Cut, can_light: Bool = true) {
     </span>
   }
 }
-
-// Steps of the golden angle keep neighboring strips far apart in color.
-pub fn tape_hue(strip: Size) -> Int { (85 + strip * 137) % 360 }

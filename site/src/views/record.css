@@ -1,13 +1,5 @@
 .record { padding: 0.8rem 1rem 0.6rem; }
 
-h2 {
-  margin: 0;
-  font: bold 0.72rem var(--font-typed);
-  letter-spacing: 0.06em;
-  text-transform: uppercase;
-  color: var(--primary-text);
-}
-
 ol { display: flex; flex-wrap: wrap; gap: 0 1ch; margin: 0.5rem 0; padding: 0; list-style: none; }
 li { display: flex; align-items: center; height: 1.75rem; margin: 0; font-size: 1rem; }
 li button { font: inherit; white-space: nowrap; border-radius: 0; }
@@ -16,9 +8,6 @@ li [aria-current="true"] { box-shadow: 0 3px var(--gold); }
 li .made { font-weight: bold; }
 .asked { color: var(--muted-foreground); }
 .redacted { height: 1.05rem; background: var(--foreground); opacity: 0.8; }
-
-sup { font-size: 0.7rem; line-height: 0; color: var(--primary-text); }
-.at-par { font-size: 0.9rem; color: light-dark(#b07800, var(--gold)); }
 
 footer { display: flex; align-items: center; gap: 0.25rem; }
 footer button { font-family: var(--font-sans); }

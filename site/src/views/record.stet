@@ -6,6 +6,7 @@ import ../speech
 import ../voice/download { download }
 import ../voice/lines
 import ./icon_button { IconButton }
+import ./paperwork { Heading, Score }
 
 pub view Record() {
   live is_empty = game.trial.splices.is_empty()
@@ -77,12 +78,4 @@ view Entry(round: Size, text: Str) {
       style.width="{text.size}ch"
     ></span>
   }
-}
-
-pub view Heading(text: Str) { <h2>{text}</h2> }
-
-pub view Score(has_star: Bool, extra: Int) {
-  <sup class.at-par={has_star}>
-    if has_star { "★" } else { "+{extra}" }
-  </sup>
 }

@@ -12,7 +12,7 @@ import ../speech
 import ../voice/download { download }
 import ../voice/lines
 import ./icon_button { IconButton }
-import ./record { Heading, Score }
+import ./paperwork { Heading, Score }
 
 pub view Statements(on.reuse) {
   // The focus comes here when the row that had it is struck out.

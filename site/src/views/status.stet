@@ -4,7 +4,7 @@ import ../hints
 import ../rules/ruling
 import ../rules/sound { respell }
 import ../rules/splice { Cut }
-import ./strips { exhibit_letter }
+import ./exhibit { exhibit_letter }
 
 pub const cutting_prompt =
   "Now pick the other end of the run, or the same sound again to cut just that."

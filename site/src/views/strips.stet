@@ -7,7 +7,7 @@ import ../rules/scissors { Spot }
 import ../rules/sound { Sound }
 import ../speech
 import ../voice/lines
-import ./offcut { tape_hue }
+import ./exhibit { exhibit_letter, tape_hue }
 import ./row_keys { move_focus }
 
 // The newest comes first, so that it's next to the bench.
@@ -89,5 +89,3 @@ view Tile(spot: Spot, sound: Sound, is_tab_stop: Bool, on.visit) {
     {sound.name}
   </button>
 }
-
-pub fn exhibit_letter(strip: Size) -> Text { "{Char(u8(65 + strip))}" }

@@ -4,9 +4,9 @@ import ../bench
 import ../hints
 import ../rules/phrase { Phrase }
 import ../rules/splice
-import ./help { Example }
+import ./example { Example }
+import ./exhibit { exhibit_letter }
 import ./row_keys { move_focus }
-import ./strips { exhibit_letter }
 
 // Tab stops at one sound, and the arrow keys move along the row.
 pub view Wanted(phrase: Phrase) {

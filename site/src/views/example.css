@@ -1,0 +1,2 @@
+.example { color: var(--muted-foreground); }
+u { font-weight: bold; color: var(--foreground); }
