@@ -32,6 +32,9 @@ pub fn unpunctuated(written: Str) -> Str {
   if has_mark { written.first_bytes(written.size - 1) } else { written }
 }
 
+// The dictionary has straight apostrophes, and a phone types curly ones.
+pub fn straightened(typed: Str) -> Text { typed.replace("’", "'").replace("‘", "'") }
+
 // Returns every word that's pronounced with exactly these sounds.
 pub fn spellings(sounds: [Sound]) -> List<Text> {
   entries.filter(entry => entry.sounds == sounds).map(entry => entry.spelling)

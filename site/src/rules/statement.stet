@@ -44,7 +44,7 @@ pub fn Statement.read(charge: Charge, wording: Str) -> Statement? {
 pub fn Statement.ask(charge: Charge, typed: Str) -> Statement {
   claim if succeeds { result.charge == charge }
 
-  straight = straightened(typed)
+  straight = dictionary.straightened(typed)
   words = unicode.words(straight)
   if words.is_empty() or words.size > max_words { fail Refusal.word_count(words.size) }
   for word in words {
@@ -56,28 +56,9 @@ pub fn Statement.ask(charge: Charge, typed: Str) -> Statement {
   Statement.read(charge, words.join(" ")) else panic("each of its sounds is on a strip")
 }
 
-fn straightened(typed: Str) -> Text { typed.replace("’", "'").replace("‘", "'") }
-
 // The dictionary's words that this case can make.
 pub fn vocabulary(charge: Charge) -> List<Text> {
   dictionary.words.filter(word => Statement.read(charge, word) is not none)
-}
-
-// The words that begin with what's been typed of one. An empty start suggests nothing.
-pub fn completions(words: [Text], start: Str) -> List<Text> {
-  prefix = straightened(start).lower_ascii()
-  words.filter(word => not prefix.is_empty() and word.starts_with(prefix))
-}
-
-// What's kept of the text after the caret when a suggestion is picked. Whatever touches the caret
-// is taken for the end of the word that's being mended, unless it's a word by itself.
-pub fn kept_by_completion(after: Str) -> Str {
-  next = unicode.words(after).first() else ""
-  is_word = dictionary.pronounce(straightened(next)) is not none
-  rest = if is_word { after } else { after.trim_prefix(next) }
-
-  // The suggestion brings a space of its own.
-  rest.trim_prefix(" ")
 }
 
 // Those of the sounds that are on none of the strips, once each.

@@ -38,34 +38,6 @@ test "whatever is typed is either refused or can be read again" (charge: Charge,
 // These were counted by another program.
 expect Charge.all.map(charge => vocabulary(charge).size) == [306, 317, 307]
 
-expect completions(vocabulary(:talking), "chee") == []
-expect completions(vocabulary(:crackers), "Chee") == ["cheese"]
-expect completions(vocabulary(:crackers), "grandma’") == ["grandma's"]
-expect completions(vocabulary(:crackers), "") == []
-
-fn is_known_to_ask(word: Str) -> Bool {
-  _ = Statement.ask(:gold, word) catch reason { return reason is :lacking(_, _) }
-  true
-}
-
-test "a completion erases nothing but a non-word that touches the caret" {
-  gap = each(" ", "  ", "\u{a0}", "\t", "\u{feff}")
-  for word in dictionary.words {
-    for written in [word, word.upper_ascii(), word.replace("'", "’"), word[1..], "{word}x"] {
-      for mark in ["", ".", ",", "!", "?", "!!"] {
-        for after in ["{written}{mark}", "{written}{mark}{gap}ten zz", "{gap}{written}{mark}"] {
-          words = unicode.words(after)
-          is_mended =
-            words.first() is some(first) and after.starts_with(first) and not is_known_to_ask(first)
-          kept = kept_by_completion(after)
-          expect after.ends_with(kept)
-          expect unicode.words(kept) == words[if is_mended { 1 } else { 0 }..]
-        }
-      }
-    }
-  }
-}
-
 test "a word is in a case's vocabulary exactly when it wouldn't be refused" (charge: Charge) {
   words = vocabulary(charge)
   for word in dictionary.words {

@@ -4,9 +4,10 @@ import widgets/dialog
 import ../bench
 import ../game
 import ../requesting
+import ../rules/completion { Typing }
 import ../rules/court
 import ../rules/ruling
-import ../rules/statement { Statement, completions, kept_by_completion, vocabulary }
+import ../rules/statement { Statement, vocabulary }
 
 pub view Asking() {
   var typed = ""
@@ -61,19 +62,17 @@ pub view Asking() {
   }
 }
 
-// Suggests endings for the word that's before the caret, wherever in the line that is.
 view Field(edit typed: Text, words: [Text]) {
   var caret = 0
-  live before = @typed.first_bytes(@caret)
-  live start: Text = @before.cut_last(' ').1 else @before
-  live suggested = completions(words, @start)
+  live typing = Typing(@typed, @caret)
+  live suggested = @typing.suggestions(words)
   live list = combobox.choices(@suggested, on.pick: complete(value))
 
   fn complete(word: Str) {
-    done = "{@before.trim_suffix(@start)}{word} "
-    @typed = "{done}{kept_by_completion(@typed.trim_prefix(@before))}"
-    @caret = done.size
-    Window.place_caret("statement", done)
+    done = @typing.completed(word)
+    @typed = done.before + done.after
+    @caret = done.before.size
+    Window.place_caret("statement", done.before)
   }
 
   // A pointer's events don't say where it puts the caret, so a press closes the list instead.
