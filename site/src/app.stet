@@ -9,7 +9,7 @@ import ./progress
 import ./requesting
 import ./rules/archive { Archive }
 import ./rules/drafts { Drafts }
-import ./rules/saved { Saved }
+import ./rules/saved_words { SavedWords }
 import ./speech
 import ./views/asking { Asking }
 import ./views/bench as bench_view { Bench }
@@ -23,7 +23,7 @@ with Speaker = WebAudio {}
 
 // No handler can start a case again or strike out a statement unless the player has said yes, or
 // find another way to save.
-claim before Saved.forget { dialog.confirm returned true }
+claim before SavedWords.forget { dialog.confirm returned true }
 claim before Archive.forget { dialog.confirm returned true }
 claim before Drafts.forget { dialog.confirm returned true }
 claim before Archive.strike { dialog.confirm returned true }

@@ -1,6 +1,6 @@
 import test_tabs { css, open_tab, wait }
 import ./player {
-  SilentSpeaker, make_statement, make_words, open_at_word, open_closed, pieces_and_par, request,
+  SilentSpeaker, heading, make_statement, make_words, open_at_word, open_closed, pieces_and_par,
   snip, spliced, status,
 }
 import ./rules/docket { Charge }
@@ -17,7 +17,7 @@ test "the first two denials are shown as strips of sounds" {
 test "a correct splice earns a longer denial, and the next word" {
   set_time_limit(120s)
   tab = open_tab("/")
-  expect request(tab) == "Meet"
+  expect heading(tab) == "Meet"
   expect tab.is_disabled("Squawk it")
   snip(tab, 1, 9, 9)
   snip(tab, 1, 5, 6)
@@ -30,7 +30,7 @@ test "a correct splice earns a longer denial, and the next word" {
   expect tab.texts(css(".bubble")) == ["That was the teapot."]
 
   tab.click("Next word")
-  expect (request(tab), spliced(tab)) == ("naughty", "")
+  expect (heading(tab), spliced(tab)) == ("naughty", "")
   expect tab.is_visible("Word 2 of 8. Make it say")
   expect pieces_and_par(tab) == ["0", "3"]
   expect tab.texts(css(".spelling")).join(" ")
@@ -41,7 +41,7 @@ test "the first word is made as README.md shows" {
   tab = open_tab("/")
   snip(tab, 1, 9, 10)
   snip(tab, 0, 5, 5)
-  expect (request(tab), spliced(tab), pieces_and_par(tab)) == ("Meet", "m ee t", ["2", "2"])
+  expect (heading(tab), spliced(tab), pieces_and_par(tab)) == ("Meet", "m ee t", ["2", "2"])
   tab.click("Squawk it")
   expect status(tab) == "On the record, in 2 pieces! That's par: it can't be done in fewer."
   expect tab.texts(css(".made")) == ["Meet★"]
@@ -73,7 +73,7 @@ test "the last word closes the case, and then anything can be spliced" {
   set_time_limit(120s)
   tab = open_tab("/")
   make_words(tab, :talking, 8)
-  expect request(tab) == "“Meet naughty Polly, speaking fluent English since breakfast.”"
+  expect heading(tab) == "“Meet naughty Polly, speaking fluent English since breakfast.”"
   expect tab.texts(css(".bubble .tile")) == ["m", "ee", "t"]
   expect tab.count(css(".strip")) == 10
   snip(tab, 0, 3, 5)
@@ -81,7 +81,7 @@ test "the last word closes the case, and then anything can be spliced" {
   expect status(tab) == "The court heard “KNOT” or “NOT”."
   expect tab.texts(css(".stamp")) == ["Guilty ★"]
   tab.click("Next case")
-  expect request(tab) == "Stole"
+  expect heading(tab) == "Stole"
 }
 
 test "hints show the way to par, one piece at a time" {

@@ -27,7 +27,7 @@ pub var verdict: Verdict? = none
 var next_piece_id = 0
 
 pub live strips = @goal.strips()
-pub live statement: Statement? = if @goal is :request(asked) { asked } else { none }
+pub live statement: Statement? = if @goal is :statement(asked) { asked } else { none }
 
 // The word or the statement, and a splice that makes it at par. Free splicing has neither.
 pub live wanted = @goal.phrase()
@@ -58,11 +58,11 @@ pub fn restore(charge: Charge, round: Size) {
   }
 }
 
-pub fn show_request(request: Request) { show(:request(request.statement), request.cuts) }
+pub fn show_request(request: Request) { show(:statement(request.statement), request.cuts) }
 
 // Takes a new wording of the sounds that are already wanted, and any later pieces from another tab.
 pub fn update_request(request: Request) {
-  @goal = :request(request.statement)
+  @goal = :statement(request.statement)
   if request.cuts != @cuts { replace_pieces(request.cuts) }
 }
 
@@ -151,7 +151,7 @@ fn note_change() {
 fn keep(cuts: [Cut]) {
   match @goal {
     :word(_, _) | :free(_) => progress.keep_bench(@goal.charge(), @goal.round(), cuts)
-    :request(asked) => progress.keep_request(asked, cuts)
+    :statement(asked) => progress.keep_request(asked, cuts)
   }
 }
 
@@ -162,7 +162,7 @@ pub fn play_splice() {
   is_accepted = match @goal {
     // The free bench has no word to make, but a tab that slept still learns of a restart this way.
     :word(_, _) | :free(_) => progress.submit(@goal.charge(), @goal.round(), @cuts)
-    :request(asked) => progress.submit_statement(asked, @cuts)
+    :statement(asked) => progress.submit_statement(asked, @cuts)
   }
 
   if is_accepted {

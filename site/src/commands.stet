@@ -1,4 +1,5 @@
-// The keyboard shortcuts. Each does what one of the bench's buttons does.
+// The keyboard shortcuts. Escape abandons a half-made cut, and each of the others does what one of
+// the bench's buttons does.
 import widgets/shortcuts { Command }
 import ./bench
 import ./game
@@ -6,7 +7,8 @@ import ./hints
 
 pub type Order = squawk | take_back | cancel | hint | move_on
 
-// As a constant, this would stop the proof of the claim in app.stet, which can't check its keys.
+// The prover can't check a constant's keys. So as a constant, this would stop the proofs of the
+// `claim before` rules in app.stet, which say that the page asks before it erases.
 pub live all: List<Command<Order>> = [
   Command { id: Order.squawk, label: "Squawk the splice", keys: "s" },
   Command { id: Order.take_back, label: "Remove the last piece", keys: "backspace" },

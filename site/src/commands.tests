@@ -1,5 +1,5 @@
 import test_tabs { css, open_tab }
-import ./player { SilentSpeaker, marked, request, snip, spliced, status, tile }
+import ./player { SilentSpeaker, heading, marked, snip, spliced, status, tile }
 import ./voice/speaker { Speaker }
 
 with test_tabs, Speaker = SilentSpeaker {}
@@ -10,7 +10,7 @@ test "a word can be made with the keyboard alone" {
   for key in ["tab", "end", "enter", "left"] { tab.press(key) }
   expect marked(tab) == "m ee"
   for key in ["enter", "left", "space", "space", "s", "n"] { tab.press(key) }
-  expect request(tab) == "naughty"
+  expect heading(tab) == "naughty"
 }
 
 test "the arrows stop at each end of a strip and of the wanted sounds, and leave Ctrl alone" {
@@ -27,7 +27,7 @@ test "keys do nothing that the buttons wouldn't" {
   tab = open_tab("/")
   before = status(tab)
   for key in ["s", "n", "backspace"] { tab.press(key) }
-  expect (request(tab), status(tab)) == ("Meet", before)
+  expect (heading(tab), status(tab)) == ("Meet", before)
   expect Speaker.play.calls.is_empty()
 }
 

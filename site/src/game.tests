@@ -1,6 +1,6 @@
 import random
 import test_tabs { css, open_tab }
-import ./player { SilentSpeaker, make_words, open_at_word, request, snip, spliced }
+import ./player { SilentSpeaker, heading, make_words, open_at_word, snip, spliced }
 import ./rules/docket { Charge }
 import ./voice/speaker { Speaker }
 
@@ -60,7 +60,7 @@ test "a word that's been made is tried again from an empty bench" {
   tab.click("Squawk it")
   if each(false, true) { tab.click("Next word") }
   tab.click("Splice Meet again, at par")
-  expect (request(tab), spliced(tab)) == ("Meet", "")
+  expect (heading(tab), spliced(tab)) == ("Meet", "")
 }
 
 test "starting a case again clears all of its benches, and no others" {
@@ -72,7 +72,7 @@ test "starting a case again clears all of its benches, and no others" {
   tab.click("Start this case again")
   tab.click("Erase the tapes")
   make_words(tab, :talking, 1)
-  expect (request(tab), spliced(tab)) == ("naughty", "")
+  expect (heading(tab), spliced(tab)) == ("naughty", "")
   tab.click(css("[role=tab]", showing: "The Gold"))
   expect spliced(tab) == "eye a m"
 }
@@ -110,7 +110,7 @@ test "each word's bench is as the player left it, wherever they've been since" {
   tab.click("Turn the sound off")
   var open = Charge.talking, left = Map<(Charge, Text), List<Text>>()
   for _ in 0..12 {
-    edit sounds = left.get_or_insert((open, request(tab)), [])
+    edit sounds = left.get_or_insert((open, heading(tab)), [])
 
     // No word can be made of exhibit A's first three sounds, so every splice stays unfinished.
     at = dice.below(3)
@@ -145,7 +145,7 @@ test "each word's bench is as the player left it, wherever they've been since" {
         }
       }
 
-      expect spliced(tab) == (left.get((open, request(tab))) else []).join(" ")
+      expect spliced(tab) == (left.get((open, heading(tab))) else []).join(" ")
     }
   }
 }

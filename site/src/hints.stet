@@ -8,8 +8,8 @@ import ./scrolling
 pub var given: List<Cut> = []
 pub live next = bench.solution.get(@given.size)
 
-// The wanted sound whose tiles are marked on the strips.
-pub var sought: Sound? = none
+// The wanted sound whose tiles are ringed on the strips.
+pub var ringed: Sound? = none
 
 pub fn give_next() {
   cut = @next else return
@@ -20,11 +20,11 @@ pub fn give_next() {
   scrolling.to_end_of_status(bench.goal)
 }
 
-pub fn seek(sound: Sound) {
-  @sought = if @sought == sound { none } else { sound }
+pub fn toggle_rings(sound: Sound) {
+  @ringed = if @ringed == sound { none } else { sound }
 }
 
 pub fn clear() {
   @given.clear()
-  @sought = none
+  @ringed = none
 }

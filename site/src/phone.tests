@@ -1,6 +1,6 @@
 import test_tabs { BrowserTab, css, open_blank_tab }
 import ./player {
-  SilentSpeaker, ask, marked, pieces_and_par, request, save_statements, save_words, spliced,
+  SilentSpeaker, ask, heading, marked, pieces_and_par, save_statements, save_words, spliced,
   statement_field, status, tile, transcript,
 }
 import ./rules/fixtures { asked }
@@ -20,7 +20,7 @@ fn open_phone(round: Size = 7) -> BrowserTab {
 
 test "the longest word fits a phone, and leaves room for the strips" {
   tab = open_phone()
-  expect request(tab) == "Massachusetts"
+  expect heading(tab) == "Massachusetts"
   expect not tab.overflows_horizontally(css("html"))
   expect tab.bounding_box(css(".bench")).height < 300.0
 }
@@ -97,7 +97,7 @@ test "a closed case's confession and transcript unfold above the strips" {
 
   expect transcript(tab) == ["guilty★"]
   tab.tap("Try again: guilty")
-  expect request(tab) == "guilty" and not tab.is_visible("Play it back")
+  expect heading(tab) == "guilty" and not tab.is_visible("Play it back")
 }
 
 test "the papers stay unfolded through an objection and a cut, and fold away for a success" {

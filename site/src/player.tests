@@ -58,7 +58,9 @@ pub fn spliced(tab: BrowserTab) -> Text { tab.texts(css(".piece .tile")).join(" 
 pub fn marked(tab: BrowserTab) -> Text { tab.texts(css(".tile[aria-pressed=true]")).join(" ") }
 pub fn pieces_and_par(tab: BrowserTab) -> List<Text> { tab.texts(css(".score dd")) }
 pub fn status(tab: BrowserTab) -> Text { tab.texts(css(".bench footer p")).join("") }
-pub fn request(tab: BrowserTab) -> Text { tab.texts(css(".bench h2")).join("") }
+
+// The word or statement that's wanted, or on the free bench, the confession.
+pub fn heading(tab: BrowserTab) -> Text { tab.texts(css(".bench h2")).join("") }
 
 pub const statement_field = "Cross-examine the parrot"
 

@@ -2,8 +2,8 @@ import json
 import random
 import test_tabs { BrowserTab, css, open_blank_tab, open_tab }
 import ./player {
-  SilentSpeaker, ask, close_cases, make_statement, make_words, open_at_word, open_case, open_closed,
-  request, save_splices, snip, snip_all, spliced, statement_field, transcript,
+  SilentSpeaker, ask, close_cases, heading, make_statement, make_words, open_at_word, open_case,
+  open_closed, save_splices, snip, snip_all, spliced, statement_field, transcript,
 }
 import ./rules/docket { Charge }
 import ./rules/fixtures { asked, cut_of, sound_by_sound }
@@ -21,14 +21,14 @@ test "each case keeps its own place, even after a reload" {
   make_words(tab, :talking, 2)
   snip(tab, 3, 0, 15)
   tab.click(case_tab(3))
-  expect (request(tab), spliced(tab)) == ("Ahoy", "")
+  expect (heading(tab), spliced(tab)) == ("Ahoy", "")
   expect tab.texts(css(".bubble")) == ["Boats annoy me."]
   make_words(tab, :gold, 1)
   tab.reload()
-  expect request(tab) == "Captain"
+  expect heading(tab) == "Captain"
   expect tab.texts(css(tallies)) == ["2/8", "0/8", "1/8"]
   tab.click(case_tab(1))
-  expect request(tab) == "Polly"
+  expect heading(tab) == "Polly"
 }
 
 test "two tabs don't erase each other's words" {
@@ -39,7 +39,7 @@ test "two tabs don't erase each other's words" {
   second.click(case_tab(2))
   make_words(second, :crackers, 1)
   expect first.texts(css(tallies)) == ["2/8", "1/8", "0/8"]
-  expect request(first) == "Polly"
+  expect heading(first) == "Polly"
 }
 
 test "starting again asks first, and then reaches every tab" {
@@ -49,10 +49,10 @@ test "starting again asks first, and then reaches every tab" {
   snip(second, 2, 0, 3)
   first.click("Start this case again")
   first.click("Cancel")
-  expect request(first) == "naughty"
+  expect heading(first) == "naughty"
   first.click("Start this case again")
   first.click("Erase the tapes")
-  expect (request(first), request(second), spliced(second)) == ("Meet", "Meet", "")
+  expect (heading(first), heading(second), spliced(second)) == ("Meet", "Meet", "")
 }
 
 test "starting one case again leaves the others' words" {
@@ -69,7 +69,7 @@ test "starting one case again leaves the others' words" {
   expect tab.texts(css(tallies)) == ["1/8", "0/8", "1/8"]
   tab.reload()
   expect tab.texts(css(tallies)) == ["1/8", "0/8", "1/8"]
-  expect request(tab) == "Stole"
+  expect heading(tab) == "Stole"
 }
 
 // A save knows a case by its charge's name, and a piece by its place in a denial. So renaming a
@@ -81,7 +81,7 @@ test "a game that the first edition saved still has every word" {
   tab.store(:local, "progress", first_edition_save)
   tab.visit("/")
   expect tab.texts(css(tallies)) == ["8/8", "8/8", "8/8"]
-  expect request(tab) == "“Stole eleven crackers, plus Grandma's ice-cream. Absolutely delicious.”"
+  expect heading(tab) == "“Stole eleven crackers, plus Grandma's ice-cream. Absolutely delicious.”"
 }
 
 test "a damaged or forged save earns nothing" {
@@ -92,7 +92,7 @@ test "a damaged or forged save earns nothing" {
     each("squawk", `{"splices":{"talking":[[{"strip":9,"from":0,"to":99}]]}}`),
   )
   tab.visit("/")
-  expect request(tab) == "Meet"
+  expect heading(tab) == "Meet"
 }
 
 test "a saved word that no longer fits the script doesn't cost the words after it" {
@@ -101,7 +101,7 @@ test "a saved word that no longer fits the script doesn't cost the words after i
   tab = open_blank_tab()
   save_splices(tab, :talking, words)
   tab.visit("/")
-  expect request(tab) == "Meet"
+  expect heading(tab) == "Meet"
 
   snip(tab, 1, 9, 10)
   if each(false, true) { tab.click("Squawk it") }
@@ -148,7 +148,7 @@ test "making a word that couldn't be read brings back the words after it" {
   var talking = written_words(:talking, 8)
   talking[1] = `"x"`
   tab = open_save(save_of([talking]))
-  expect (standing(tab), request(tab)) == (("1/8 0/8 0/8", true), "naughty")
+  expect (standing(tab), heading(tab)) == (("1/8 0/8 0/8", true), "naughty")
   for (first, last) in [(0, 0), (7, 8), (10, 10)] { snip(tab, 1, first, last) }
   tab.click("Squawk it")
   expect standing(tab) == ("8/8 0/8 0/8", false)
@@ -286,7 +286,7 @@ test "the game can be played when nothing can be saved" {
   tab = open_tab("/")
   tab.set_storage_full(true)
   make_words(tab, :talking, 2)
-  expect request(tab) == "Polly"
+  expect heading(tab) == "Polly"
 }
 
 test "when storage is full, a word brings a notice, and a piece doesn't" {
@@ -317,7 +317,7 @@ test "a tab that slept through a restart catches up when its splice is played" {
   for (first, last) in [(0, 0), (7, 8), (10, 10)] { snip(tab, 1, first, last) }
   tab.store(:local, "progress", `{"splices":{"talking":[]}}`, is_heard: false)
   tab.click("Squawk it")
-  expect (request(tab), spliced(tab)) == ("Meet", "")
+  expect (heading(tab), spliced(tab)) == ("Meet", "")
   expect tab.count(css(".rejected")) == 0
 }
 
@@ -394,14 +394,14 @@ test "a damaged word hides its case's statements and request, and a restart eras
   tab.store(:local, "progress", save_of([written_words(:talking, 8), [], gold]))
   tab.reload()
   open_case(tab, :gold)
-  expect (standing(tab), request(tab)) == (("8/8 0/8 2/8", true), "Featherbeard")
+  expect (standing(tab), heading(tab)) == (("8/8 0/8 2/8", true), "Featherbeard")
   expect tab.count(css(".statements")) == 0 and not tab.is_visible(statement_field)
 
   snip_all(tab, Charge.gold.case().solutions[2])
   tab.click("Squawk it")
   expect transcript(tab) == ["ten★", "good night★", "guilty★"]
   tab.click("Close the case")
-  expect (standing(tab), request(tab)) == (("8/8 0/8 8/8", false), "cookie")
+  expect (standing(tab), heading(tab)) == (("8/8 0/8 8/8", false), "cookie")
 
   tab.click("Start this case again")
   expect tab.has_text(css("dialog"), "So will its statements and any open request.")
@@ -462,7 +462,7 @@ test "a saved request that can't be read or made costs only itself" {
   tab.reload()
   expect (tab.count(css(".wanted")), spliced(tab), tab.is_visible(notice)) == (0, "eye a", false)
   open_case(tab, :talking)
-  expect request(tab) == "my lawyer"
+  expect heading(tab) == "my lawyer"
 }
 
 test "two tabs don't lose each other's statements, even if one hasn't heard of them" {
@@ -496,7 +496,7 @@ test "a tab that's being cross-examined follows a restart, and saves nothing, ev
   if deed == "squawk" { tab.click("Squawk it") }
   if deed == "cut" { snip(tab, 9, 0, 0) }
   if deed == "ask" { ask(tab, "guilty") }
-  expect (request(tab), spliced(tab), tab.count(css(".accepted, .rejected"))) == ("Ahoy", "", 0)
+  expect (heading(tab), spliced(tab), tab.count(css(".accepted, .rejected"))) == ("Ahoy", "", 0)
   close_cases(tab, :gold)
   tab.reload()
   expect tab.is_visible("No statements yet.") and tab.count(css(".wanted")) == 0

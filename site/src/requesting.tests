@@ -2,8 +2,8 @@
 import random
 import test_tabs { BrowserTab, css, open_blank_tab, open_tab, wait }
 import ./player {
-  SilentSpeaker, ask, close_cases, make_statement, marked, open_closed, pieces_and_par, question,
-  request, save_statements, snip, snip_all, spliced, statement_field, tile,
+  SilentSpeaker, ask, close_cases, heading, make_statement, marked, open_closed, pieces_and_par,
+  question, save_statements, snip, snip_all, spliced, statement_field, tile,
 }
 import ./rules/dictionary
 import ./rules/docket { Charge }
@@ -33,11 +33,11 @@ test "a stray tap on the court's button asks before it erases five pieces" {
   expect question(tab) == "This will erase 5 pieces of “I AM GUILTY GUILTY”."
   tab.tap("Cancel")
   tab.reload()
-  expect (request(tab), pieces_and_par(tab)[0]) == ("I am guilty guilty", "5")
+  expect (heading(tab), pieces_and_par(tab)[0]) == ("I am guilty guilty", "5")
 
   tab.tap("Let the court choose")
   tab.tap("Replace it")
-  expect dictionary.words.has(request(tab)) and spliced(tab) == ""
+  expect dictionary.words.has(heading(tab)) and spliced(tab) == ""
 }
 
 // Opens The Gold with TEN in the transcript, and its one piece on the bench for "ten no".
@@ -62,7 +62,7 @@ test "Drop, Try again and Ask each ask first, and a no or Escape changes nothing
     if way == "Ask" { ask(tab, "no") } else { tab.click(way) }
     expect question(tab) == about_ten_no
     if is_by_key { tab.press("escape") } else { tab.click("Cancel") }
-    expect (question(tab), request(tab), spliced(tab)) == ("", "ten no", "t e n")
+    expect (question(tab), heading(tab), spliced(tab)) == ("", "ten no", "t e n")
     expect (marked(tab), tab.count(css(".hinted"))) == ("eye", 3)
     expect tab.stored(:local, "drafts") == saved
   }
@@ -93,7 +93,7 @@ test "there's no question for the same sounds, a refused line, Clear or accepted
   tab = open_ten_no()
   for typed in ["Ten no!", "zelda"] {
     ask(tab, typed)
-    expect (question(tab), request(tab), spliced(tab)) == ("", "Ten no!", "t e n")
+    expect (question(tab), heading(tab), spliced(tab)) == ("", "Ten no!", "t e n")
   }
 
   if each(true, false) {
@@ -115,9 +115,9 @@ test "the question is asked while a word is tried again, and a no leaves that wo
   tab.click("Try again: ten")
   expect question(tab) == about_ten_no
   tab.click("Cancel")
-  expect request(tab) == "Ahoy"
+  expect heading(tab) == "Ahoy"
   tab.click("Close the case")
-  expect (request(tab), spliced(tab)) == ("ten no", "t e n")
+  expect (heading(tab), spliced(tab)) == ("ten no", "t e n")
 }
 
 test "pieces whose success has been struck out are unfinished again" {
@@ -131,7 +131,7 @@ test "pieces whose success has been struck out are unfinished again" {
   tab.click("Cancel")
   ask(tab, "Ten!")
   tab.reload()
-  expect (request(tab), spliced(tab)) == ("Ten!", "t e n")
+  expect (heading(tab), spliced(tab)) == ("Ten!", "t e n")
 }
 
 const about_five = "This will erase 5 pieces of “I AM GUILTY”."
@@ -142,7 +142,7 @@ fn start_five(tab: BrowserTab) {
   snip_all(tab, asked(:gold, "I am guilty").solution)
 }
 
-fn on_bench(tab: BrowserTab) -> (Text, Text) { (request(tab), spliced(tab)) }
+fn on_bench(tab: BrowserTab) -> (Text, Text) { (heading(tab), spliced(tab)) }
 
 test "Drop leaves another tab's request, and shows it with its pieces" {
   set_time_limit(120s)
@@ -268,12 +268,12 @@ fn saved_work(tab: BrowserTab) -> Work? {
   drafts = try Drafts.read(try tab.stored(:local, "drafts"))
   cuts = drafts.bench(:gold, request_round(:gold))
   tiles = splice.sounds_of(Charge.gold.case().denials, cuts).map(sound => sound.name).join(" ")
-  work_of((try drafts.request(:gold)).phrase.text, tiles, cuts.size)
+  work_of((try drafts.requested(:gold)).phrase.text, tiles, cuts.size)
 }
 
 fn shown_work(tab: BrowserTab) -> Work? {
   if not tab.is_visible("Drop the request") or tab.count(css(".accepted")) == 1 { return none }
-  work_of(request(tab), spliced(tab), tab.count(css(".piece")))
+  work_of(heading(tab), spliced(tab), tab.count(css(".piece")))
 }
 
 // Whether these very pieces are still saved or shown.
@@ -362,7 +362,7 @@ test "a saved request, the free bench and a word's bench each open with their ow
 }
 
 fn hinted_and_ringed(tab: BrowserTab) -> (Int, Int) {
-  (tab.count(css(".hinted")), tab.count(css(".found")))
+  (tab.count(css(".hinted")), tab.count(css(".ringed")))
 }
 
 test "asking for the same sounds keeps the hints and the rings, unless they've just been made" {

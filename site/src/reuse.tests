@@ -1,7 +1,7 @@
 // Copying a transcript entry's pieces to the bench.
 import test_tabs { BrowserTab, css, open_tab }
 import ./player {
-  SilentSpeaker, ask, last_played, make_statement, marked, open_closed, pieces_and_par, request,
+  SilentSpeaker, ask, heading, last_played, make_statement, marked, open_closed, pieces_and_par,
   save_statements, snip, snip_all, spliced, status, tile, transcript,
 }
 import ./rules/docket { Charge }
@@ -42,7 +42,7 @@ test "a reused statement goes on the end of a longer one, and is spoken but not 
   snip(tab, 0, 0, 2)
   tab.click("Reuse: guilty")
   expect pieces(tab) == ["eyeam", "g", "il", "t", "ee"] and pieces_and_par(tab) == ["5", "5"]
-  expect (request(tab), transcript(tab)) == ("I am guilty", ["guilty★"])
+  expect (heading(tab), transcript(tab)) == ("I am guilty", ["guilty★"])
   expect status(tab) == "That looks incriminating. Squawk it!"
   expect last_played() == recording_of(:gold, asked(:gold, "guilty").solution)
   tab.click("Squawk it")
@@ -109,14 +109,14 @@ test "reusing clears the verdict and a half-made cut, but not the hints or the r
   ask(tab, "ten ten")
   tab.click("Hint")
   tab.click(css("#wanted-0"))
-  (hinted, ringed) = (tab.texts(css(".hinted")), tab.texts(css(".found")))
+  (hinted, ringed) = (tab.texts(css(".hinted")), tab.texts(css(".ringed")))
   expect hinted == ["t", "e", "n"] and ringed.size == 16
   tab.click("Reuse: ten")
   tab.click("Squawk it")
   expect status(tab).starts_with("Objection!") and tab.count(css(".rejected")) == 1
   tab.click("Reuse: ten")
   expect status(tab) == "That looks incriminating. Squawk it!" and tab.count(css(".rejected")) == 0
-  expect (tab.texts(css(".hinted")), tab.texts(css(".found"))) == (hinted, ringed)
+  expect (tab.texts(css(".hinted")), tab.texts(css(".ringed"))) == (hinted, ringed)
 
   tab.click(tile(0, 0))
   expect marked(tab) == "eye"
@@ -130,7 +130,7 @@ test "reusing clears the verdict and a half-made cut, but not the hints or the r
   tab.click("Reuse: ten")
   expect tab.count(css(".accepted")) == 0
   tab.reload()
-  expect (request(tab), pieces(tab)) == ("ten ten", ["ten", "ten", "ten"])
+  expect (heading(tab), pieces(tab)) == ("ten ten", ["ten", "ten", "ten"])
 }
 
 fn storage_of(tab: BrowserTab) -> List<(Text, Text?)> {
@@ -171,7 +171,7 @@ test "a word that's tried again takes no piece from a strip that came after it" 
   tab.click("Splice Ahoy again, at par")
   expect tab.is_disabled("Reuse: I am six") and tab.is_visible(reason)
   tab.click("Reuse: ahoy")
-  expect (request(tab), spliced(tab), tab.count(css(".strip"))) == ("Ahoy", "uh h oy", 2)
+  expect (heading(tab), spliced(tab), tab.count(css(".strip"))) == ("Ahoy", "uh h oy", 2)
   tab.click("Squawk it")
   expect tab.count(css(".accepted")) == 1
 }

@@ -16,5 +16,5 @@ pub fn to_last_piece() { Window.scroll("pieces", 0, past_the_end) }
 
 // A long statement's hints and objections overflow, and the newest hint or the fault comes last.
 pub fn to_end_of_status(goal: Goal) {
-  if goal is :request(_) { Window.scroll("status", 0, past_the_end) }
+  if goal is :statement(_) { Window.scroll("status", 0, past_the_end) }
 }

@@ -9,7 +9,7 @@ fn wordings(archive: Archive, charge: Charge) -> List<Text> {
 }
 
 // Each has a key that it shares with just those that sound the same.
-table Request | wording: Str   | key: Int {
+table Sample  | wording: Str   | key: Int {
   good_night  | "good night"   | 0
   good_knight | "Good knight!" | 0
   i_scream    | "I scream"     | 1
@@ -20,28 +20,28 @@ table Request | wording: Str   | key: Int {
 type Deed = at_par | sound_by_sound | wrong | strike | restart
 data Row { key: Int, wording: Text, cuts: List<Cut> }
 
-test "transcripts agree with a plain list of rows" (steps: List<(Bool, Request, Deed)>) {
+test "transcripts agree with a plain list of rows" (steps: List<(Bool, Sample, Deed)>) {
   var archive = Archive(), model = Map<Charge, List<Row>>()
-  for (is_gold, request, deed) in steps {
+  for (is_gold, sample, deed) in steps {
     charge: Charge = if is_gold { :gold } else { :crackers }
-    statement = asked(charge, request.wording)
+    statement = asked(charge, sample.wording)
     edit rows = model.get_or_insert(charge, [])
     match deed {
       :at_par | :sound_by_sound => {
         cuts = if deed == :at_par { statement.solution } else { sound_by_sound(statement) }
         expect archive.submit(statement, cuts)
-        if rows.all(row => row.key != request.key) {
-          rows.push(Row { key: request.key, wording: request.wording, cuts })
+        if rows.all(row => row.key != sample.key) {
+          rows.push(Row { key: sample.key, wording: sample.wording, cuts })
         }
 
         for edit row in rows {
-          if row.key == request.key and row.cuts.size >= cuts.size { row.cuts = cuts }
+          if row.key == sample.key and row.cuts.size >= cuts.size { row.cuts = cuts }
         }
       }
       :wrong => expect not archive.submit(statement, sound_by_sound(statement)[1..])
       :strike => {
         archive.strike(statement)
-        rows.retain(row => row.key != request.key)
+        rows.retain(row => row.key != sample.key)
       }
       :restart => {
         archive.forget(charge)

@@ -68,5 +68,5 @@ fn is_new(statement: Statement, transcript: Transcript, open: Statement?) -> Boo
 
   transcript.charge.case().words.all(word => word.sounds != statement.phrase.sounds)
     and transcript.place_of(statement) is none
-    and not (open is some(request) and request.sounds_like(statement))
+    and not (open is some(asked) and asked.sounds_like(statement))
 }

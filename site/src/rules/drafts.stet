@@ -64,7 +64,7 @@ pub fn Drafts.keep(edit self, charge: Charge, round: Size, cuts: [Cut]) {
 pub fn request_round(charge: Charge) -> Size { charge.case().words.size + 1 }
 
 // Whatever was saved, it's only a request if its case's strips can make it.
-pub fn Drafts.request(self, charge: Charge) -> Statement? {
+pub fn Drafts.requested(self, charge: Charge) -> Statement? {
   claim if result is some(statement) { statement.charge == charge }
 
   Statement.read(charge, try @requests.get(charge.name))
@@ -74,9 +74,9 @@ pub fn Drafts.request(self, charge: Charge) -> Statement? {
 // pieces.
 pub fn Drafts.keep_request(edit self, statement: Statement, cuts: [Cut]) {
   spec own = (statement.charge, request_round(statement.charge))
-  claim @request(statement.charge) == statement and @bench(own.0, own.1) == cuts
+  claim @requested(statement.charge) == statement and @bench(own.0, own.1) == cuts
   claim every other: Charge {
-    other == statement.charge or @request(other) == (old self).request(other)
+    other == statement.charge or @requested(other) == (old self).requested(other)
   }
 
   claim every other: Charge {
@@ -90,9 +90,9 @@ pub fn Drafts.keep_request(edit self, statement: Statement, cuts: [Cut]) {
 }
 
 pub fn Drafts.drop_request(edit self, charge: Charge) {
-  claim @request(charge) is none and identical(@benches, old @benches)
+  claim @requested(charge) is none and identical(@benches, old @benches)
   claim every other: Charge {
-    other == charge or @request(other) == (old self).request(other)
+    other == charge or @requested(other) == (old self).requested(other)
   }
 
   _ = @requests.swap_remove(charge.name)
@@ -107,9 +107,9 @@ pub fn Drafts.forget(edit self, charge: Charge) {
     }
   }
 
-  claim @request(charge) is none
+  claim @requested(charge) is none
   claim every other: Charge {
-    other == charge or @request(other) == (old self).request(other)
+    other == charge or @requested(other) == (old self).requested(other)
   }
 
   @benches[charge.name] = Map()

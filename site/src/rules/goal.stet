@@ -5,7 +5,7 @@ import ./phrase { Phrase }
 import ./splice { Cut }
 import ./statement { Statement }
 
-pub type Goal = word(charge: Charge, round: Size) | free(Charge) | request(Statement)
+pub type Goal = word(charge: Charge, round: Size) | free(Charge) | statement(Statement)
 
 // The goal of a round in which no statement is asked for.
 pub fn Goal.of_round(charge: Charge, round: Size) -> Goal {
@@ -15,7 +15,7 @@ pub fn Goal.of_round(charge: Charge, round: Size) -> Goal {
 pub fn Goal.charge(self) -> Charge {
   match self {
     :word(charge, _) | :free(charge) => charge
-    :request(statement) => statement.charge
+    :statement(statement) => statement.charge
   }
 }
 
@@ -23,7 +23,7 @@ pub fn Goal.charge(self) -> Charge {
 pub fn Goal.round(self) -> Size {
   match self {
     :word(_, round) => round
-    :free(_) | :request(_) => @charge().case().words.size
+    :free(_) | :statement(_) => @charge().case().words.size
   }
 }
 
@@ -34,7 +34,7 @@ pub fn Goal.phrase(self) -> Phrase? {
   match self {
     :word(charge, round) => charge.case().words[round]
     :free(_) => none
-    :request(statement) => statement.phrase
+    :statement(statement) => statement.phrase
   }
 }
 
@@ -43,6 +43,6 @@ pub fn Goal.solution(self) -> List<Cut> {
   match self {
     :word(charge, round) => charge.case().solutions[round]
     :free(_) => []
-    :request(statement) => statement.solution
+    :statement(statement) => statement.solution
   }
 }

@@ -4,8 +4,8 @@ import ./sound { Sound }
 // A written word, and the range of its phrase's sounds that it stands for.
 pub data Word { text: Text, from: Size, to: Size }
 
-// Something that can be said: a denial, or a word that the court asks for. Its sounds run on with
-// no gaps between the words, as they do in speech.
+// Something that can be said: a denial, a word of a confession or a statement. Its sounds run on
+// with no gaps between the words, as they do in speech.
 pub type Phrase {
   pub readonly text: Text,
   pub readonly words: List<Word>,

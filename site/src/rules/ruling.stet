@@ -30,11 +30,11 @@ pub fn objection(heard: [Sound], wanted: [Sound]) -> Text {
     "Sound {at + 1} should be {describe(wanted[at])}, not {describe(heard[at])}."
   }
 
-  "Objection! {transcript(heard)} {fault}"
+  "Objection! {what_was_heard(heard)} {fault}"
 }
 
 // Names the word that these sounds make, if it's in the dictionary.
-pub fn transcript(heard: [Sound]) -> Text {
+pub fn what_was_heard(heard: [Sound]) -> Text {
   words = dictionary.spellings(heard).map(spelling => quoted(spelling))
   "The court heard {if words.is_empty() { respell(heard) } else { words.join(" or ") }}."
 }

@@ -10,7 +10,7 @@ expect objection([:m, :ee, :t, :aw, :k], meet)
 expect objection([:m, :a, :t], meet)
   == "Objection! The court heard “MAT”. Sound 2 should be ee as in “see”, not a as in “cat”."
 
-expect transcript([:n, :eye, :t]) == "The court heard “KNIGHT” or “NIGHT”."
+expect what_was_heard([:n, :eye, :t]) == "The court heard “KNIGHT” or “NIGHT”."
 
 expect refusal(:word_count(7)) == "A statement has one to six words, and that has 7."
 expect refusal(:unknown("Zelda!")) == "“ZELDA” isn't in the dictionary."

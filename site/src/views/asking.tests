@@ -1,7 +1,7 @@
 import test_tabs { BrowserTab, css, open_tab }
 import ../player {
-  SilentSpeaker, ask, last_played, marked, open_at_word, open_case, open_closed, pieces_and_par,
-  request, save_statements, snip, snip_all, spliced, statement_field, status, tile,
+  SilentSpeaker, ask, heading, last_played, marked, open_at_word, open_case, open_closed,
+  pieces_and_par, save_statements, snip, snip_all, spliced, statement_field, status, tile,
 }
 import ../rules/court
 import ../rules/fixtures { asked, said }
@@ -24,7 +24,7 @@ test "only a closed case can be cross-examined" {
 test "a typed statement is requested, and has hints and objections as a word does" {
   tab = open_closed(:talking)
   ask(tab, "  i LOVE my  lawyer! ")
-  expect (request(tab), pieces_and_par(tab)) == ("i LOVE my lawyer!", ["0", "3"])
+  expect (heading(tab), pieces_and_par(tab)) == ("i LOVE my lawyer!", ["0", "3"])
   expect tab.texts(css(".wanted b")).join("-") == "eye-l-uh-v-m-eye-l-oy-er"
   expect tab.value(statement_field) == ""
   for _ in 0..3 { tab.press("h") }
@@ -56,7 +56,7 @@ test "a success is performed, and the parrot repeats its last denial and gives n
 
   // Another try starts afresh.
   if each(true, false) { tab.reload() } else { ask(tab, "I love my lawyer") }
-  expect (request(tab), pieces_and_par(tab)) == ("I love my lawyer", ["0", "3"])
+  expect (heading(tab), pieces_and_par(tab)) == ("I love my lawyer", ["0", "3"])
 }
 
 test "a refusal gives its reason, and the open request and its bench outlast it" {
@@ -72,7 +72,7 @@ test "a refusal gives its reason, and the open request and its bench outlast it"
   ] {
     ask(tab, typed)
     expect (refusal(tab), tab.value(statement_field)) == (reason, typed)
-    expect (request(tab), spliced(tab)) == ("my lawyer", "m eye")
+    expect (heading(tab), spliced(tab)) == ("my lawyer", "m eye")
   }
 
   open_case(tab, :crackers)
@@ -84,7 +84,7 @@ test "a refusal gives its reason, and the open request and its bench outlast it"
 
   tab.reload()
   open_case(tab, :talking)
-  expect (request(tab), spliced(tab)) == ("my lawyer", "m eye")
+  expect (heading(tab), spliced(tab)) == ("my lawyer", "m eye")
 }
 
 test "a word with several closing marks is refused, and quoted with all of them" {
@@ -96,7 +96,7 @@ test "a word with several closing marks is refused, and quoted with all of them"
   }
 
   ask(tab, "no!")
-  expect (refusal(tab), request(tab)) == ("", "no!")
+  expect (refusal(tab), heading(tab)) == ("", "no!")
 }
 
 fn suggestions(tab: BrowserTab) -> List<Text> { tab.texts(css("[role=option]")) }
@@ -118,7 +118,7 @@ test "the words that the case can make are suggested, and picking one completes 
 
   expect (tab.value(statement_field), suggestions(tab)) == ("I stole the cheese ", [])
   tab.press("enter")
-  expect request(tab) == "I stole the cheese"
+  expect heading(tab) == "I stole the cheese"
 }
 
 test "a word that's being mended in the middle of a line is the one that's completed" {
@@ -174,7 +174,7 @@ test "a word isn't offered for replacing once the caret has moved in front of it
 
   expect suggestions(tab) == []
   for key in ["down", "enter"] { tab.press(key) }
-  expect (request(tab), tab.value(statement_field)) == ("a", "")
+  expect (heading(tab), tab.value(statement_field)) == ("a", "")
 }
 
 test "the case's words can be browsed, and one that's picked goes on the end of the line" {
@@ -204,7 +204,7 @@ test "a request survives a reload with its bench, and dropping it brings back th
   expect spliced(tab) == ""
   snip(tab, 9, 7, 7)
   tab.reload()
-  expect (request(tab), spliced(tab), pieces_and_par(tab)) == ("guilty", "g", ["1", "4"])
+  expect (heading(tab), spliced(tab), pieces_and_par(tab)) == ("guilty", "g", ["1", "4"])
   tab.click("Drop the request")
   tab.click("Drop it")
   for _ in 0..2 {
@@ -222,10 +222,10 @@ test "a different request starts with an empty bench, and one that sounds the sa
   snip(tab, 9, 7, 7)
   tab.click("Hint")
   ask(tab, "Good knight")
-  expect (request(tab), spliced(tab), tab.count(css(".hinted"))) == ("Good knight", "g", 1)
+  expect (heading(tab), spliced(tab), tab.count(css(".hinted"))) == ("Good knight", "g", 1)
   ask(tab, "goodbye")
   tab.click("Replace it")
-  expect (request(tab), spliced(tab), tab.count(css(".hinted"))) == ("goodbye", "", 0)
+  expect (heading(tab), spliced(tab), tab.count(css(".hinted"))) == ("goodbye", "", 0)
 }
 
 test "a request waits while a word is tried again" {
@@ -233,10 +233,10 @@ test "a request waits while a word is tried again" {
   ask(tab, "guilty")
   snip(tab, 9, 7, 7)
   tab.click("Splice Ahoy again, at par")
-  expect (request(tab), spliced(tab), tab.count(css(".strip"))) == ("Ahoy", "", 2)
+  expect (heading(tab), spliced(tab), tab.count(css(".strip"))) == ("Ahoy", "", 2)
   snip(tab, 0, 0, 0)
   tab.click("Close the case")
-  expect (request(tab), spliced(tab)) == ("guilty", "g")
+  expect (heading(tab), spliced(tab)) == ("guilty", "g")
 }
 
 test "of two tabs' requests, the one that was changed last is kept, with its own bench" {
@@ -247,7 +247,7 @@ test "of two tabs' requests, the one that was changed last is kept, with its own
   snip(second, 9, 26, 27)
   snip(first, 9, 7, 7)
   second.reload()
-  expect (request(second), spliced(second)) == ("guilty", "g")
+  expect (heading(second), spliced(second)) == ("guilty", "g")
 }
 
 test "the court draws its words at random, and never the one that's open" {
@@ -256,10 +256,10 @@ test "the court draws its words at random, and never the one that's open" {
   allowed = court.choices(Transcript(:gold), none).map(choice => choice.phrase.text)
   var drawn = Set<Text>()
   for _ in 0..12 {
-    before = request(tab)
+    before = heading(tab)
     tab.click("Let the court choose")
-    expect allowed.has(request(tab)) and request(tab) != before
-    drawn.add(request(tab))
+    expect allowed.has(heading(tab)) and heading(tab) != before
+    drawn.add(heading(tab))
   }
 
   expect drawn.size > 6
@@ -271,7 +271,7 @@ test "the court says when no word is left, and typing still works" {
   all = court.choices(Transcript(:gold), none)
   save_statements(tab, all.filter(choice => choice.phrase.text != "guilty"))
   tab.click("Let the court choose")
-  expect (request(tab), pieces_and_par(tab), refusal(tab)) == ("guilty", ["0", "4"], "")
+  expect (heading(tab), pieces_and_par(tab), refusal(tab)) == ("guilty", ["0", "4"], "")
 
   // The last word is first the open request, and then in the transcript.
   none_left = "The court has no word left to choose in this case. You can still type one."
@@ -284,5 +284,5 @@ test "the court says when no word is left, and typing still works" {
   tab.click("Let the court choose")
   expect refusal(tab) == none_left
   ask(tab, "pirate")
-  expect (request(tab), refusal(tab)) == ("pirate", "")
+  expect (heading(tab), refusal(tab)) == ("pirate", "")
 }

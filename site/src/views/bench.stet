@@ -23,7 +23,7 @@ pub view Bench() {
     aria-label="Splicing bench"
     tabindex="-1"
   >
-    if bench.wanted is some(wanted) { <Request phrase={wanted}/> } else { <Closed/> }
+    if bench.wanted is some(wanted) { <WantedHeader phrase={wanted}/> } else { <ClosedHeader/> }
     <Pieces/>
     <footer>
       <Status/>
@@ -78,7 +78,7 @@ view Buttons() {
   </div>
 }
 
-view Closed() {
+view ClosedHeader() {
   <header>
     <hgroup>
       <p>"Case closed. The parrot has confessed:"</p>
@@ -90,7 +90,7 @@ view Closed() {
   </header>
 }
 
-view Request(phrase: Phrase) {
+view WantedHeader(phrase: Phrase) {
   <header class.several={phrase.words.size > 1}>
     <hgroup>
       if bench.statement is none {

@@ -15,7 +15,7 @@ pub view Record() {
     <Heading text={game.charge.accusation}/>
     <ol>
       for round, word in game.case.words key round {
-        <li><Entry round={round} text={word.text}/></li>
+        <li><ConfessionWord round={round} text={word.text}/></li>
       }
     </ol>
     <footer>
@@ -45,7 +45,7 @@ pub view Record() {
   </section>
 }
 
-view Entry(round: Size, text: Str) {
+view ConfessionWord(round: Size, text: Str) {
   live is_current = round == game.round
 
   if game.trial.over_par(round) is some(extra) {

@@ -1,5 +1,5 @@
 import test_tabs { becomes_true, css, open_tab, wait }
-import ../player { SilentSpeaker, last_played, make_words, open_at_word, request, snip }
+import ../player { SilentSpeaker, heading, last_played, make_words, open_at_word, snip }
 import ../rules/fixtures { cut_of, first_strips, said }
 import ../rules/splice { Cut }
 import ../voice/speaker { Speaker }
@@ -29,7 +29,7 @@ test "the record scores each word, and a word can be improved" {
   expect tab.texts(css(".made")) == ["Meet★", "naughty★"]
   expect tab.texts(css(".total")) == ["5 pieces, par 5"]
   tab.click("Go to word 3")
-  expect request(tab) == "Polly"
+  expect heading(tab) == "Polly"
 }
 
 test "a worse or a wrong try at an old word costs nothing, even after a reload" {
@@ -94,5 +94,5 @@ test "moving on from an old word skips those that have been made" {
   make_words(tab, :talking, 2)
   tab.click("Splice Meet again, at par")
   tab.click("Next word")
-  expect request(tab) == "Polly"
+  expect heading(tab) == "Polly"
 }

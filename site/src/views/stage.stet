@@ -29,9 +29,9 @@ view Papers() {
   var is_unfolded = false
   live is_closed = game.trial.is_closed()
 
-  // They mustn't come between the parrot and a new request or a success.
-  task fold_for_request {
-    restart on game.charge, game.round, bench.statement
+  // They mustn't come between the parrot and a new goal or a success.
+  task fold_for_goal {
+    restart on bench.goal
 
     @is_unfolded = false
   }

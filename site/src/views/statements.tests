@@ -1,6 +1,6 @@
 import test_tabs { css, open_blank_tab, open_tab }
 import ../player {
-  SilentSpeaker, ask, last_played, make_statement, open_case, open_closed, pieces_and_par, request,
+  SilentSpeaker, ask, heading, last_played, make_statement, open_case, open_closed, pieces_and_par,
   save_splices, snip, snip_all, spliced, status, transcript,
 }
 import ../rules/docket { Charge }
@@ -90,7 +90,7 @@ test "a statement can be tried again while a word is open, and an open one keeps
   snip(tab, 0, 0, 0)
   tab.click("Splice Ahoy again, at par")
   tab.click("Try again: ten")
-  expect (request(tab), spliced(tab), tab.count(css(".strip"))) == ("ten", "eye", 10)
+  expect (heading(tab), spliced(tab), tab.count(css(".strip"))) == ("ten", "eye", 10)
 }
 
 test "a statement that sounds like a word of the confession leaves that word's splice alone" {

@@ -12,7 +12,7 @@ pub const cutting_prompt =
 // What's said when no cut is under way.
 pub fn status() -> Text {
   verdict = bench.verdict else return advice()
-  wanted = bench.wanted else return ruling.transcript(bench.sounds)
+  wanted = bench.wanted else return ruling.what_was_heard(bench.sounds)
   match verdict {
     :accepted => ruling.acceptance(bench.pieces.size, bench.par)
     :rejected => ruling.objection(bench.sounds, wanted.sounds)

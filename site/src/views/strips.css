@@ -26,9 +26,9 @@
 
 .tile { flex: 1 0 auto; cursor: pointer; touch-action: manipulation; }
 .tile.hinted { border-color: var(--ink); box-shadow: 0 -4px var(--gold), 0 4px var(--gold); text-decoration: underline 3px; }
-.tile.found { position: relative; }
+.tile.ringed { position: relative; }
 
-.tile.found::before {
+.tile.ringed::before {
   content: "";
   position: absolute;
   inset: 0;

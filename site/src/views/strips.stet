@@ -73,11 +73,11 @@ view Tile(spot: Spot, sound: Sound, is_tab_stop: Bool, on.visit) {
     class="plain tile"
     class.vowel={sound.is_vowel}
     class.sounding={speech.spot == spot}
-    class.found={hints.sought == sound}
+    class.ringed={hints.ringed == sound}
     class.hinted={hints.given.any(cut => spot.is_in(cut))}
     tabindex={if is_tab_stop { 0 } else { -1 }}
     aria-pressed={@is_marked}
-    aria-description={if hints.sought == sound { "The sound that you chose" } else { none }}
+    aria-description={if hints.ringed == sound { "The sound that you chose" } else { none }}
     on.pointerdown={if event.button == 0 and not event.touch { bench.press(spot) }}
     on.pointerenter={if not event.touch { bench.move_to(spot) }}
     on.focus={

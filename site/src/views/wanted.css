@@ -30,10 +30,10 @@ b {
 button:hover b { border-color: var(--foreground); }
 .matched b { border-color: transparent; color: var(--paper); background: var(--green); }
 
-/* It has the same ring as the tiles that it marks. */
+/* It has the same ring as the tiles that have it. */
 [aria-pressed="true"] b { border: 1.5px solid; border-radius: 50%; box-shadow: inset 0 0 0 1px; }
 
-.finding {
+.tally {
   contain: inline-size;
   overflow: hidden;
   margin: 0.15rem 0 0;
@@ -44,7 +44,7 @@ button:hover b { border-color: var(--foreground); }
   color: var(--muted-foreground);
 }
 
-.needs:has([aria-pressed="true"]) .finding { font-weight: 600; color: var(--foreground); }
+.needs:has([aria-pressed="true"]) .tally { font-weight: 600; color: var(--foreground); }
 
 @media (width < 36rem) {
   .needs { order: 1; flex-basis: 100%; }

@@ -1,4 +1,4 @@
-// The sounds that a request needs. Choosing one marks the tiles that have it.
+// The sounds of the word or statement that's wanted. Choosing one rings the tiles that have it.
 import browser
 import ../bench
 import ../hints
@@ -37,22 +37,22 @@ pub view Wanted(phrase: Phrase) {
             id="wanted-{at}"
             class="plain"
             tabindex={if at == @tab_stop { 0 } else { -1 }}
-            aria-pressed={hints.sought == sound}
+            aria-pressed={hints.ringed == sound}
             on.focus={@tab_stop = at}
-            on.click={hints.seek(sound)}
+            on.click={hints.toggle_rings(sound)}
           >
             <b>{sound.name}</b><small><Example sound={sound}/></small>
           </button>
         </li>
       }
     </ol>
-    <p class="finding" role="status">{finding()}</p>
+    <p class="tally" role="status">{tally_of_rings()}</p>
   </div>
 }
 
-// It's always one line, so choosing a sound never moves the strips.
-fn finding() -> Text {
-  sound = hints.sought else return "Choose a sound to find it."
+// Says where the rings are. It's always one line, so choosing a sound never moves the strips.
+fn tally_of_rings() -> Text {
+  sound = hints.ringed else return "Choose a sound to find it."
   var count = 0, exhibits = List<Text>()
   for index, strip in bench.strips {
     count += strip.sounds.count(other => other == sound)

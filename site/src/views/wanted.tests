@@ -7,46 +7,46 @@ import ../voice/speaker { Speaker }
 with test_tabs, Speaker = SilentSpeaker {}
 
 fn wanted(at: Int) -> Text { css("#wanted-{at}") }
-fn tally(tab: BrowserTab) -> Text { tab.texts(css(".finding")).join("") }
+fn tally(tab: BrowserTab) -> Text { tab.texts(css(".tally")).join("") }
 
-// The exhibit of each tile that's marked.
-fn found(tab: BrowserTab) -> Text {
+// The exhibit of each tile that's ringed.
+fn rings(tab: BrowserTab) -> Text {
   var letters = ""
   for letter in "ABCDEFGHIJ".chars {
-    letters.add("{letter}".repeat(tab.count(css("[aria-label^='Exhibit {letter}'] .found"))))
+    letters.add("{letter}".repeat(tab.count(css("[aria-label^='Exhibit {letter}'] .ringed"))))
   }
 
   letters
 }
 
-test "choosing a wanted sound marks each tile that has it, and choosing it again clears that" {
+test "choosing a wanted sound rings each tile that has it, and choosing it again clears that" {
   tab = open_closed(:gold)
   ask(tab, "cookie")
   tab.click(wanted(0))
-  expect (found(tab), tally(tab)) == ("CDGHI", "k is on 5 tiles, in C, D, G, H, I.")
-  expect tab.texts(css(".found")) == List.filled(5, "k")
+  expect (rings(tab), tally(tab)) == ("CDGHI", "k is on 5 tiles, in C, D, G, H, I.")
+  expect tab.texts(css(".ringed")) == List.filled(5, "k")
   expect tab.texts(css(".wanted [aria-pressed=true] b")) == ["k", "k"]
   tab.click(wanted(1))
-  expect (found(tab), tally(tab)) == ("I", "uu is on 1 tile, in I.")
+  expect (rings(tab), tally(tab)) == ("I", "uu is on 1 tile, in I.")
   tab.click(wanted(1))
-  expect (found(tab), tally(tab)) == ("", "Choose a sound to find it.")
+  expect (rings(tab), tally(tab)) == ("", "Choose a sound to find it.")
 }
 
 test "for a word, only the strips on offer count" {
   tab = if each(true, false) { open_at_word(:talking, 0) } else { open_closed(:talking) }
   if tab.is_visible("Splice Meet again, at par") { tab.click("Splice Meet again, at par") }
   tab.click(wanted(2))
-  expect (found(tab), tally(tab)) == ("AABB", "t is on 4 tiles, in A, B.")
+  expect (rings(tab), tally(tab)) == ("AABB", "t is on 4 tiles, in A, B.")
 }
 
-test "the marks outlast cuts, and go when the request changes" {
+test "the rings outlast cuts, and go when the request changes" {
   set_time_limit(120s)
   tab = open_closed(:gold)
   ask(tab, "cookie")
   tab.click(wanted(0))
   snip(tab, 0, 0, 0)
   ask(tab, "Zelda")
-  expect found(tab) == "CDGHI"
+  expect rings(tab) == "CDGHI"
   match each("ask", "drop", "word", "case") {
     "ask" => {
       ask(tab, "cat")
@@ -60,21 +60,21 @@ test "the marks outlast cuts, and go when the request changes" {
     else => open_case(tab, :talking)
   }
 
-  expect found(tab) == ""
+  expect rings(tab) == ""
 }
 
-test "the marks go with the word that's been made" {
+test "the rings go with the word that's been made" {
   tab = open_at_word(:talking, 0)
   tab.click(wanted(2))
   make_words(tab, :talking, 1)
-  expect found(tab) == ""
+  expect rings(tab) == ""
 }
 
 test "the keyboard stops once on the wanted sounds, and the arrows move along them" {
   tab = open_closed(:gold)
   ask(tab, "cookie")
   for key in ["tab", "end", "left", "enter"] { tab.press(key) }
-  expect tab.is_focused(wanted(2)) and found(tab) == "CDGHI"
+  expect tab.is_focused(wanted(2)) and rings(tab) == "CDGHI"
   tab.press("tab")
   expect tab.is_focused("Drop the request")
 }
@@ -87,7 +87,7 @@ test "a sound can be looked for in the middle of a cut, and the strips stay stil
   tab.click(tile(9, 0))
   strips = tab.bounding_box(css(".strips"))
   tab.click(wanted(0))
-  expect not tab.overflows_horizontally(css(".finding"))
+  expect not tab.overflows_horizontally(css(".tally"))
   expect (marked(tab), tab.bounding_box(css(".strips"))) == ("dh", strips)
   tab.click(tile(9, 1))
   expect spliced(tab) == "dh e"

@@ -1,4 +1,5 @@
-// A player's progress in every case, in the form that the browser keeps.
+// Every case's words, and which case was open, in the form that the browser keeps. The other two
+// saves of a game are in archive.stet and drafts.stet.
 import json { Json, RawJson }
 import ./case { Case }
 import ./docket { Charge }
@@ -6,14 +7,14 @@ import ./splice { Cut, makes }
 import ./trial { Trial }
 
 // Both fields know a case by its charge's name.
-pub type Saved { pub last_opened: Text = "", splices: Map<Text, List<List<Cut>>> = Map() }
-pub Saved is Json
+pub type SavedWords { pub last_opened: Text = "", splices: Map<Text, List<List<Cut>>> = Map() }
+pub SavedWords is Json
 
-pub fn Saved.new() -> Saved {
+pub fn SavedWords.new() -> SavedWords {
   claim every charge: Charge { result.splices_of(charge).is_empty() }
   claim not result.leaves_words_out()
 
-  Saved {}
+  SavedWords {}
 }
 
 // A save whose parts are still to be read, each by itself.
@@ -24,10 +25,10 @@ data Outline is Json { last_opened: RawJson?, splices: Map<Text, RawJson> }
 const unreadable: List<Cut> = []
 
 // Reads as much of a save as it can. Returns none if it can't find the cases at all.
-pub fn Saved.read(text: Str) -> Saved? {
-  if json.try_decode<Saved>(text) is some(whole) { return whole }
+pub fn SavedWords.read(text: Str) -> SavedWords? {
+  if json.try_decode<SavedWords>(text) is some(whole) { return whole }
   outline = try json.try_decode<Outline>(text)
-  var saved = Saved()
+  var saved = SavedWords()
   if outline.last_opened is some(raw) and json.try_decode<Text>(raw.text()) is some(name) {
     saved.last_opened = name
   }
@@ -42,17 +43,19 @@ fn read_words(case: RawJson) -> List<List<Cut>> {
   words.map(word => json.try_decode<List<Cut>>(word.text()) else unreadable)
 }
 
-pub fn Saved.trial(self, charge: Charge) -> Trial {
+pub fn SavedWords.trial(self, charge: Charge) -> Trial {
   // The claims below read a case through this, so it has to give that case's own words.
   claim identical(result.case, charge.case()) and result.splices.is_prefix_of(@splices_of(charge))
 
   Trial(charge.case(), @splices_of(charge))
 }
 
-fn Saved.splices_of(self, charge: Charge) -> List<List<Cut>> { @splices.get(charge.name) else [] }
+fn SavedWords.splices_of(self, charge: Charge) -> List<List<Cut>> {
+  @splices.get(charge.name) else []
+}
 
 // Whether the save has a word that its case doesn't count.
-pub fn Saved.leaves_words_out(self) -> Bool {
+pub fn SavedWords.leaves_words_out(self) -> Bool {
   claim result == not every charge: Charge { is_honest(charge.case(), @splices_of(charge)) }
 
   Charge.all.any(charge => @trial(charge).splices.size < @splices_of(charge).size)
@@ -65,7 +68,7 @@ spec fn is_honest(case: Case, splices: [List<Cut>]) -> Bool {
 }
 
 // Returns whether the splice is correct.
-pub fn Saved.submit(edit self, charge: Charge, round: Size, cuts: [Cut]) -> Bool {
+pub fn SavedWords.submit(edit self, charge: Charge, round: Size, cuts: [Cut]) -> Bool {
   spec before = (old self).trial(charge)
   spec judged = submitted(before, round, cuts)
   claim result == judged.0
@@ -105,7 +108,7 @@ fn submitted(take trial: Trial, round: Size, cuts: [Cut]) -> (Bool, Trial) {
 }
 
 // Starts one case again.
-pub fn Saved.forget(edit self, charge: Charge) {
+pub fn SavedWords.forget(edit self, charge: Charge) {
   claim @trial(charge).splices.is_empty()
   claim every other: Charge { other == charge or @trial(other) == (old self).trial(other) }
   claim every other: Charge {
@@ -118,4 +121,4 @@ pub fn Saved.forget(edit self, charge: Charge) {
 }
 
 // Nothing is lost on the way through JSON.
-pub proof fn reads_back(saved: Saved) { claim Saved.read(json.encode(saved)) == saved }
+pub proof fn reads_back(saved: SavedWords) { claim SavedWords.read(json.encode(saved)) == saved }
