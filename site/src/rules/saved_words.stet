@@ -109,8 +109,8 @@ fn submitted(take trial: Trial, round: Size, cuts: [Cut]) -> (Bool, Trial) {
 
 // Starts one case again.
 pub fn SavedWords.forget(edit self, charge: Charge) {
+  // Its saved words go, and the other cases keep all of theirs, even those that a trial leaves out.
   claim @trial(charge).splices.is_empty()
-  claim every other: Charge { other == charge or @trial(other) == (old self).trial(other) }
   claim every other: Charge {
     @splices_of(other) == if other == charge { [] } else { (old self).splices_of(other) }
   }

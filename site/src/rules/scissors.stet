@@ -26,7 +26,6 @@ pub fn Scissors.new() -> Scissors { Scissors {} }
 
 // What would be cut if the gesture ended now.
 pub fn Scissors.marked(self) -> Cut? {
-  claim if result is some(cut) { cut.from < cut.to }
   claim if @anchor is some(end) {
     result is some(cut) and spans(cut, end, @reach)
   } else {

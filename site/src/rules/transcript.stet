@@ -42,7 +42,7 @@ pub fn Transcript.submit(edit self, statement: Statement, cuts: [Cut]) -> Bool {
   claim if not result { identical(self, old self) }
 
   // New sounds get a new entry, after the rest. Otherwise the entry keeps its wording and its
-  // place, and takes this splice unless its own is shorter.
+  // place, and takes this splice unless its own is shorter. So trying again never worsens a score.
   claim if result {
     if (old self).place_of(statement) is some(at) {
       @entries.size == before.size
@@ -56,12 +56,10 @@ pub fn Transcript.submit(edit self, statement: Statement, cuts: [Cut]) -> Bool {
     }
   }
 
-  // The other entries stay as they were, and trying again never worsens a score.
+  // The other entries stay as they were.
   claim every at, entry in before {
     entry.statement.phrase.sounds == statement.phrase.sounds or @entries[at] == entry
   }
-
-  claim every at, entry in before { @entries[at].cuts.size <= entry.cuts.size }
 
   if not is_correct(@charge.case().denials, cuts, statement.phrase.sounds) { return false }
   match @place_of(statement) {

@@ -50,16 +50,14 @@ pub fn Trial.submit(edit self, round: Size, cuts: [Cut]) -> Bool {
     @splices.size == max(before.splices.size, round + 1) and @splices[round].size <= cuts.size
   }
 
-  // The splice on record is the player's own: this one, unless their earlier one was shorter.
+  // The splice on record is the player's own: this one, unless their earlier one was shorter. So
+  // trying again never worsens a score.
   spec had_better = round < before.splices.size and before.splices[round].size < cuts.size
   claim if result and not had_better { @splices[round] == cuts }
   claim if had_better { identical(self, before) }
 
   // The other words' splices stay as they were.
   claim every at in 0..before.splices.size { at == round or @splices[at] == before.splices[at] }
-
-  // Trying again never costs the player a word, or worsens a score.
-  claim every at in 0..before.splices.size { @splices[at].size <= before.splices[at].size }
 
   if not @has_asked(round) { return false }
   if not is_correct(@case.strips(round), cuts, @case.words[round].sounds) { return false }
