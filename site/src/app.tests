@@ -1,9 +1,9 @@
 import test_tabs { css, open_tab, wait }
 import ./player {
-  SilentSpeaker, heading, make_statement, make_words, open_at_word, open_closed, pieces_and_par,
-  snip, spliced, status,
+  SilentSpeaker, heading, make_statement, make_words, pieces_and_par, snip, spliced, status,
 }
 import ./rules/docket { Charge }
+import ./saves { at_word, closed, open_game }
 
 with test_tabs, Speaker = SilentSpeaker {}
 
@@ -105,7 +105,7 @@ test "a hint stays up while the splice is over par" {
 }
 
 test "a later word has its own hints" {
-  tab = open_at_word(:talking, 2)
+  tab = open_game(at_word(:talking, 2))
   for _ in 0..3 { tab.press("h") }
   expect status(tab) == "For par, cut p-ah from exhibit C, then l-ee from exhibit D."
 }
@@ -152,7 +152,7 @@ test "no sequence of clicks and keys breaks the page" {
 
 test "no sequence of clicks and keys breaks a cross-examination" {
   set_time_limit(480s)
-  tab = open_closed(:gold)
+  tab = open_game(closed(:gold))
   make_statement(tab, :gold, each("ten", "good night"))
   tab.run_random_steps(150)
   expect tab.count(css(".bench")) == 1

@@ -1,13 +1,14 @@
 import random
 import test_tabs { css, open_tab }
-import ./player { SilentSpeaker, heading, make_words, open_at_word, snip, spliced }
+import ./player { SilentSpeaker, heading, make_words, snip, spliced }
 import ./rules/docket { Charge }
+import ./saves { at_word, open_game }
 import ./voice/speaker { Speaker }
 
 with test_tabs, Speaker = SilentSpeaker {}
 
 test "a look at another case or word, or a reload, keeps an unfinished splice" {
-  tab = open_at_word(:talking, 2)
+  tab = open_game(at_word(:talking, 2))
   snip(tab, 2, 10, 11)
   snip(tab, 3, 5, 5)
   match each("case", "word", "reload") {
@@ -26,7 +27,7 @@ test "a look at another case or word, or a reload, keeps an unfinished splice" {
 }
 
 test "choosing an old word that's already open keeps its bench and its hints" {
-  tab = open_at_word(:talking, 2)
+  tab = open_game(at_word(:talking, 2))
   tab.click("Splice Meet again, at par")
   snip(tab, 1, 9, 10)
   tab.click("Hint")
@@ -35,7 +36,7 @@ test "choosing an old word that's already open keeps its bench and its hints" {
 }
 
 test "a splice that's off the record outlasts a visit to the next case" {
-  tab = open_at_word(:talking, 8)
+  tab = open_game(at_word(:talking, 8))
   snip(tab, 0, 3, 5)
   tab.click("Squawk it")
   tab.click("Next case")
@@ -44,7 +45,7 @@ test "a splice that's off the record outlasts a visit to the next case" {
 }
 
 test "a splice comes back in the order that it was left in" {
-  tab = open_at_word(:talking, 0)
+  tab = open_game(at_word(:talking, 0))
   snip(tab, 0, 5, 5)
   snip(tab, 1, 9, 10)
   tab.focus("Move t")
@@ -54,7 +55,7 @@ test "a splice comes back in the order that it was left in" {
 }
 
 test "a word that's been made is tried again from an empty bench" {
-  tab = open_at_word(:talking, 0)
+  tab = open_game(at_word(:talking, 0))
   snip(tab, 1, 9, 10)
   snip(tab, 0, 5, 5)
   tab.click("Squawk it")
@@ -64,7 +65,7 @@ test "a word that's been made is tried again from an empty bench" {
 }
 
 test "starting a case again clears all of its benches, and no others" {
-  tab = open_at_word(:talking, 1)
+  tab = open_game(at_word(:talking, 1))
   snip(tab, 0, 0, 1)
   tab.click(css("[role=tab]", showing: "The Gold"))
   snip(tab, 0, 0, 2)
@@ -78,15 +79,13 @@ test "starting a case again clears all of its benches, and no others" {
 }
 
 test "a saved piece that isn't on the strips is left off the bench" {
-  tab = open_at_word(:talking, 0)
   stored = `[{"strip":2,"from":0,"to":1},{"strip":1,"from":9,"to":11},{"strip":0,"from":8,"to":10}]`
-  tab.store(:local, "drafts", `{"benches":{"talking":[[0,` + stored + "]]}}")
-  tab.reload()
+  tab = open_game(at_word(:talking, 0), drafts: `{"benches":{"talking":[[0,` + stored + "]]}}")
   expect (spliced(tab), tab.count(css(".piece"))) == ("m ee", 1)
 }
 
 test "two tabs that take turns at different words keep both benches" {
-  first = open_at_word(:talking, 1)
+  first = open_game(at_word(:talking, 1))
   second = open_tab("/")
   second.click("Splice Meet again, at par")
   for at in 0..2 {
@@ -106,7 +105,7 @@ type Errand = squawk | hint | move_on | reload | restart | choose_word | choose_
 test "each word's bench is as the player left it, wherever they've been since" {
   set_time_limit(120s)
   var dice = random.new(each(0..10))
-  tab = open_at_word(:talking, 2)
+  tab = open_game(at_word(:talking, 2))
   tab.click("Turn the sound off")
   var open = Charge.talking, left = Map<(Charge, Text), List<Text>>()
   for _ in 0..12 {

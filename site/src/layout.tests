@@ -1,17 +1,11 @@
 // Where things are in the window, since the bench stays in view while the strips scroll under it.
+// These play The Gold, which ends with the longest word and the longest denial.
 import test_tabs { BrowserTab, css, wait }
-import ./player { SilentSpeaker, ask, open_at_word, snip, spliced, tile, windows }
+import ./player { SilentSpeaker, ask, snip, spliced, tile, windows }
+import ./saves { at_word, open_game }
 import ./voice/speaker { Speaker }
 
 with test_tabs, Speaker = SilentSpeaker {}
-
-// The Gold ends with the longest word and the longest denial.
-fn open_window(size: (Int, Int), round: Size) -> BrowserTab {
-  tab = open_at_word(:gold, round)
-  tab.resize(size.0, size.1)
-  tab.click("Turn the sound off")
-  tab
-}
 
 // Whether all of it is in the window, and none of it is behind the bench.
 fn can_be_seen(tab: BrowserTab, target: Str, window_height: Int) -> Bool {
@@ -22,7 +16,7 @@ fn can_be_seen(tab: BrowserTab, target: Str, window_height: Int) -> Bool {
 
 test "a hint shows its run in half of a laptop's screen, and on a phone that's on its side" {
   size = each((920, 700), (740, 360))
-  tab = open_window(size, 7)
+  tab = open_game(at_word(:gold, 7), is_muted: true, window: size)
   for (first, last) in [(2, 4), (33, 34), (10, 14)] { snip(tab, 8, first, last) }
   tab.focus(tile(0, 0))
   tab.press("h")
@@ -31,7 +25,7 @@ test "a hint shows its run in half of a laptop's screen, and on a phone that's o
 
 test "the keyboard's place on a strip isn't hidden behind the bench" {
   set_time_limit(120s)
-  tab = open_window((920, 700), 7)
+  tab = open_game(at_word(:gold, 7), is_muted: true, window: (920, 700))
   for (first, last) in [(2, 4), (33, 34), (10, 14)] { snip(tab, 8, first, last) }
   tab.focus(tile(0, 0))
   for _ in 0..12 { tab.press("shift+tab") }
@@ -46,7 +40,7 @@ fn overfill_bench(tab: BrowserTab) {
 
 test "in any window, whatever is scrolled to on a strip can be seen, however full the bench is" {
   set_time_limit(480s)
-  tab = open_window((1280, 800), 7)
+  tab = open_game(at_word(:gold, 7), is_muted: true, window: (1280, 800))
   overfill_bench(tab)
   for (width, height) in windows {
     tab.reload()
@@ -65,7 +59,7 @@ test "in any window, whatever is scrolled to on a strip can be seen, however ful
 }
 
 test "a straight drag after an objection cuts all that it crosses" {
-  tab = open_window((1024, 900), 7)
+  tab = open_game(at_word(:gold, 7), is_muted: true, window: (1024, 900))
   snip(tab, 8, 3, 9)
   tab.press("s")
 
@@ -86,7 +80,7 @@ fn top_of_strips(tab: BrowserTab) -> F64 {
 
 test "in any window, the strips stay still during a cut, whatever the court and the parrot say" {
   set_time_limit(480s)
-  tab = open_window((1280, 800), each(7, 8))
+  tab = open_game(at_word(:gold, each(7, 8)), is_muted: true, window: (1280, 800))
   tab.set_frame_rate(4)
   snip(tab, 8, 3, 15)
   for (width, height) in windows {
@@ -106,11 +100,11 @@ test "in any window, the strips stay still during a cut, whatever the court and 
 
 test "in any window, no example words touch, and the keyboard shows each wanted sound" {
   set_time_limit(480s)
-  is_statement = each(true, false)
-  tab = open_window((1280, 800), if is_statement { 8 } else { 7 })
+  round = each(8, 7)
+  tab = open_game(at_word(:gold, round), is_muted: true, window: (1280, 800))
 
   // These have the widest examples, "moon" and "vision".
-  if is_statement {
+  if round == 8 {
     ask(tab, "Massachusetts treasure moo oops Massachusetts Massachusetts")
   }
 
@@ -134,7 +128,7 @@ test "in any window, no example words touch, and the keyboard shows each wanted 
 
 test "in any window, the longest statement's hints can be seen, and its strips stay still" {
   set_time_limit(480s)
-  tab = open_window((1280, 800), 8)
+  tab = open_game(at_word(:gold, 8), is_muted: true, window: (1280, 800))
   tab.set_frame_rate(4)
   ask(tab, "Massachusetts ".repeat(6))
   overfill_bench(tab)

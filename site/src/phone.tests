@@ -1,39 +1,31 @@
-import test_tabs { BrowserTab, css, open_blank_tab }
+// These play The Gold, whose last word is the longest, and has the most strips.
+import test_tabs { BrowserTab, css }
 import ./player {
-  SilentSpeaker, ask, heading, marked, pieces_and_par, save_statements, save_words, spliced,
-  statement_field, status, tile, transcript,
+  SilentSpeaker, ask, heading, marked, phone, pieces_and_par, spliced, statement_field, status,
+  tile, transcript,
 }
 import ./rules/fixtures { asked }
+import ./saves { at_word, gold_transcript, open_game }
 import ./voice/speaker { Speaker }
 
 with test_tabs, Speaker = SilentSpeaker {}
 
-// Opens the game at its longest word, which also has the most strips, or else just after it.
-fn open_phone(round: Size = 7) -> BrowserTab {
-  tab = open_blank_tab()
-  tab.add_touch_screen()
-  tab.resize(360, 740)
-  save_words(tab, :gold, round)
-  tab.visit("/")
-  tab
-}
-
 test "the longest word fits a phone, and leaves room for the strips" {
-  tab = open_phone()
+  tab = open_game(at_word(:gold, 7), window: phone, has_touch: true)
   expect heading(tab) == "Massachusetts"
   expect not tab.overflows_horizontally(css("html"))
   expect tab.bounding_box(css(".bench")).height < 300.0
 }
 
 test "two taps cut a run" {
-  tab = open_phone()
+  tab = open_game(at_word(:gold, 7), window: phone, has_touch: true)
   tab.tap(tile(8, 2))
   tab.tap(tile(8, 4))
   expect spliced(tab) == "m a s"
 }
 
 test "a finger that scrolls cuts nothing" {
-  tab = open_phone()
+  tab = open_game(at_word(:gold, 7), window: phone, has_touch: true)
   tab.finger_down(tile(8, 2), 10, 10)
   tab.finger_move(tile(8, 4), 10, -150)
   tab.finger_up()
@@ -41,7 +33,7 @@ test "a finger that scrolls cuts nothing" {
 }
 
 test "scrolling between the two taps keeps the first" {
-  tab = open_phone()
+  tab = open_game(at_word(:gold, 7), window: phone, has_touch: true)
   tab.tap(tile(8, 2))
   tab.finger_down(tile(8, 5), 10, 10)
   tab.finger_move(tile(8, 5), 10, -100)
@@ -58,7 +50,7 @@ fn shows_within(tab: BrowserTab, target: Str, frame: Str) -> Bool {
 
 test "the longest statement leaves room to cut, and can be made at par by touch" {
   set_time_limit(240s)
-  tab = open_phone(round: 8)
+  tab = open_game(at_word(:gold, 8), window: phone, has_touch: true)
   tab.set_frame_rate(4)
   tab.tap("Turn the sound off")
   tab.type(statement_field, "Massachusetts ".repeat(6))
@@ -86,8 +78,12 @@ test "the longest statement leaves room to cut, and can be made at par by touch"
 
 test "a closed case's confession and transcript unfold above the strips" {
   set_time_limit(120s)
-  tab = open_phone(round: 8)
-  save_statements(tab, [asked(:gold, "guilty")])
+  tab = open_game(
+    at_word(:gold, 8),
+    transcripts: gold_transcript(["guilty"]),
+    window: phone,
+    has_touch: true,
+  )
   expect shows_within(tab, "Confession and transcript", css(".court"))
   expect not tab.is_visible("Play it back")
   tab.tap("Confession and transcript")
@@ -102,7 +98,7 @@ test "a closed case's confession and transcript unfold above the strips" {
 
 test "the papers stay unfolded through an objection and a cut, and fold away for a success" {
   set_time_limit(120s)
-  tab = open_phone(round: 8)
+  tab = open_game(at_word(:gold, 8), window: phone, has_touch: true)
   ask(tab, "ten no")
   for at in [28, 30] { tab.tap(tile(9, at)) }
 
@@ -118,10 +114,14 @@ test "the papers stay unfolded through an objection and a cut, and fold away for
 
 test "the longest statement is made by reusing one word six times, by touch" {
   set_time_limit(240s)
-  tab = open_phone(round: 8)
+  tab = open_game(
+    at_word(:gold, 8),
+    transcripts: gold_transcript(["Massachusetts"]),
+    window: phone,
+    has_touch: true,
+  )
   tab.set_frame_rate(4)
   tab.tap("Turn the sound off")
-  save_statements(tab, [asked(:gold, "Massachusetts")])
   ask(tab, "Massachusetts ".repeat(6))
   for count in 1..=6 {
     tab.tap("Confession and transcript")
@@ -141,9 +141,12 @@ test "the longest statement is made by reusing one word six times, by touch" {
 
 test "on the narrowest phone, the longest word stays whole beside its five buttons" {
   set_time_limit(120s)
-  tab = open_phone(round: 8)
-  tab.resize(305, 580)
-  save_statements(tab, [asked(:gold, "ten"), asked(:gold, "Massachusetts")])
+  tab = open_game(
+    at_word(:gold, 8),
+    transcripts: gold_transcript(["ten", "Massachusetts"]),
+    window: (305, 580),
+    has_touch: true,
+  )
   tab.tap("Confession and transcript")
   [long, short] = tab.bounding_boxes(css(".wording")) else panic("there should be two entries")
   expect long.height == short.height and not tab.overflows_horizontally(css(".statements ul"))

@@ -1,11 +1,8 @@
 // What a player does and sees, for the page tests to share.
-import json
-import test_tabs { BrowserTab, css, open_blank_tab }
-import ./rules/archive { Archive }
+import test_tabs { BrowserTab, css }
 import ./rules/docket { Charge }
 import ./rules/fixtures { asked }
 import ./rules/splice { Cut }
-import ./rules/statement { Statement }
 import ./voice/speaker { Speaker }
 
 // The simulated browser has no sound, so a test that uses the real speaker has to run in Chromium.
@@ -18,33 +15,13 @@ pub SilentSpeaker is Speaker {
 
 pub fn last_played() -> List<F32> { Speaker.play.calls[Speaker.play.calls.size - 1].args.samples }
 
-// Has the browser remember the first `count` words of a case, at par.
-pub fn save_words(tab: BrowserTab, charge: Charge, count: Size) {
-  save_splices(tab, charge, charge.case().solutions[..count])
-}
-
-pub fn save_splices(tab: BrowserTab, charge: Charge, words: [List<Cut>]) {
-  name = `"` + charge.name + `"`
-  splices = json.encode(words.map(cuts => cuts))
-  tab.store(
-    :local,
-    "progress",
-    `{"last_opened":` + name + `,"splices":{` + name + ":" + splices + "}}",
-  )
-}
-
-pub fn open_at_word(charge: Charge, round: Size) -> BrowserTab {
-  tab = open_blank_tab()
-  save_words(tab, charge, round)
-  tab.visit("/")
-  tab
-}
-
 // These are on both sides of each width and height at which the styles change. The narrowest is
 // 320 pixels less a scroll bar.
 pub const windows = [
   (305, 580), (360, 580), (570, 900), (580, 580), (740, 360), (890, 570), (900, 580), (900, 1000),
 ]
+
+pub const phone = (360, 740)
 
 pub fn tile(strip: Int, at: Int) -> Text { css("#sound-{strip}-{at}") }
 
@@ -63,27 +40,6 @@ pub fn status(tab: BrowserTab) -> Text { tab.texts(css(".bench footer p")).join(
 pub fn heading(tab: BrowserTab) -> Text { tab.texts(css(".bench h2")).join("") }
 
 pub const statement_field = "Cross-examine the parrot"
-
-// Opens a case, with all three of them closed at par.
-pub fn open_closed(charge: Charge) -> BrowserTab {
-  tab = open_blank_tab()
-  close_cases(tab, charge)
-  tab.visit("/")
-  tab
-}
-
-pub fn close_cases(tab: BrowserTab, open: Charge) {
-  splices = Map.of(Charge.all, charge => (Text(charge.name), charge.case().solutions))
-  tab.store(:local, "progress", json.fill(`{"last_opened": ?, "splices": ?}`, open.name, splices))
-}
-
-// Has the browser remember these statements, at par, in place of any others.
-pub fn save_statements(tab: BrowserTab, statements: [Statement]) {
-  var archive = Archive()
-  for statement in statements { _ = archive.submit(statement, statement.solution) }
-
-  tab.store(:local, "transcripts", json.encode(archive))
-}
 
 pub fn open_case(tab: BrowserTab, charge: Charge) {
   tab.click(css("[role=tab]", showing: charge.title))

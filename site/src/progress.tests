@@ -1,13 +1,14 @@
 import json
 import random
-import test_tabs { BrowserTab, css, open_blank_tab, open_tab }
+import test_tabs { BrowserTab, css, open_tab }
 import ./player {
-  SilentSpeaker, ask, close_cases, heading, make_statement, make_words, open_at_word, open_case,
-  open_closed, save_splices, snip, snip_all, spliced, statement_field, transcript,
+  SilentSpeaker, ask, heading, make_statement, make_words, open_case, snip, snip_all, spliced,
+  statement_field, transcript,
 }
 import ./rules/docket { Charge }
 import ./rules/fixtures { asked, cut_of, sound_by_sound }
 import ./rules/splice { Cut }
+import ./saves { at_word, closed, open_game, with_splices }
 import ./voice/speaker { Speaker }
 
 with test_tabs, Speaker = SilentSpeaker {}
@@ -77,30 +78,20 @@ test "starting one case again leaves the others' words" {
 const first_edition_save: Str = embed "first_edition_save.json"
 
 test "a game that the first edition saved still has every word" {
-  tab = open_blank_tab()
-  tab.store(:local, "progress", first_edition_save)
-  tab.visit("/")
+  tab = open_game(first_edition_save)
   expect tab.texts(css(tallies)) == ["8/8", "8/8", "8/8"]
   expect heading(tab) == "“Stole eleven crackers, plus Grandma's ice-cream. Absolutely delicious.”"
 }
 
 test "a damaged or forged save earns nothing" {
-  tab = open_blank_tab()
-  tab.store(
-    :local,
-    "progress",
-    each("squawk", `{"splices":{"talking":[[{"strip":9,"from":0,"to":99}]]}}`),
-  )
-  tab.visit("/")
+  tab = open_game(each("squawk", `{"splices":{"talking":[[{"strip":9,"from":0,"to":99}]]}}`))
   expect heading(tab) == "Meet"
 }
 
 test "a saved word that no longer fits the script doesn't cost the words after it" {
   var words = copy Charge.talking.case().solutions
   words[0] = words[0].reversed()
-  tab = open_blank_tab()
-  save_splices(tab, :talking, words)
-  tab.visit("/")
+  tab = open_game(with_splices(:talking, words))
   expect heading(tab) == "Meet"
 
   snip(tab, 1, 9, 10)
@@ -111,13 +102,6 @@ test "a saved word that no longer fits the script doesn't cost the words after i
 }
 
 const notice = "Some saved words couldn't be restored, so they've been left out."
-
-fn open_save(text: Str) -> BrowserTab {
-  tab = open_blank_tab()
-  tab.store(:local, "progress", text)
-  tab.visit("/")
-  tab
-}
 
 // The three cases' counts, and whether the notice shows.
 fn standing(tab: BrowserTab) -> (Text, Bool) {
@@ -137,7 +121,7 @@ fn save_of(cases: [List<Text>]) -> Text {
 test "a cut that begins at -1 leaves the earlier words and the other cases, and brings a notice" {
   var gold = written_words(:gold, 3)
   gold[2] = gold[2].replace(`"from":15`, `"from":-1`)
-  tab = open_save(save_of([written_words(:talking, 8), written_words(:crackers, 5), gold]))
+  tab = open_game(save_of([written_words(:talking, 8), written_words(:crackers, 5), gold]))
   expect standing(tab) == ("8/8 5/8 2/8", true)
   tab.click(case_tab(2))
   tab.reload()
@@ -147,7 +131,7 @@ test "a cut that begins at -1 leaves the earlier words and the other cases, and 
 test "making a word that couldn't be read brings back the words after it" {
   var talking = written_words(:talking, 8)
   talking[1] = `"x"`
-  tab = open_save(save_of([talking]))
+  tab = open_game(save_of([talking]))
   expect (standing(tab), heading(tab)) == (("1/8 0/8 0/8", true), "naughty")
   for (first, last) in [(0, 0), (7, 8), (10, 10)] { snip(tab, 1, first, last) }
   tab.click("Squawk it")
@@ -157,7 +141,7 @@ test "making a word that couldn't be read brings back the words after it" {
 }
 
 test "if nothing can be read, the game says so and starts afresh" {
-  tab = open_save(`{"splices":`)
+  tab = open_game(`{"splices":`)
   expect standing(tab) == ("0/8 0/8 0/8", true)
   make_words(tab, :talking, 1)
   tab.reload()
@@ -165,11 +149,10 @@ test "if nothing can be read, the game says so and starts afresh" {
 }
 
 test "an unfinished splice that can't be read costs only its bench" {
-  tab = open_save(save_of([written_words(:talking, 1)]))
   (good, bad) = (`[{"strip":0,"from":0,"to":2}]`, `[{"strip":0,"from":-1,"to":2}]`)
   talking = "[[0,{good}],[1,{bad}]]"
-  tab.store(:local, "drafts", `{"benches":{"talking":` + talking + `,"gold":[[0,` + good + "]]}}")
-  tab.reload()
+  damaged = `{"benches":{"talking":` + talking + `,"gold":[[0,` + good + "]]}}"
+  tab = open_game(at_word(:talking, 1), drafts: damaged)
   expect (standing(tab), spliced(tab)) == (("1/8 0/8 0/8", false), "")
   snip(tab, 1, 0, 0)
   tab.reload()
@@ -215,7 +198,7 @@ test "whichever words are damaged, a case keeps those before them, and no other 
   }
 
   expected = (counts.map(count => "{count}/8").join(" "), true)
-  tab = open_save(save_of(cases))
+  tab = open_game(save_of(cases))
   expect standing(tab) == expected
 
   // Opening a case writes the whole save again.
@@ -238,7 +221,7 @@ test "whatever stands in a case's place costs only that case, and in the open ca
   index = each(0..rubbish.size)
   lost = Charge.all[index % 3]
   honest = save_of(Charge.all.map(charge => written_words(charge, 4)))
-  tab = open_save(honest.replace("[{written_words(lost, 4).join(",")}]", rubbish[index]))
+  tab = open_game(honest.replace("[{written_words(lost, 4).join(",")}]", rubbish[index]))
   counts = Charge.all.map(charge => if charge == lost { "0/8" } else { "4/8" }).join(" ")
   expect standing(tab) == (counts, true)
   tab.click(case_tab(index % 3 + 1))
@@ -260,9 +243,7 @@ test "whatever spoils one bench, or all of one case's, the others come back" {
   var talking: List<Text> = [good, value, "[{value},[]]", "[1,{spoiled(cuts, value, edit dice)}]"]
   dice.shuffle(edit talking)
   members = "\"talking\":[{talking.join(",")}],\"crackers\":{value},\"gold\":[{good}]"
-  tab = open_save(save_of([written_words(:talking, 1)]))
-  tab.store(:local, "drafts", `{"benches":{` + members + "}}")
-  tab.reload()
+  tab = open_game(at_word(:talking, 1), drafts: `{"benches":{` + members + "}}")
   expect (standing(tab), spliced(tab)) == (("1/8 0/8 0/8", false), "")
 
   // A cut writes all of the benches again.
@@ -278,8 +259,8 @@ test "whatever spoils one bench, or all of one case's, the others come back" {
 
 test "an honest save, or none, brings no notice" {
   expect standing(open_tab("/")) == ("0/8 0/8 0/8", false)
-  expect standing(open_save(first_edition_save)) == ("8/8 8/8 8/8", false)
-  expect standing(open_save(save_of([[], written_words(:crackers, 3)]))) == ("0/8 3/8 0/8", false)
+  expect standing(open_game(first_edition_save)) == ("8/8 8/8 8/8", false)
+  expect standing(open_game(save_of([[], written_words(:crackers, 3)]))) == ("0/8 3/8 0/8", false)
 }
 
 test "the game can be played when nothing can be saved" {
@@ -291,7 +272,7 @@ test "the game can be played when nothing can be saved" {
 
 test "when storage is full, a word brings a notice, and a piece doesn't" {
   failure = "Your changes couldn't be saved on this device."
-  tab = open_at_word(:gold, 0)
+  tab = open_game(at_word(:gold, 0))
   tab.set_storage_full(true)
   snip(tab, 0, 3, 4)
   snip(tab, 1, 6, 6)
@@ -329,15 +310,9 @@ const gold_statements: List<Text> = ["guilty", "good night", "ten"]
 
 fn filed_gold() -> List<Text> { gold_statements.map(wording => filed(:gold, wording)) }
 
-// Opens The Gold with this JSON for its transcript. The Talking's has one statement.
-fn open_transcripts(gold: Str) -> BrowserTab {
-  tab = open_blank_tab()
-  close_cases(tab, :gold)
-  members = "\"talking\":[{filed(:talking, "my lawyer")}],\"gold\":{gold}"
-  tab.store(:local, "transcripts", `{"statements":{` + members + "}}")
-  tab.store(:local, "muted", "true")
-  tab.visit("/")
-  tab
+// A save of transcripts, with this JSON for The Gold's. The Talking's has one statement.
+fn with_gold(gold: Str) -> Text {
+  `{"statements":{` + "\"talking\":[{filed(:talking, "my lawyer")}],\"gold\":{gold}" + "}}"
 }
 
 fn restart_open_case(tab: BrowserTab) {
@@ -350,7 +325,7 @@ test "a statement's cut that begins at -1 costs only that statement, and brings 
   var gold = filed_gold()
   from = asked(:gold, "good night").solution[0].from
   gold[1] = gold[1].replace_first("\"from\":{from}", `"from":-1`)
-  tab = open_transcripts("[{gold.join(",")}]")
+  tab = open_game(closed(:gold), transcripts: with_gold("[{gold.join(",")}]"), is_muted: true)
   expect (transcript(tab), standing(tab)) == (["ten★", "guilty★"], ("8/8 8/8 8/8", true))
 
   // A worse splice doesn't change the transcript, and nor does another case's statement.
@@ -379,7 +354,8 @@ test "a statement's cut that begins at -1 costs only that statement, and brings 
 test "a statement that's saved after a damaged one keeps the player's own pieces" {
   set_time_limit(120s)
   in_three = [cut_of(9, 28, 29), cut_of(9, 29, 30), cut_of(9, 30, 31)]
-  tab = open_transcripts(json.fill(`[7,{"wording":"ten","cuts":?}]`, in_three))
+  gold = json.fill(`[7,{"wording":"ten","cuts":?}]`, in_three)
+  tab = open_game(closed(:gold), transcripts: with_gold(gold), is_muted: true)
   expect (transcript(tab), standing(tab)) == (["ten+2"], ("8/8 8/8 8/8", true))
   tab.click("Reuse: ten")
   expect tab.texts(css(".piece")) == ["t", "e", "n"]
@@ -387,7 +363,11 @@ test "a statement that's saved after a damaged one keeps the player's own pieces
 
 test "a damaged word hides its case's statements and request, and a restart erases them" {
   set_time_limit(240s)
-  tab = open_transcripts("[{filed_gold().join(",")}]")
+  tab = open_game(
+    closed(:gold),
+    transcripts: with_gold("[{filed_gold().join(",")}]"),
+    is_muted: true,
+  )
   ask(tab, "cookie")
   var gold = written_words(:gold, 8)
   gold[2] = gold[2].replace(`"from":15`, `"from":-1`)
@@ -413,9 +393,7 @@ test "a damaged word hides its case's statements and request, and a restart eras
 }
 
 test "a case that has lost all its words can still be rid of its statements" {
-  tab = open_transcripts("[7]")
-  tab.store(:local, "progress", `{"last_opened":"gold"}`)
-  tab.reload()
+  tab = open_game(`{"last_opened":"gold"}`, transcripts: with_gold("[7]"))
   expect standing(tab) == ("0/8 0/8 0/8", true)
   restart_open_case(tab)
   expect not tab.is_visible(notice) and tab.is_disabled("Start this case again")
@@ -436,7 +414,8 @@ test "whatever spoils a statement, or all of one case's, the others outlast the 
 
   _ = left.remove(at)
   if seed % 2 == 1 { left.clear() }
-  tab = open_transcripts(if seed % 2 == 0 { "[{gold.join(",")}]" } else { value })
+  damaged = if seed % 2 == 0 { "[{gold.join(",")}]" } else { value }
+  tab = open_game(closed(:gold), transcripts: with_gold(damaged), is_muted: true)
   open_case(tab, :talking)
   make_statement(tab, :talking, "no")
   tab.reload()
@@ -446,7 +425,7 @@ test "whatever spoils a statement, or all of one case's, the others outlast the 
 }
 
 test "if no statement can be read, the words stay, and the notice goes with the next statement" {
-  tab = open_transcripts("[")
+  tab = open_game(closed(:gold), transcripts: with_gold("["), is_muted: true)
   expect (transcript(tab), standing(tab)) == ([], ("8/8 8/8 8/8", true))
   make_statement(tab, :gold, "ten")
   expect (transcript(tab), standing(tab)) == (["ten★"], ("8/8 8/8 8/8", false))
@@ -455,18 +434,17 @@ test "if no statement can be read, the words stay, and the notice goes with the 
 test "a saved request that can't be read or made costs only itself" {
   set_time_limit(120s)
   values = rubbish + [`"cake"`]
-  tab = open_closed(:gold)
   benches = `{"gold":[[8,[{"strip":0,"from":0,"to":2}]]]}`
   requests = `{"talking":"my lawyer","gold":` + values[each(0..values.size)] + "}"
-  tab.store(:local, "drafts", `{"benches":` + benches + `,"requests":` + requests + "}")
-  tab.reload()
+  damaged = `{"benches":` + benches + `,"requests":` + requests + "}"
+  tab = open_game(closed(:gold), drafts: damaged)
   expect (tab.count(css(".wanted")), spliced(tab), tab.is_visible(notice)) == (0, "eye a", false)
   open_case(tab, :talking)
   expect heading(tab) == "my lawyer"
 }
 
 test "two tabs don't lose each other's statements, even if one hasn't heard of them" {
-  first = open_closed(:gold)
+  first = open_game(closed(:gold))
   second = open_tab("/")
   ask(first, "ten")
   ask(second, "guilty")
@@ -481,7 +459,7 @@ test "two tabs don't lose each other's statements, even if one hasn't heard of t
 }
 
 test "a tab that's being cross-examined follows a restart, and saves nothing, even if it slept" {
-  tab = open_closed(:gold)
+  tab = open_game(closed(:gold))
   ask(tab, "ten")
   snip_all(tab, asked(:gold, "ten").solution)
   deed = each("hear", "squawk", "cut", "ask")
@@ -497,14 +475,14 @@ test "a tab that's being cross-examined follows a restart, and saves nothing, ev
   if deed == "cut" { snip(tab, 9, 0, 0) }
   if deed == "ask" { ask(tab, "guilty") }
   expect (heading(tab), spliced(tab), tab.count(css(".accepted, .rejected"))) == ("Ahoy", "", 0)
-  close_cases(tab, :gold)
+  tab.store(:local, "progress", closed(:gold))
   tab.reload()
   expect tab.is_visible("No statements yet.") and tab.count(css(".wanted")) == 0
 }
 
 test "the parrot can be cross-examined when nothing can be saved" {
   set_time_limit(120s)
-  tab = open_at_word(:gold, 7)
+  tab = open_game(at_word(:gold, 7))
   tab.set_storage_full(true)
   snip_all(tab, Charge.gold.case().solutions[7])
   tab.click("Squawk it")

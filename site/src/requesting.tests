@@ -1,9 +1,9 @@
 // Asking for a request, or dropping one, while there are pieces to lose.
 import random
-import test_tabs { BrowserTab, css, open_blank_tab, open_tab, wait }
+import test_tabs { BrowserTab, css, open_tab, wait }
 import ./player {
-  SilentSpeaker, ask, close_cases, heading, make_statement, marked, open_closed, pieces_and_par,
-  question, save_statements, snip, snip_all, spliced, statement_field, tile,
+  SilentSpeaker, ask, heading, make_statement, marked, phone, pieces_and_par, question, snip,
+  snip_all, spliced, statement_field, tile,
 }
 import ./rules/dictionary
 import ./rules/docket { Charge }
@@ -11,18 +11,19 @@ import ./rules/drafts { Drafts, request_round }
 import ./rules/fixtures { asked }
 import ./rules/sound { Sound }
 import ./rules/splice
+import ./saves { closed, gold_transcript, open_game }
 import ./voice/speaker { Speaker }
 
 with test_tabs, Speaker = SilentSpeaker {}
 
 test "a stray tap on the court's button asks before it erases five pieces" {
   set_time_limit(120s)
-  tab = open_blank_tab()
-  tab.add_touch_screen()
-  tab.resize(360, 740)
-  close_cases(tab, :gold)
-  save_statements(tab, [asked(:gold, "guilty")])
-  tab.visit("/")
+  tab = open_game(
+    closed(:gold),
+    transcripts: gold_transcript(["guilty"]),
+    window: phone,
+    has_touch: true,
+  )
   ask(tab, "I am guilty guilty")
   for at in [0, 2] { tab.tap(tile(0, at)) }
 
@@ -42,8 +43,7 @@ test "a stray tap on the court's button asks before it erases five pieces" {
 
 // Opens The Gold with TEN in the transcript, and its one piece on the bench for "ten no".
 fn open_ten_no() -> BrowserTab {
-  tab = open_closed(:gold)
-  save_statements(tab, [asked(:gold, "ten")])
+  tab = open_game(closed(:gold), transcripts: gold_transcript(["ten"]))
   ask(tab, "ten no")
   tab.click("Reuse: ten")
   tab
@@ -122,7 +122,7 @@ test "the question is asked while a word is tried again, and a no leaves that wo
 
 test "pieces whose success has been struck out are unfinished again" {
   set_time_limit(120s)
-  tab = open_closed(:gold)
+  tab = open_game(closed(:gold))
   make_statement(tab, :gold, "ten")
   tab.click("Strike out: ten")
   tab.click("Strike it out")
@@ -146,7 +146,7 @@ fn on_bench(tab: BrowserTab) -> (Text, Text) { (heading(tab), spliced(tab)) }
 
 test "Drop leaves another tab's request, and shows it with its pieces" {
   set_time_limit(120s)
-  older = open_closed(:gold)
+  older = open_game(closed(:gold))
   newer = open_tab("/")
   ask(older, "no")
   start_five(newer)
@@ -158,7 +158,7 @@ test "Drop leaves another tab's request, and shows it with its pieces" {
 
 test "a tab on the free bench takes up the saved request, or asks before it replaces it" {
   set_time_limit(120s)
-  first = open_closed(:gold)
+  first = open_game(closed(:gold))
   second = open_tab("/")
   start_five(first)
   if each(true, false) {
@@ -177,7 +177,7 @@ test "a tab on the free bench takes up the saved request, or asks before it repl
 
 test "asking again for what an older tab shows brings no question, and erases nothing" {
   set_time_limit(120s)
-  older = open_closed(:gold)
+  older = open_game(closed(:gold))
   newer = open_tab("/")
   ask(older, "no")
   start_five(newer)
@@ -289,8 +289,7 @@ type Demand = ask | try_again | let_the_court_choose | drop
 test "whichever tab cut them, pieces go only after a yes to a question that names them" {
   set_time_limit(240s)
   var dice = random.new(each(0..6))
-  tabs = [open_closed(:gold), open_tab("/")]
-  save_statements(tabs[0], [asked(:gold, "ten")])
+  tabs = [open_game(closed(:gold), transcripts: gold_transcript(["ten"])), open_tab("/")]
   tabs[0].click("Turn the sound off")
   for _ in 0..14 {
     for _ in 0..2 {
@@ -336,15 +335,9 @@ test "whichever tab cut them, pieces go only after a yes to a question that name
 
 test "a saved request, the free bench and a word's bench each open with their own pieces" {
   set_time_limit(120s)
-  tab = open_blank_tab()
-  close_cases(tab, :gold)
-  tab.store(
-    :local,
-    "drafts",
-    `{"benches":{"gold":[[0,[{"strip":0,"from":0,"to":1}]],[8,[{"strip":0,"from":1,"to":3}]],[9,[{"strip":9,"from":28,"to":31}]]]},"requests":{"gold":"ten no"}}`,
-  )
-
-  tab.visit("/")
+  benches = `[0,[{"strip":0,"from":0,"to":1}]],[8,[{"strip":0,"from":1,"to":3}]],[9,[{"strip":9,"from":28,"to":31}]]`
+  drafts = `{"benches":{"gold":[` + benches + `]},"requests":{"gold":"ten no"}}`
+  tab = open_game(closed(:gold), drafts: drafts)
   expect on_bench(tab) == ("ten no", "t e n")
   tab.click("Splice Ahoy again, at par")
   expect on_bench(tab) == ("Ahoy", "eye")
@@ -367,7 +360,7 @@ fn hinted_and_ringed(tab: BrowserTab) -> (Int, Int) {
 
 test "asking for the same sounds keeps the hints and the rings, unless they've just been made" {
   set_time_limit(120s)
-  tab = open_closed(:gold)
+  tab = open_game(closed(:gold))
   ask(tab, "ten")
   tab.click("Hint")
   tab.click(css("#wanted-0"))

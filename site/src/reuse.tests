@@ -1,12 +1,13 @@
 // Copying a transcript entry's pieces to the bench.
 import test_tabs { BrowserTab, css, open_tab }
 import ./player {
-  SilentSpeaker, ask, heading, last_played, make_statement, marked, open_closed, pieces_and_par,
-  save_statements, snip, snip_all, spliced, status, tile, transcript,
+  SilentSpeaker, ask, heading, last_played, make_statement, marked, pieces_and_par, snip, snip_all,
+  spliced, status, tile, transcript,
 }
 import ./rules/docket { Charge }
 import ./rules/fixtures { asked, cut_of }
 import ./rules/splice { Cut }
+import ./saves { closed, gold_transcript, open_game }
 import ./voice/speaker { Speaker }
 import ./voice/synthesizer
 import ./voice/tape
@@ -27,16 +28,9 @@ fn recording_of(charge: Charge, cuts: [Cut]) -> List<F32> {
   synthesizer.render(tape.of_splice(charge.case().denials, cuts) + [tape.pause])
 }
 
-// Opens The Gold, with these statements made at par.
-fn open_with(wordings: [Str]) -> BrowserTab {
-  tab = open_closed(:gold)
-  save_statements(tab, wordings.map(wording => asked(:gold, wording)))
-  tab
-}
-
 test "a reused statement goes on the end of a longer one, and is spoken but not judged" {
   set_time_limit(120s)
-  tab = open_closed(:gold)
+  tab = open_game(closed(:gold))
   make_statement(tab, :gold, "guilty")
   ask(tab, "I am guilty")
   snip(tab, 0, 0, 2)
@@ -55,7 +49,7 @@ test "a statement is improved from its own pieces, and its entry waits for the s
     cut_of(7, 1, 2), cut_of(7, 2, 3), cut_of(7, 11, 13), cut_of(7, 0, 2), cut_of(7, 2, 5),
   ]
 
-  tab = open_closed(:talking)
+  tab = open_game(closed(:talking))
   ask(tab, "I love my lawyer")
   snip_all(tab, in_five)
   tab.click("Squawk it")
@@ -78,7 +72,7 @@ test "a statement is improved from its own pieces, and its entry waits for the s
 
 test "each copy is a piece of its own, which outlasts its entry and a reload" {
   set_time_limit(120s)
-  tab = open_closed(:gold)
+  tab = open_game(closed(:gold))
   make_statement(tab, :gold, "good night")
   tab.click("Drop the request")
   snip(tab, 9, 28, 30)
@@ -95,7 +89,7 @@ test "each copy is a piece of its own, which outlasts its entry and a reload" {
 
 test "one copy can be moved without the other" {
   set_time_limit(120s)
-  tab = open_with(["good night"])
+  tab = open_game(closed(:gold), transcripts: gold_transcript(["good night"]))
   tab.double_click("Reuse: good night")
   tab.focus(css(".block li:nth-child(4) [aria-label^=Move]"))
   for key in ["space", "right", "space"] { tab.press(key) }
@@ -104,7 +98,7 @@ test "one copy can be moved without the other" {
 
 test "reusing clears the verdict and a half-made cut, but not the hints or the rings" {
   set_time_limit(120s)
-  tab = open_closed(:gold)
+  tab = open_game(closed(:gold))
   make_statement(tab, :gold, "ten")
   ask(tab, "ten ten")
   tab.click("Hint")
@@ -139,7 +133,7 @@ fn storage_of(tab: BrowserTab) -> List<(Text, Text?)> {
 
 test "on any bench, reusing saves and shows just what cutting the same pieces by hand does" {
   set_time_limit(120s)
-  tab = open_with(["annoy a hen"])
+  tab = open_game(closed(:gold), transcripts: gold_transcript(["annoy a hen"]))
   match each("free", "request", "word") {
     "request" => ask(tab, "guilty")
     "word" => tab.click("Splice Massachusetts again, at par")
@@ -162,7 +156,7 @@ test "on any bench, reusing saves and shows just what cutting the same pieces by
 test "a word that's tried again takes no piece from a strip that came after it" {
   set_time_limit(120s)
   reason = "Statements cut from later exhibits can't be reused for this word."
-  tab = open_with(["ahoy", "ten", "I am six"])
+  tab = open_game(closed(:gold), transcripts: gold_transcript(["ahoy", "ten", "I am six"]))
   expect tab.count(css(".statements :disabled")) == 0 and not tab.is_visible(reason)
 
   // "Six" is in exhibit C, which AHOY earns. "Ten" is in the last.
@@ -178,7 +172,7 @@ test "a word that's tried again takes no piece from a strip that came after it" 
 
 test "two tabs that reuse an entry on different benches keep both" {
   set_time_limit(120s)
-  first = open_with(["ahoy"])
+  first = open_game(closed(:gold), transcripts: gold_transcript(["ahoy"]))
   second = open_tab("/")
   second.click("Splice Ahoy again, at par")
   for tab in [first, second, first] { tab.click("Reuse: ahoy") }

@@ -1,7 +1,8 @@
 import test_tabs { css, open_tab, wait }
-import ./player { SilentSpeaker, last_played, open_at_word, snip }
+import ./player { SilentSpeaker, last_played, snip }
 import ./rules/docket { Charge }
 import ./rules/fixtures { cut_of, first_strips, said }
+import ./saves { at_word, open_game }
 import ./voice/lines { outcry }
 import ./voice/synthesizer
 
@@ -40,7 +41,7 @@ test "closing a case plays the whole confession, a squawk and the last denial"
     with test_tabs, Speaker = SilentSpeaker {} {
   set_time_limit(120s)
   case = Charge.talking.case()
-  tab = open_at_word(:talking, 7)
+  tab = open_game(at_word(:talking, 7))
   for cut in case.solutions[7] { snip(tab, cut.strip, cut.from, cut.to - 1) }
   tab.click("Squawk it")
   tab.click("Close the case")
@@ -59,7 +60,7 @@ test "an exhibit's button plays that denial" with test_tabs, Speaker = SilentSpe
 
 test "leaving a case or starting it again stops the voice"
     with test_tabs, Speaker = SilentSpeaker {} {
-  tab = open_at_word(:talking, 1)
+  tab = open_game(at_word(:talking, 1))
   tab.click("Play exhibit C")
   expect tab.count(css(".sounding")) == 1
   if each(true, false) {

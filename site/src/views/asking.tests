@@ -1,11 +1,12 @@
 import test_tabs { BrowserTab, css, open_tab }
 import ../player {
-  SilentSpeaker, ask, heading, last_played, marked, open_at_word, open_case, open_closed,
-  pieces_and_par, save_statements, snip, snip_all, spliced, statement_field, status, tile,
+  SilentSpeaker, ask, heading, last_played, marked, open_case, pieces_and_par, snip, snip_all,
+  spliced, statement_field, status, tile,
 }
 import ../rules/court
 import ../rules/fixtures { asked, said }
 import ../rules/transcript { Transcript }
+import ../saves { at_word, closed, gold_transcript, open_game }
 import ../voice/lines
 import ../voice/speaker { Speaker }
 
@@ -14,15 +15,15 @@ with test_tabs, Speaker = SilentSpeaker {}
 fn refusal(tab: BrowserTab) -> Text { tab.texts(css("#refusal")).join("") }
 
 test "only a closed case can be cross-examined" {
-  expect not open_at_word(:talking, 7).is_visible(statement_field)
-  tab = open_at_word(:talking, 8)
+  expect not open_game(at_word(:talking, 7)).is_visible(statement_field)
+  tab = open_game(at_word(:talking, 8))
   expect tab.is_visible(statement_field) and not tab.is_visible("Hint")
   expect status(tab)
     == "Off the record, every strip is yours. Splice freely, or ask for a statement above."
 }
 
 test "a typed statement is requested, and has hints and objections as a word does" {
-  tab = open_closed(:talking)
+  tab = open_game(closed(:talking))
   ask(tab, "  i LOVE my  lawyer! ")
   expect (heading(tab), pieces_and_par(tab)) == ("i LOVE my lawyer!", ["0", "3"])
   expect tab.texts(css(".wanted b")).join("-") == "eye-l-uh-v-m-eye-l-oy-er"
@@ -40,7 +41,7 @@ test "a typed statement is requested, and has hints and objections as a word doe
 }
 
 test "a success is performed, and the parrot repeats its last denial and gives no strip" {
-  tab = open_closed(:talking)
+  tab = open_game(closed(:talking))
   statement = asked(:talking, "I love my lawyer")
   ask(tab, "I love my lawyer")
   snip_all(tab, statement.solution)
@@ -61,7 +62,7 @@ test "a success is performed, and the parrot repeats its last denial and gives n
 
 test "a refusal gives its reason, and the open request and its bench outlast it" {
   set_time_limit(120s)
-  tab = open_closed(:talking)
+  tab = open_game(closed(:talking))
   ask(tab, "my lawyer")
   snip(tab, 7, 0, 1)
   for (typed, reason) in [
@@ -89,7 +90,7 @@ test "a refusal gives its reason, and the open request and its bench outlast it"
 
 test "a word with several closing marks is refused, and quoted with all of them" {
   set_time_limit(120s)
-  tab = open_closed(:gold)
+  tab = open_game(closed(:gold))
   for (typed, quoted) in [("no!!", "NO!!"), ("no...", "NO..."), ("zelda!", "ZELDA")] {
     ask(tab, typed)
     expect refusal(tab) == "“{quoted}” isn't in the dictionary."
@@ -102,7 +103,7 @@ test "a word with several closing marks is refused, and quoted with all of them"
 fn suggestions(tab: BrowserTab) -> List<Text> { tab.texts(css("[role=option]")) }
 
 test "the words that the case can make are suggested, and picking one completes it" {
-  tab = open_closed(:talking)
+  tab = open_game(closed(:talking))
   tab.type(statement_field, "I stole the chee")
   expect suggestions(tab) == []
   tab.type(statement_field, "I Sto")
@@ -122,7 +123,7 @@ test "the words that the case can make are suggested, and picking one completes 
 }
 
 test "a word that's being mended in the middle of a line is the one that's completed" {
-  tab = open_closed(:crackers)
+  tab = open_game(closed(:crackers))
   tab.type(statement_field, "Grandma’s chx is stale")
   for key in List.filled(10, "left") + ["e"] { tab.press(key) }
   expect suggestions(tab) == ["cheese"]
@@ -132,7 +133,7 @@ test "a word that's being mended in the middle of a line is the one that's compl
 
 test "a suggestion keeps a dictionary word that follows the caret, and replaces anything else" {
   set_time_limit(120s)
-  tab = open_closed(:gold)
+  tab = open_game(closed(:gold))
   for (line, keys, rest) in [
     ("night ten", "home g o o", "night ten"),
     ("Night!", "home g o o", "Night!"),
@@ -151,7 +152,7 @@ test "a suggestion keeps a dictionary word that follows the caret, and replaces 
 }
 
 test "the end of a word is kept too, if it's a word by itself" {
-  tab = open_closed(:gold)
+  tab = open_game(closed(:gold))
   tab.type(statement_field, "cannot")
   for _ in 0..3 { tab.press("left") }
 
@@ -161,7 +162,7 @@ test "the end of a word is kept too, if it's a word by itself" {
 
 test "a word isn't offered for replacing once the caret has moved in front of it" {
   set_time_limit(120s)
-  tab = open_closed(:gold)
+  tab = open_game(closed(:gold))
   tab.type(statement_field, "a")
   expect suggestions(tab).has("ahoy")
   if each(true, false) {
@@ -178,7 +179,7 @@ test "a word isn't offered for replacing once the caret has moved in front of it
 }
 
 test "the case's words can be browsed, and one that's picked goes on the end of the line" {
-  tab = open_closed(:talking)
+  tab = open_game(closed(:talking))
   tab.type(statement_field, "my")
   tab.click("Browse the words")
   words = tab.texts(css("dialog li"))
@@ -188,7 +189,7 @@ test "the case's words can be browsed, and one that's picked goes on the end of 
 }
 
 test "typing sets off no shortcut" {
-  tab = open_closed(:talking)
+  tab = open_game(closed(:talking))
   ask(tab, "my lawyer")
   snip(tab, 7, 0, 1)
   tab.click(tile(7, 2))
@@ -197,7 +198,7 @@ test "typing sets off no shortcut" {
 }
 
 test "a request survives a reload with its bench, and dropping it brings back the free bench" {
-  tab = open_closed(:gold)
+  tab = open_game(closed(:gold))
   snip(tab, 0, 0, 1)
   snip(tab, 1, 0, 0)
   ask(tab, "guilty")
@@ -217,7 +218,7 @@ test "a request survives a reload with its bench, and dropping it brings back th
 }
 
 test "a different request starts with an empty bench, and one that sounds the same doesn't" {
-  tab = open_closed(:gold)
+  tab = open_game(closed(:gold))
   ask(tab, "good night")
   snip(tab, 9, 7, 7)
   tab.click("Hint")
@@ -229,7 +230,7 @@ test "a different request starts with an empty bench, and one that sounds the sa
 }
 
 test "a request waits while a word is tried again" {
-  tab = open_closed(:gold)
+  tab = open_game(closed(:gold))
   ask(tab, "guilty")
   snip(tab, 9, 7, 7)
   tab.click("Splice Ahoy again, at par")
@@ -240,7 +241,7 @@ test "a request waits while a word is tried again" {
 }
 
 test "of two tabs' requests, the one that was changed last is kept, with its own bench" {
-  first = open_closed(:gold)
+  first = open_game(closed(:gold))
   second = open_tab("/")
   ask(first, "guilty")
   ask(second, "ten")
@@ -252,7 +253,7 @@ test "of two tabs' requests, the one that was changed last is kept, with its own
 
 test "the court draws its words at random, and never the one that's open" {
   set_time_limit(120s)
-  tab = open_closed(:gold)
+  tab = open_game(closed(:gold))
   allowed = court.choices(Transcript(:gold), none).map(choice => choice.phrase.text)
   var drawn = Set<Text>()
   for _ in 0..12 {
@@ -267,9 +268,9 @@ test "the court draws its words at random, and never the one that's open" {
 
 test "the court says when no word is left, and typing still works" {
   set_time_limit(240s)
-  tab = open_closed(:gold)
-  all = court.choices(Transcript(:gold), none)
-  save_statements(tab, all.filter(choice => choice.phrase.text != "guilty"))
+  all = court.choices(Transcript(:gold), none).map(choice => choice.phrase.text)
+  others = all.filter(word => word != "guilty")
+  tab = open_game(closed(:gold), transcripts: gold_transcript(others))
   tab.click("Let the court choose")
   expect (heading(tab), pieces_and_par(tab), refusal(tab)) == ("guilty", ["0", "4"], "")
 

@@ -1,30 +1,31 @@
 // A bench that has more pieces than it can show at once.
 import json
 import random
-import test_tabs { BoundingBox, BrowserTab, css, open_blank_tab, wait }
-import ../player {
-  SilentSpeaker, marked, pieces_and_par, save_statements, save_words, snip, spliced, tile, windows,
-}
-import ../rules/fixtures { asked, cut_of }
+import test_tabs { BoundingBox, BrowserTab, css, wait }
+import ../player { SilentSpeaker, marked, pieces_and_par, snip, spliced, tile, windows }
+import ../rules/fixtures { cut_of }
 import ../rules/splice { Cut }
+import ../saves { at_word, gold_transcript, open_game }
 import ../voice/speaker { Speaker }
 
 with test_tabs, Speaker = SilentSpeaker {}
 
-// Opens one of The Gold's benches, with these pieces left on it.
+// Opens The Gold with these pieces left on one of its benches, and GUILTY in its transcript.
 fn open_bench(
   size: (Int, Int),
   round: Size,
   cuts: List<Cut>,
   has_touch: Bool = false,
 ) -> BrowserTab {
-  tab = open_blank_tab()
-  if has_touch { tab.add_touch_screen() }
-  tab.resize(size.0, size.1)
-  save_words(tab, :gold, round)
-  tab.store(:local, "drafts", json.fill(`{"benches": {"gold": [[?, ?]]}}`, round, cuts))
-  tab.store(:local, "muted", "true")
-  tab.visit("/")
+  tab = open_game(
+    at_word(:gold, round),
+    transcripts: gold_transcript(["guilty"]),
+    drafts: json.fill(`{"benches": {"gold": [[?, ?]]}}`, round, cuts),
+    is_muted: true,
+    window: size,
+    has_touch: has_touch,
+  )
+
   tab.set_frame_rate(4)
   tab
 }
@@ -197,7 +198,6 @@ test "in any window, the last piece that's reused is shown" {
   size = (windows[..] + [(1000, 500)])[each(0..=windows.size)]
   var dice = random.new(size.0 + size.1)
   tab = open_bench(size, 8, List.filled_by(12, _ => cut_of(8, 2, 3 + dice.below(9))))
-  save_statements(tab, [asked(:gold, "guilty")])
   for count in [16, 20] {
     // In a short window, this takes the bench out of sight.
     tab.focus(tile(0, 0))
@@ -212,7 +212,6 @@ test "in any window, the last piece that's reused is shown" {
 test "where the bench is in sight, reusing leaves the page and the focus where they were" {
   set_time_limit(120s)
   tab = open_bench((1280, 800), 8, List.filled(60, cut_of(8, 2, 3)))
-  save_statements(tab, [asked(:gold, "guilty")])
   tab.focus(tile(0, 0))
   strips = tab.bounding_box(css(".strips"))
   expect strips.y < 200.0

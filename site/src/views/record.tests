@@ -1,7 +1,8 @@
 import test_tabs { becomes_true, css, open_tab, wait }
-import ../player { SilentSpeaker, heading, last_played, make_words, open_at_word, snip }
+import ../player { SilentSpeaker, heading, last_played, make_words, snip }
 import ../rules/fixtures { cut_of, first_strips, said }
 import ../rules/splice { Cut }
+import ../saves { at_word, open_game }
 import ../voice/speaker { Speaker }
 import ../voice/synthesizer
 import ../voice/tape
@@ -33,7 +34,7 @@ test "the record scores each word, and a word can be improved" {
 }
 
 test "a worse or a wrong try at an old word costs nothing, even after a reload" {
-  tab = open_at_word(:talking, 2)
+  tab = open_game(at_word(:talking, 2))
   tab.click("Splice Meet again, at par")
   for at in [9, 10, 8] {
     snip(tab, 1, at, at)

@@ -1,9 +1,10 @@
 // The parrot's bubble, while it says a splice.
-import test_tabs { BrowserTab, css, open_blank_tab, wait }
-import ../player { SilentSpeaker, close_cases, open_at_word, save_statements, snip }
+import test_tabs { BrowserTab, css, wait }
+import ../player { SilentSpeaker, phone, snip }
 import ../rules/docket { Charge }
 import ../rules/fixtures { asked, cut_of }
 import ../rules/splice { Cut }
+import ../saves { at_word, closed, gold_transcript, open_game }
 import ../voice/speaker { Speaker }
 import ../voice/tape
 
@@ -40,12 +41,13 @@ test "each of the longest statement's tiles is lit by itself, and is in view whe
   set_time_limit(240s)
   (width, height) = each((360, 740), (1280, 800))
   statement = asked(:gold, "Massachusetts ".repeat(6))
-  tab = open_blank_tab()
-  tab.resize(width, height)
-  close_cases(tab, :gold)
-  save_statements(tab, [statement])
-  tab.visit("/")
-  tab.click("Turn the sound off")
+  tab = open_game(
+    closed(:gold),
+    transcripts: gold_transcript([statement.phrase.text]),
+    is_muted: true,
+    window: (width, height),
+  )
+
   if width == 360 { tab.click("Confession and transcript") }
 
   // It starts again from the top, even if the bubble had scrolled.
@@ -59,9 +61,7 @@ test "each of the longest statement's tiles is lit by itself, and is in view whe
 
 test "the bubble follows a piece of many rows, and doesn't bring the page back to it" {
   set_time_limit(240s)
-  tab = open_at_word(:gold, 7)
-  tab.resize(360, 740)
-  tab.click("Turn the sound off")
+  tab = open_game(at_word(:gold, 7), is_muted: true, window: phone)
   snip(tab, 0, 0, 0)
   snip(tab, 8, 0, 38)
   expect tab.bounding_box(css(".bubble")).y < 0.0
@@ -70,7 +70,7 @@ test "the bubble follows a piece of many rows, and doesn't bring the page back t
 
 test "each word of a confession lights its own tiles" {
   set_time_limit(120s)
-  tab = open_at_word(:talking, 2)
+  tab = open_game(at_word(:talking, 2))
   tab.click("Play it back")
   for round, sounds in [3, 4] {
     expect watch_bubble(tab, :talking, Charge.talking.case().solutions[round]) == sounds

@@ -1,11 +1,12 @@
-import test_tabs { css, open_blank_tab, open_tab }
+import test_tabs { css, open_tab }
 import ../player {
-  SilentSpeaker, ask, heading, last_played, make_statement, open_case, open_closed, pieces_and_par,
-  save_splices, snip, snip_all, spliced, status, transcript,
+  SilentSpeaker, ask, heading, last_played, make_statement, open_case, pieces_and_par, snip,
+  snip_all, spliced, status, transcript,
 }
 import ../rules/docket { Charge }
 import ../rules/fixtures { asked, cut_of, sound_by_sound }
 import ../rules/splice { Cut }
+import ../saves { closed, open_game, with_splices }
 import ../voice/speaker { Speaker }
 import ../voice/synthesizer
 import ../voice/tape
@@ -22,7 +23,7 @@ const in_three: List<Cut> = [cut_of(7, 1, 3), cut_of(7, 11, 13), cut_of(7, 0, 5)
 
 test "a statement keeps its best splice, which is played and downloaded with its joins" {
   set_time_limit(120s)
-  tab = open_closed(:talking)
+  tab = open_game(closed(:talking))
   expect tab.is_visible("No statements yet.")
   ask(tab, "  i LOVE my  lawyer! ")
   for (cuts, score) in [(in_five, "+2"), (in_three, "★"), (in_five, "★")] {
@@ -54,7 +55,7 @@ test "a statement keeps its best splice, which is played and downloaded with its
 
 test "statements that sound the same are one entry, and one is struck out only on a yes" {
   set_time_limit(120s)
-  tab = open_closed(:gold)
+  tab = open_game(closed(:gold))
   make_statement(tab, :gold, "good night")
   expect tab.texts(css(".piece")).map(text => text.replace(" ", "")) == ["g", "uudn", "eyet"]
   make_statement(tab, :gold, "ten ten")
@@ -75,7 +76,7 @@ test "statements that sound the same are one entry, and one is struck out only o
 }
 
 test "a success that's been struck out, in any tab, is no longer announced" {
-  tab = open_closed(:gold)
+  tab = open_game(closed(:gold))
   make_statement(tab, :gold, "ten")
   striker = if each(true, false) { tab } else { open_tab("/") }
   striker.click("Strike out: ten")
@@ -84,7 +85,7 @@ test "a success that's been struck out, in any tab, is no longer announced" {
 }
 
 test "a statement can be tried again while a word is open, and an open one keeps its bench" {
-  tab = open_closed(:gold)
+  tab = open_game(closed(:gold))
   make_statement(tab, :gold, "ten")
   tab.click("Try again: ten")
   snip(tab, 0, 0, 0)
@@ -95,10 +96,8 @@ test "a statement can be tried again while a word is open, and an open one keeps
 
 test "a statement that sounds like a word of the confession leaves that word's splice alone" {
   set_time_limit(120s)
-  tab = open_blank_tab()
   uh_h_oy: List<Cut> = [cut_of(0, 3, 4), cut_of(0, 4, 5), cut_of(1, 6, 7)]
-  save_splices(tab, :gold, [uh_h_oy] + Charge.gold.case().solutions[1..])
-  tab.visit("/")
+  tab = open_game(with_splices(:gold, [uh_h_oy] + Charge.gold.case().solutions[1..]))
   words = tab.stored(:local, "progress")
   expect tab.texts(css(".total")) == ["19 pieces, par 18"]
 

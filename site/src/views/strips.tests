@@ -1,6 +1,7 @@
 import test_tabs { css, wait }
-import ../player { SilentSpeaker, open_at_word, pieces_and_par, snip, spliced }
+import ../player { SilentSpeaker, pieces_and_par, snip, spliced }
 import ../rules/docket { Charge }
+import ../saves { at_word, open_game }
 import ../voice/speaker { Speaker }
 
 with test_tabs, Speaker = SilentSpeaker {}
@@ -11,7 +12,7 @@ test "every word is shown with its own sounds, strips and par, and earns the nex
   set_time_limit(120s)
   charge = each(Charge.talking, Charge.crackers, Charge.gold)
   case = charge.case()
-  tab = open_at_word(charge, 0)
+  tab = open_game(at_word(charge, 0))
   tab.click("Turn the sound off")
   for round, word in case.words {
     earned = case.denials[..round + 2].reversed()

@@ -1,7 +1,6 @@
 import test_tabs { BrowserTab, css }
-import ../player {
-  SilentSpeaker, ask, make_words, marked, open_at_word, open_case, open_closed, snip, spliced, tile,
-}
+import ../player { SilentSpeaker, ask, make_words, marked, open_case, snip, spliced, tile }
+import ../saves { at_word, closed, open_game }
 import ../voice/speaker { Speaker }
 
 with test_tabs, Speaker = SilentSpeaker {}
@@ -20,7 +19,7 @@ fn rings(tab: BrowserTab) -> Text {
 }
 
 test "choosing a wanted sound rings each tile that has it, and choosing it again clears that" {
-  tab = open_closed(:gold)
+  tab = open_game(closed(:gold))
   ask(tab, "cookie")
   tab.click(wanted(0))
   expect (rings(tab), tally(tab)) == ("CDGHI", "k is on 5 tiles, in C, D, G, H, I.")
@@ -33,7 +32,12 @@ test "choosing a wanted sound rings each tile that has it, and choosing it again
 }
 
 test "for a word, only the strips on offer count" {
-  tab = if each(true, false) { open_at_word(:talking, 0) } else { open_closed(:talking) }
+  tab = if each(true, false) {
+    open_game(at_word(:talking, 0))
+  } else {
+    open_game(closed(:talking))
+  }
+
   if tab.is_visible("Splice Meet again, at par") { tab.click("Splice Meet again, at par") }
   tab.click(wanted(2))
   expect (rings(tab), tally(tab)) == ("AABB", "t is on 4 tiles, in A, B.")
@@ -41,7 +45,7 @@ test "for a word, only the strips on offer count" {
 
 test "the rings outlast cuts, and go when the request changes" {
   set_time_limit(120s)
-  tab = open_closed(:gold)
+  tab = open_game(closed(:gold))
   ask(tab, "cookie")
   tab.click(wanted(0))
   snip(tab, 0, 0, 0)
@@ -64,14 +68,14 @@ test "the rings outlast cuts, and go when the request changes" {
 }
 
 test "the rings go with the word that's been made" {
-  tab = open_at_word(:talking, 0)
+  tab = open_game(at_word(:talking, 0))
   tab.click(wanted(2))
   make_words(tab, :talking, 1)
   expect rings(tab) == ""
 }
 
 test "the keyboard stops once on the wanted sounds, and the arrows move along them" {
-  tab = open_closed(:gold)
+  tab = open_game(closed(:gold))
   ask(tab, "cookie")
   for key in ["tab", "end", "left", "enter"] { tab.press(key) }
   expect tab.is_focused(wanted(2)) and rings(tab) == "CDGHI"
@@ -81,7 +85,7 @@ test "the keyboard stops once on the wanted sounds, and the arrows move along th
 
 test "a sound can be looked for in the middle of a cut, and the strips stay still" {
   set_time_limit(120s)
-  tab = open_closed(:gold)
+  tab = open_game(closed(:gold))
   tab.resize(each(305, 1280), 900)
   ask(tab, "a hen")
   tab.click(tile(9, 0))
