@@ -1,17 +1,17 @@
 // Where things are in the window, since the bench stays in view while the strips scroll under it.
 // These play The Gold, which ends with the longest word and the longest denial.
 import test_tabs { BrowserTab, css, wait }
+import ./boxes { overhang, window_box }
 import ./player { SilentSpeaker, ask, snip, spliced, tile, windows }
 import ./saves { at_word, open_game }
 import ./voice/speaker { Speaker }
 
 with test_tabs, Speaker = SilentSpeaker {}
 
-// Whether all of it is in the window, and none of it is behind the bench.
-fn can_be_seen(tab: BrowserTab, target: Str, window_height: Int) -> Bool {
+// Whether it's between the window's top and bottom, and none of it is behind the bench.
+fn can_be_seen(tab: BrowserTab, target: Str, size: (Int, Int)) -> Bool {
   box = tab.bounding_box(target)
-  0.0 <= box.y <= F64(window_height) - box.height
-    and not box.overlaps(tab.bounding_box(css(".bench")))
+  overhang(box, window_box(size)).down <= 0.0 and not box.overlaps(tab.bounding_box(css(".bench")))
 }
 
 test "a hint shows its run in half of a laptop's screen, and on a phone that's on its side" {
@@ -20,7 +20,7 @@ test "a hint shows its run in half of a laptop's screen, and on a phone that's o
   for (first, last) in [(2, 4), (33, 34), (10, 14)] { snip(tab, 8, first, last) }
   tab.focus(tile(0, 0))
   tab.press("h")
-  expect can_be_seen(tab, tile(8, 2), size.1)
+  expect can_be_seen(tab, tile(8, 2), size)
 }
 
 test "the keyboard's place on a strip isn't hidden behind the bench" {
@@ -29,7 +29,7 @@ test "the keyboard's place on a strip isn't hidden behind the bench" {
   for (first, last) in [(2, 4), (33, 34), (10, 14)] { snip(tab, 8, first, last) }
   tab.focus(tile(0, 0))
   for _ in 0..12 { tab.press("shift+tab") }
-  expect tab.is_focused(tile(6, 0)) and can_be_seen(tab, tile(6, 0), 700)
+  expect tab.is_focused(tile(6, 0)) and can_be_seen(tab, tile(6, 0), (920, 700))
 }
 
 // Has the court object to six whole denials, which makes the bench as tall as it can be.
@@ -42,18 +42,18 @@ test "in any window, whatever is scrolled to on a strip can be seen, however ful
   set_time_limit(480s)
   tab = open_game(at_word(:gold, 7), is_muted: true, window: (1280, 800))
   overfill_bench(tab)
-  for (width, height) in windows {
+  for size in windows {
     tab.reload()
-    tab.resize(width, height)
+    tab.resize(size.0, size.1)
     tab.press_in(tile(0, 0), "s")
     for key in List.filled(8, "shift+tab") + ["end", "home", "tab", "tab"] {
       tab.press(key)
-      expect can_be_seen(tab, css(":focus"), height)
+      expect can_be_seen(tab, css(":focus"), size)
     }
 
     for (first, last) in [(2, 4), (33, 34), (9, 13)] {
       tab.press("h")
-      expect can_be_seen(tab, tile(8, first), height) and can_be_seen(tab, tile(8, last), height)
+      expect can_be_seen(tab, tile(8, first), size) and can_be_seen(tab, tile(8, last), size)
     }
   }
 }
@@ -83,9 +83,9 @@ test "in any window, the strips stay still during a cut, whatever the court and 
   tab = open_game(at_word(:gold, each(7, 8)), is_muted: true, window: (1280, 800))
   tab.set_frame_rate(4)
   snip(tab, 8, 3, 15)
-  for (width, height) in windows {
+  for size in windows {
     tab.reload()
-    tab.resize(width, height)
+    tab.resize(size.0, size.1)
     for keys in ["escape", "h h h", "s"] {
       for key in keys.split(' ') { tab.press(key) }
       before = top_of_strips(tab)
@@ -108,8 +108,8 @@ test "in any window, no example words touch, and the keyboard shows each wanted 
     ask(tab, "Massachusetts treasure moo oops Massachusetts Massachusetts")
   }
 
-  for (width, height) in windows {
-    tab.resize(width, height)
+  for size in windows {
+    tab.resize(size.0, size.1)
     examples = tab.bounding_boxes(css(".wanted .example"))
     for at in 1..examples.size {
       expect examples[at].x - examples[at - 1].x - examples[at - 1].width >= 3.0
@@ -119,7 +119,7 @@ test "in any window, no example words touch, and the keyboard shows each wanted 
     for key in ["end", "home"] {
       tab.press(key)
       (sound, row) = (tab.bounding_box(css(":focus")), tab.bounding_box(css(".wanted")))
-      expect row.x - 1.0 <= sound.x <= row.x + row.width - sound.width + 1.0
+      expect overhang(sound, row).across <= 1.0
     }
 
     expect not tab.overflows_horizontally(css("html"))
@@ -132,12 +132,12 @@ test "in any window, the longest statement's hints can be seen, and its strips s
   tab.set_frame_rate(4)
   ask(tab, "Massachusetts ".repeat(6))
   overfill_bench(tab)
-  for (width, height) in windows {
+  for size in windows {
     tab.reload()
-    tab.resize(width, height)
+    tab.resize(size.0, size.1)
     for (first, last) in [(2, 4), (33, 34), (9, 13)] {
       tab.press("h")
-      expect can_be_seen(tab, tile(8, first), height) and can_be_seen(tab, tile(8, last), height)
+      expect can_be_seen(tab, tile(8, first), size) and can_be_seen(tab, tile(8, last), size)
     }
 
     before = top_of_strips(tab)

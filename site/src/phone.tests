@@ -1,5 +1,6 @@
 // These play The Gold, whose last word is the longest, and has the most strips.
 import test_tabs { BrowserTab, css }
+import ./boxes { overhang, window_box }
 import ./player {
   SilentSpeaker, ask, heading, marked, phone, pieces_and_par, spliced, statement_field, status,
   tile, transcript,
@@ -43,9 +44,9 @@ test "scrolling between the two taps keeps the first" {
 
 // Whether all of it is in the window, and inside the box that it scrolls in.
 fn shows_within(tab: BrowserTab, target: Str, frame: Str) -> Bool {
-  (box, outer) = (tab.bounding_box(target), tab.bounding_box(frame))
-  max(outer.x - 1.0, 0.0) <= box.x <= min(outer.x + outer.width + 1.0, 360.0) - box.width
-    and max(outer.y - 1.0, 0.0) <= box.y <= min(outer.y + outer.height + 1.0, 740.0) - box.height
+  box = tab.bounding_box(target)
+  overhang(box, window_box(phone)).is_at_most(0.0)
+    and overhang(box, tab.bounding_box(frame)).is_at_most(1.0)
 }
 
 test "the longest statement leaves room to cut, and can be made at par by touch" {

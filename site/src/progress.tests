@@ -1,10 +1,7 @@
 import json
 import random
 import test_tabs { BrowserTab, css, open_tab }
-import ./player {
-  SilentSpeaker, ask, heading, make_statement, make_words, open_case, snip, snip_all, spliced,
-  statement_field, transcript,
-}
+import ./player { SilentSpeaker, ask, heading, make_statement, make_words, open_case, snip, snip_all, spliced, statement_field, transcript }
 import ./rules/docket { Charge }
 import ./rules/fixtures { asked, cut_of, sound_by_sound }
 import ./rules/splice { Cut }

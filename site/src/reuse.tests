@@ -1,9 +1,6 @@
 // Copying a transcript entry's pieces to the bench.
 import test_tabs { BrowserTab, css, open_tab }
-import ./player {
-  SilentSpeaker, ask, heading, last_played, make_statement, marked, pieces_and_par, snip, snip_all,
-  spliced, status, tile, transcript,
-}
+import ./player { SilentSpeaker, ask, heading, last_played, make_statement, marked, pieces_and_par, snip, snip_all, spliced, status, tile, transcript }
 import ./rules/docket { Charge }
 import ./rules/fixtures { asked, cut_of }
 import ./rules/splice { Cut }

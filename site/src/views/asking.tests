@@ -1,8 +1,5 @@
 import test_tabs { BrowserTab, css, open_tab }
-import ../player {
-  SilentSpeaker, ask, heading, last_played, marked, open_case, pieces_and_par, snip, snip_all,
-  spliced, statement_field, status, tile,
-}
+import ../player { SilentSpeaker, ask, heading, last_played, marked, open_case, pieces_and_par, snip, snip_all, spliced, statement_field, status, tile }
 import ../rules/court
 import ../rules/fixtures { asked, said }
 import ../rules/transcript { Transcript }

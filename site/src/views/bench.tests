@@ -1,7 +1,8 @@
 // A bench that has more pieces than it can show at once.
 import json
 import random
-import test_tabs { BoundingBox, BrowserTab, css, wait }
+import test_tabs { BrowserTab, css, wait }
+import ../boxes { is_scrolled_into, overhang, window_box }
 import ../player { SilentSpeaker, marked, pieces_and_par, snip, spliced, tile, windows }
 import ../rules/fixtures { cut_of }
 import ../rules/splice { Cut }
@@ -36,13 +37,9 @@ fn handle(number: Int) -> Text { css(".block li:nth-child({number}) [aria-label^
 fn remove_button(number: Int) -> Text { css(".block li:nth-child({number}) .remove") }
 
 // Whether the target is wholly inside the block that the pieces scroll in, and inside the bench.
-// A browser scrolls by whole pixels, so less than one may be cut off.
 fn shows_whole(tab: BrowserTab, target: Str) -> Bool {
   box = tab.bounding_box(target)
-  tab.bounding_boxes(css(".bench, .block")).all(frame => {
-    frame.y - 1.0 < box.y < frame.y + frame.height - box.height + 1.0
-      and frame.x <= box.x <= frame.x + frame.width - box.width
-  })
+  tab.bounding_boxes(css(".bench, .block")).all(frame => is_scrolled_into(box, frame))
 }
 
 test "each of ten pieces shows as it's cut on a phone, and the first can then be removed" {
@@ -88,12 +85,11 @@ fn open_full_bench(size: (Int, Int), edit dice: random.Rng) -> BrowserTab {
   open_bench(size, if size.1 == 580 { 8 } else { 7 }, cuts)
 }
 
-// Whether as much of each match shows as there's room for, since some are taller than the block.
+// Whether each match shows whole, or else fills the block because it's taller.
 fn is_in_view(tab: BrowserTab, selector: Str) -> Bool {
   boxes = tab.bounding_boxes(css(".bench, .block, {selector}"))
   boxes.size > 2 and boxes[2..].all(box => boxes[..2].all(frame => {
-    shown = min(box.y + box.height, frame.y + frame.height) - max(box.y, frame.y)
-    shown > min(box.height, frame.height) - 1.0
+    overhang(box, frame).down < 1.0 or overhang(frame, box).down < 1.0
   }))
 }
 
@@ -109,12 +105,11 @@ test "in any window, scrolling reaches every piece, and the keyboard shows each 
   tab.scroll_by(css(".block"), 0.0, -5000.0)
   expect shows_whole(tab, css(".block li:first-child .tile:first-child"))
 
-  window = BoundingBox { x: 0.0, y: 0.0, width: F64(size.0), height: F64(size.1) }
   tab.focus(handle(1))
   for (key, last) in [("tab", remove_button(8)), ("shift+tab", handle(1))] {
     for _ in 0..15 {
       tab.press(key)
-      expect shows_focus(tab) and tab.bounding_box(css(":focus")).overlaps(window)
+      expect shows_focus(tab) and tab.bounding_box(css(":focus")).overlaps(window_box(size))
     }
 
     expect tab.is_focused(last)
@@ -204,7 +199,7 @@ test "in any window, the last piece that's reused is shown" {
     if size.0 < 896 { tab.click("Confession and transcript") }
     tab.click("Reuse: guilty")
     box = tab.bounding_box(piece(count))
-    expect shows_whole(tab, piece(count)) and -1.0 < box.y < F64(size.1) - box.height + 1.0
+    expect shows_whole(tab, piece(count)) and overhang(box, window_box(size)).down < 1.0
     expect not tab.overflows_horizontally(css("html"))
   }
 }

@@ -1,5 +1,6 @@
 // The parrot's bubble, while it says a splice.
 import test_tabs { BrowserTab, css, wait }
+import ../boxes { is_scrolled_into, overhang, window_box }
 import ../player { SilentSpeaker, phone, snip }
 import ../rules/docket { Charge }
 import ../rules/fixtures { asked, cut_of }
@@ -20,11 +21,7 @@ fn watch_bubble(tab: BrowserTab, charge: Charge, cuts: [Cut]) -> Int {
     if beat.cue is :speech(_, _) {
       tile = tab.bounding_boxes(css(".bubble .tile"))[spoken]
       expect tab.bounding_boxes(css(".bubble .sounding")) == [tile]
-
-      // A browser scrolls by whole pixels, so less than one may be cut off.
-      frame = tab.bounding_box(css(".spliced"))
-      expect frame.y - 1.0 < tile.y < frame.y + frame.height - tile.height + 1.0
-      expect frame.x <= tile.x <= frame.x + frame.width - tile.width
+      expect is_scrolled_into(tile, tab.bounding_box(css(".spliced")))
       spoken += 1
     } else {
       expect tab.count(css(".bubble .sounding")) == 0
@@ -39,23 +36,22 @@ fn watch_bubble(tab: BrowserTab, charge: Charge, cuts: [Cut]) -> Int {
 
 test "each of the longest statement's tiles is lit by itself, and is in view when it is" {
   set_time_limit(240s)
-  (width, height) = each((360, 740), (1280, 800))
+  size = each(phone, (1280, 800))
   statement = asked(:gold, "Massachusetts ".repeat(6))
   tab = open_game(
     closed(:gold),
     transcripts: gold_transcript([statement.phrase.text]),
     is_muted: true,
-    window: (width, height),
+    window: size,
   )
 
-  if width == 360 { tab.click("Confession and transcript") }
+  if size == phone { tab.click("Confession and transcript") }
 
   // It starts again from the top, even if the bubble had scrolled.
   tab.click("Play: {statement.phrase.text}")
   wait(4s)
   tab.click("Play: {statement.phrase.text}")
-  bubble = tab.bounding_box(css(".bubble"))
-  expect 0.0 <= bubble.y <= F64(height) - bubble.height
+  expect overhang(tab.bounding_box(css(".bubble")), window_box(size)).down <= 0.0
   expect watch_bubble(tab, :gold, statement.solution) == 60
 }
 

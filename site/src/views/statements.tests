@@ -1,8 +1,5 @@
 import test_tabs { css, open_tab }
-import ../player {
-  SilentSpeaker, ask, heading, last_played, make_statement, open_case, pieces_and_par, snip,
-  snip_all, spliced, status, transcript,
-}
+import ../player { SilentSpeaker, ask, heading, last_played, make_statement, open_case, pieces_and_par, snip, snip_all, spliced, status, transcript }
 import ../rules/docket { Charge }
 import ../rules/fixtures { asked, cut_of, sound_by_sound }
 import ../rules/splice { Cut }
