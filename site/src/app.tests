@@ -1,5 +1,7 @@
 import test_tabs { css, open_tab, wait }
-import ./player { SilentSpeaker, heading, make_statement, make_words, pieces_and_par, snip, spliced, status }
+import ./player {
+  SilentSpeaker, heading, make_statement, make_words, pieces_and_par, snip, spliced, status,
+}
 import ./rules/docket { Charge }
 import ./saves { at_word, closed, open_game }
 

@@ -1,6 +1,8 @@
 import random
 import test_tabs { BrowserTab, css, open_tab }
-import ./player { SilentSpeaker, marked, pieces_and_par, snip, spliced, status, tile }
+import ./player {
+  SilentSpeaker, case_tab, marked, pieces, pieces_and_par, snip, spliced, status, tile,
+}
 import ./rules/docket { Charge }
 import ./voice/speaker { Speaker }
 
@@ -122,10 +124,10 @@ test "whatever was pressed, dragged or selected before, a drag cuts just its run
     sounds = strips[strip].sounds
     first = dice.below(sounds.size)
     last = (first + 1 + dice.below(sounds.size - 1)) % sounds.size
-    before = tab.texts(css(".piece")).map(text => text.replace(" ", ""))
+    before = pieces(tab)
     drag_from(tab, tile(strip, first), 10, 10, tile(strip, last))
     run = sounds[min(first, last)..max(first, last) + 1].map(sound => sound.name).join("")
-    expect tab.texts(css(".piece")).map(text => text.replace(" ", "")) == before + [run]
+    expect pieces(tab) == before + [run]
     expect marked(tab) == ""
     tab.press("backspace")
   }
@@ -174,6 +176,6 @@ test "a drag that's interrupted cuts nothing" {
 test "choosing the word or the case that's already open keeps the bench" {
   tab = open_tab("/")
   snip(tab, 1, 9, 10)
-  tab.click(each("Go to word 1", css("[role=tab]", showing: "The Talking")))
+  tab.click(each("Go to word 1", case_tab(:talking)))
   expect spliced(tab) == "m ee"
 }

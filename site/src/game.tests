@@ -1,6 +1,8 @@
 import random
 import test_tabs { css, open_tab }
-import ./player { SilentSpeaker, heading, make_words, snip, spliced }
+import ./player {
+  SilentSpeaker, case_tab, choose_case, heading, make_words, restart_open_case, snip, spliced,
+}
 import ./rules/docket { Charge }
 import ./saves { at_word, open_game }
 import ./voice/speaker { Speaker }
@@ -13,7 +15,7 @@ test "a look at another case or word, or a reload, keeps an unfinished splice" {
   snip(tab, 3, 5, 5)
   match each("case", "word", "reload") {
     "case" => {
-      tab.press_in(css("[role=tab]", showing: "The Talking"), "right")
+      tab.press_in(case_tab(:talking), "right")
       tab.press("left")
     }
     "word" => {
@@ -40,7 +42,7 @@ test "a splice that's off the record outlasts a visit to the next case" {
   snip(tab, 0, 3, 5)
   tab.click("Squawk it")
   tab.click("Next case")
-  tab.click(css("[role=tab]", showing: "The Talking"))
+  choose_case(tab, :talking)
   expect spliced(tab) == "n ah t"
 }
 
@@ -67,14 +69,13 @@ test "a word that's been made is tried again from an empty bench" {
 test "starting a case again clears all of its benches, and no others" {
   tab = open_game(at_word(:talking, 1))
   snip(tab, 0, 0, 1)
-  tab.click(css("[role=tab]", showing: "The Gold"))
+  choose_case(tab, :gold)
   snip(tab, 0, 0, 2)
-  tab.click(css("[role=tab]", showing: "The Talking"))
-  tab.click("Start this case again")
-  tab.click("Erase the tapes")
+  choose_case(tab, :talking)
+  restart_open_case(tab)
   make_words(tab, :talking, 1)
   expect (heading(tab), spliced(tab)) == ("naughty", "")
-  tab.click(css("[role=tab]", showing: "The Gold"))
+  choose_case(tab, :gold)
   expect spliced(tab) == "eye a m"
 }
 
@@ -130,8 +131,7 @@ test "each word's bench is as the player left it, wherever they've been since" {
         :move_on => tab.press("n")
         :reload => tab.reload()
         :restart => if tab.is_enabled("Start this case again") {
-          tab.click("Start this case again")
-          tab.click("Erase the tapes")
+          restart_open_case(tab)
           left.retain((other, _) => other.0 != open)
         }
         :choose_word => {
@@ -140,7 +140,7 @@ test "each word's bench is as the player left it, wherever they've been since" {
         }
         :choose_case => {
           open = Charge.all[dice.below(2)]
-          tab.click(css("[role=tab]", showing: open.title))
+          choose_case(tab, open)
         }
       }
 

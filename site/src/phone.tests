@@ -2,8 +2,8 @@
 import test_tabs { BrowserTab, css }
 import ./boxes { overhang, window_box }
 import ./player {
-  SilentSpeaker, ask, heading, marked, phone, pieces_and_par, spliced, statement_field, status,
-  tile, transcript,
+  SilentSpeaker, ask, heading, marked, phone, piece, pieces_and_par, spliced, statement_field,
+  status, tile, transcript,
 }
 import ./rules/fixtures { asked }
 import ./saves { at_word, gold_transcript, open_game }
@@ -129,7 +129,7 @@ test "the longest statement is made by reusing one word six times, by touch" {
     expect not tab.overflows_horizontally(css("html"))
     tab.tap("Reuse: Massachusetts")
     expect not tab.is_visible("Reuse: Massachusetts") and tab.is_focused(css(".bench"))
-    expect shows_within(tab, css(".block li:nth-child({3 * count})"), css(".block"))
+    expect shows_within(tab, piece(3 * count), css(".block"))
     expect not tab.overflows_horizontally(css("html"))
   }
 

@@ -25,10 +25,20 @@ pub const phone = (360, 740)
 
 pub fn tile(strip: Int, at: Int) -> Text { css("#sound-{strip}-{at}") }
 
+// The pieces on the bench count from 1.
+pub fn piece(number: Int) -> Text { css(".block li:nth-child({number})") }
+pub fn handle(number: Int) -> Text { css(".block li:nth-child({number}) [aria-label^=Move]") }
+pub fn remove_button(number: Int) -> Text { css(".block li:nth-child({number}) .remove") }
+
 // Cuts the run from `first` to `last`, including both.
 pub fn snip(tab: BrowserTab, strip: Int, first: Int, last: Int) {
   tab.click(tile(strip, first))
   tab.click(tile(strip, last))
+}
+
+// Each piece on the bench, with its sounds run together.
+pub fn pieces(tab: BrowserTab) -> List<Text> {
+  tab.texts(css(".piece")).map(text => text.replace(" ", ""))
 }
 
 pub fn spliced(tab: BrowserTab) -> Text { tab.texts(css(".piece .tile")).join(" ") }
@@ -41,8 +51,15 @@ pub fn heading(tab: BrowserTab) -> Text { tab.texts(css(".bench h2")).join("") }
 
 pub const statement_field = "Cross-examine the parrot"
 
-pub fn open_case(tab: BrowserTab, charge: Charge) {
-  tab.click(css("[role=tab]", showing: charge.title))
+pub fn case_tab(charge: Charge) -> Text { css("[role=tab]", showing: charge.title) }
+pub fn choose_case(tab: BrowserTab, charge: Charge) { tab.click(case_tab(charge)) }
+
+// How many words each case has, as in "2/8".
+pub fn tallies(tab: BrowserTab) -> List<Text> { tab.texts(css("[role=tab] small")) }
+
+pub fn restart_open_case(tab: BrowserTab) {
+  tab.click("Start this case again")
+  tab.click("Erase the tapes")
 }
 
 pub fn ask(tab: BrowserTab, typed: Str) {
@@ -68,7 +85,7 @@ pub fn transcript(tab: BrowserTab) -> List<Text> { tab.texts(css(".statements .w
 // Makes the first `count` words of a case at par, and moves on from each.
 pub fn make_words(tab: BrowserTab, charge: Charge, count: Size) {
   for round, cuts in charge.case().solutions[..count] {
-    for cut in cuts { snip(tab, cut.strip, cut.from, cut.to - 1) }
+    snip_all(tab, cuts)
     tab.click("Squawk it")
     tab.click(if round < 7 { "Next word" } else { "Close the case" })
   }

@@ -1,7 +1,10 @@
 import json
 import random
 import test_tabs { BrowserTab, css, open_tab }
-import ./player { SilentSpeaker, ask, heading, make_statement, make_words, open_case, snip, snip_all, spliced, statement_field, transcript }
+import ./player {
+  SilentSpeaker, ask, choose_case, heading, make_statement, make_words, pieces, restart_open_case,
+  snip, snip_all, spliced, statement_field, tallies, transcript,
+}
 import ./rules/docket { Charge }
 import ./rules/fixtures { asked, cut_of, sound_by_sound }
 import ./rules/splice { Cut }
@@ -10,22 +13,18 @@ import ./voice/speaker { Speaker }
 
 with test_tabs, Speaker = SilentSpeaker {}
 
-fn case_tab(position: Int) -> Text { css("[role=tab]:nth-child({position})") }
-
-const tallies = "[role=tab] small"
-
 test "each case keeps its own place, even after a reload" {
   tab = open_tab("/")
   make_words(tab, :talking, 2)
   snip(tab, 3, 0, 15)
-  tab.click(case_tab(3))
+  choose_case(tab, :gold)
   expect (heading(tab), spliced(tab)) == ("Ahoy", "")
   expect tab.texts(css(".bubble")) == ["Boats annoy me."]
   make_words(tab, :gold, 1)
   tab.reload()
   expect heading(tab) == "Captain"
-  expect tab.texts(css(tallies)) == ["2/8", "0/8", "1/8"]
-  tab.click(case_tab(1))
+  expect tallies(tab) == ["2/8", "0/8", "1/8"]
+  choose_case(tab, :talking)
   expect heading(tab) == "Polly"
 }
 
@@ -34,9 +33,9 @@ test "two tabs don't erase each other's words" {
   (first, second) = (open_tab("/"), open_tab("/"))
   make_words(first, :talking, 2)
   make_words(second, :talking, 1)
-  second.click(case_tab(2))
+  choose_case(second, :crackers)
   make_words(second, :crackers, 1)
-  expect first.texts(css(tallies)) == ["2/8", "1/8", "0/8"]
+  expect tallies(first) == ["2/8", "1/8", "0/8"]
   expect heading(first) == "Polly"
 }
 
@@ -48,25 +47,24 @@ test "starting again asks first, and then reaches every tab" {
   first.click("Start this case again")
   first.click("Cancel")
   expect heading(first) == "naughty"
-  first.click("Start this case again")
-  first.click("Erase the tapes")
+  restart_open_case(first)
   expect (heading(first), heading(second), spliced(second)) == ("Meet", "Meet", "")
 }
 
 test "starting one case again leaves the others' words" {
   tab = open_tab("/")
-  for index, charge in Charge.all {
-    tab.click(case_tab(index + 1))
+  for charge in Charge.all {
+    choose_case(tab, charge)
     make_words(tab, charge, 1)
   }
 
-  tab.click(case_tab(2))
+  choose_case(tab, :crackers)
   tab.click("Start this case again")
   expect tab.has_text(css("dialog"), "Your splices for The Crackers will be erased.")
   tab.click("Erase the tapes")
-  expect tab.texts(css(tallies)) == ["1/8", "0/8", "1/8"]
+  expect tallies(tab) == ["1/8", "0/8", "1/8"]
   tab.reload()
-  expect tab.texts(css(tallies)) == ["1/8", "0/8", "1/8"]
+  expect tallies(tab) == ["1/8", "0/8", "1/8"]
   expect heading(tab) == "Stole"
 }
 
@@ -76,7 +74,7 @@ const first_edition_save: Str = embed "first_edition_save.json"
 
 test "a game that the first edition saved still has every word" {
   tab = open_game(first_edition_save)
-  expect tab.texts(css(tallies)) == ["8/8", "8/8", "8/8"]
+  expect tallies(tab) == ["8/8", "8/8", "8/8"]
   expect heading(tab) == "“Stole eleven crackers, plus Grandma's ice-cream. Absolutely delicious.”"
 }
 
@@ -95,15 +93,13 @@ test "a saved word that no longer fits the script doesn't cost the words after i
   if each(false, true) { tab.click("Squawk it") }
   snip(tab, 0, 5, 5)
   tab.click("Squawk it")
-  expect tab.texts(css(tallies)) == ["8/8", "0/8", "0/8"]
+  expect tallies(tab) == ["8/8", "0/8", "0/8"]
 }
 
 const notice = "Some saved words couldn't be restored, so they've been left out."
 
 // The three cases' counts, and whether the notice shows.
-fn standing(tab: BrowserTab) -> (Text, Bool) {
-  (tab.texts(css(tallies)).join(" "), tab.is_visible(notice))
-}
+fn standing(tab: BrowserTab) -> (Text, Bool) { (tallies(tab).join(" "), tab.is_visible(notice)) }
 
 // The JSON of each of a case's first `count` words.
 fn written_words(charge: Charge, count: Size) -> List<Text> {
@@ -120,7 +116,7 @@ test "a cut that begins at -1 leaves the earlier words and the other cases, and 
   gold[2] = gold[2].replace(`"from":15`, `"from":-1`)
   tab = open_game(save_of([written_words(:talking, 8), written_words(:crackers, 5), gold]))
   expect standing(tab) == ("8/8 5/8 2/8", true)
-  tab.click(case_tab(2))
+  choose_case(tab, :crackers)
   tab.reload()
   expect standing(tab) == ("8/8 5/8 2/8", true)
 }
@@ -156,7 +152,7 @@ test "an unfinished splice that can't be read costs only its bench" {
   expect spliced(tab) == "n"
   tab.click("Splice Meet again, at par")
   expect spliced(tab) == "eye k"
-  tab.click(case_tab(3))
+  choose_case(tab, :gold)
   expect spliced(tab) == "eye a"
 }
 
@@ -199,7 +195,7 @@ test "whichever words are damaged, a case keeps those before them, and no other 
   expect standing(tab) == expected
 
   // Opening a case writes the whole save again.
-  tab.click(case_tab(2))
+  choose_case(tab, :crackers)
   tab.reload()
   expect standing(tab) == expected
   stored = json.parse(tab.stored(:local, "progress") else "")
@@ -221,7 +217,7 @@ test "whatever stands in a case's place costs only that case, and in the open ca
   tab = open_game(honest.replace("[{written_words(lost, 4).join(",")}]", rubbish[index]))
   counts = Charge.all.map(charge => if charge == lost { "0/8" } else { "4/8" }).join(" ")
   expect standing(tab) == (counts, true)
-  tab.click(case_tab(index % 3 + 1))
+  choose_case(tab, lost)
   make_words(tab, lost, 1)
   tab.reload()
   expect standing(tab) == (counts.replace("0/8", "1/8"), false)
@@ -248,9 +244,9 @@ test "whatever spoils one bench, or all of one case's, the others come back" {
   tab.reload()
   tab.click("Splice Meet again, at par")
   expect spliced(tab) == "eye k oh"
-  tab.click(case_tab(2))
+  choose_case(tab, :crackers)
   expect spliced(tab) == ""
-  tab.click(case_tab(3))
+  choose_case(tab, :gold)
   expect spliced(tab) == "eye a oh"
 }
 
@@ -275,7 +271,7 @@ test "when storage is full, a word brings a notice, and a piece doesn't" {
   snip(tab, 1, 6, 6)
   expect spliced(tab) == "uh h oy" and not tab.is_visible(failure)
   tab.click("Squawk it")
-  expect tab.texts(css(tallies)) == ["0/8", "0/8", "1/8"] and tab.is_visible(failure)
+  expect tallies(tab) == ["0/8", "0/8", "1/8"] and tab.is_visible(failure)
 }
 
 test "a success that another tab has erased is no longer announced" {
@@ -284,8 +280,7 @@ test "a success that another tab has erased is no longer announced" {
   snip(first, 0, 5, 5)
   first.click("Squawk it")
   expect first.count(css(".accepted")) == 1
-  second.click("Start this case again")
-  second.click("Erase the tapes")
+  restart_open_case(second)
   expect first.count(css(".accepted")) == 0
 }
 
@@ -312,11 +307,6 @@ fn with_gold(gold: Str) -> Text {
   `{"statements":{` + "\"talking\":[{filed(:talking, "my lawyer")}],\"gold\":{gold}" + "}}"
 }
 
-fn restart_open_case(tab: BrowserTab) {
-  tab.click("Start this case again")
-  tab.click("Erase the tapes")
-}
-
 test "a statement's cut that begins at -1 costs only that statement, and brings the notice" {
   set_time_limit(120s)
   var gold = filed_gold()
@@ -329,12 +319,12 @@ test "a statement's cut that begins at -1 costs only that statement, and brings 
   tab.click("Try again: ten")
   snip_all(tab, sound_by_sound(asked(:gold, "ten")))
   tab.click("Squawk it")
-  open_case(tab, :talking)
+  choose_case(tab, :talking)
   make_statement(tab, :talking, "no")
   tab.reload()
   expect (transcript(tab), standing(tab)) == (["no★", "my lawyer★"], ("8/8 8/8 8/8", true))
 
-  open_case(tab, :gold)
+  choose_case(tab, :gold)
   match each("make", "strike", "restart") {
     "make" => make_statement(tab, :gold, "no")
     "strike" => {
@@ -355,7 +345,7 @@ test "a statement that's saved after a damaged one keeps the player's own pieces
   tab = open_game(closed(:gold), transcripts: with_gold(gold), is_muted: true)
   expect (transcript(tab), standing(tab)) == (["ten+2"], ("8/8 8/8 8/8", true))
   tab.click("Reuse: ten")
-  expect tab.texts(css(".piece")) == ["t", "e", "n"]
+  expect pieces(tab) == ["t", "e", "n"]
 }
 
 test "a damaged word hides its case's statements and request, and a restart erases them" {
@@ -370,7 +360,7 @@ test "a damaged word hides its case's statements and request, and a restart eras
   gold[2] = gold[2].replace(`"from":15`, `"from":-1`)
   tab.store(:local, "progress", save_of([written_words(:talking, 8), [], gold]))
   tab.reload()
-  open_case(tab, :gold)
+  choose_case(tab, :gold)
   expect (standing(tab), heading(tab)) == (("8/8 0/8 2/8", true), "Featherbeard")
   expect tab.count(css(".statements")) == 0 and not tab.is_visible(statement_field)
 
@@ -385,7 +375,7 @@ test "a damaged word hides its case's statements and request, and a restart eras
   tab.click("Erase the tapes")
   make_words(tab, :gold, 8)
   expect tab.is_visible("No statements yet.") and tab.count(css(".wanted")) == 0
-  open_case(tab, :talking)
+  choose_case(tab, :talking)
   expect transcript(tab) == ["my lawyer★"]
 }
 
@@ -413,11 +403,11 @@ test "whatever spoils a statement, or all of one case's, the others outlast the 
   if seed % 2 == 1 { left.clear() }
   damaged = if seed % 2 == 0 { "[{gold.join(",")}]" } else { value }
   tab = open_game(closed(:gold), transcripts: with_gold(damaged), is_muted: true)
-  open_case(tab, :talking)
+  choose_case(tab, :talking)
   make_statement(tab, :talking, "no")
   tab.reload()
   expect transcript(tab) == ["no★", "my lawyer★"]
-  open_case(tab, :gold)
+  choose_case(tab, :gold)
   expect (transcript(tab), standing(tab)) == (left.reversed(), ("8/8 8/8 8/8", true))
 }
 
@@ -436,7 +426,7 @@ test "a saved request that can't be read or made costs only itself" {
   damaged = `{"benches":` + benches + `,"requests":` + requests + "}"
   tab = open_game(closed(:gold), drafts: damaged)
   expect (tab.count(css(".wanted")), spliced(tab), tab.is_visible(notice)) == (0, "eye a", false)
-  open_case(tab, :talking)
+  choose_case(tab, :talking)
   expect heading(tab) == "my lawyer"
 }
 

@@ -1,7 +1,10 @@
 // Asking for a request, or dropping one, while there are pieces to lose.
 import random
 import test_tabs { BrowserTab, css, open_tab, wait }
-import ./player { SilentSpeaker, ask, heading, make_statement, marked, phone, pieces_and_par, question, snip, snip_all, spliced, statement_field, tile }
+import ./player {
+  SilentSpeaker, ask, heading, make_statement, marked, phone, pieces_and_par, question, snip,
+  snip_all, spliced, statement_field, tile,
+}
 import ./rules/dictionary
 import ./rules/docket { Charge }
 import ./rules/drafts { Drafts, request_round }

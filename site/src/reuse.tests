@@ -1,8 +1,11 @@
 // Copying a transcript entry's pieces to the bench.
 import test_tabs { BrowserTab, css, open_tab }
-import ./player { SilentSpeaker, ask, heading, last_played, make_statement, marked, pieces_and_par, snip, snip_all, spliced, status, tile, transcript }
+import ./player {
+  SilentSpeaker, ask, handle, heading, last_played, make_statement, marked, pieces, pieces_and_par,
+  remove_button, snip, snip_all, spliced, status, tile, transcript,
+}
 import ./rules/docket { Charge }
-import ./rules/fixtures { asked, cut_of }
+import ./rules/fixtures { asked, lawyer_in_five }
 import ./rules/splice { Cut }
 import ./saves { closed, gold_transcript, open_game }
 import ./voice/speaker { Speaker }
@@ -11,15 +14,6 @@ import ./voice/tape
 import ./voice/wav
 
 with test_tabs, Speaker = SilentSpeaker {}
-
-fn pieces(tab: BrowserTab) -> List<Text> {
-  tab.texts(css(".piece")).map(text => text.replace(" ", ""))
-}
-
-// It counts from 1.
-fn remove_piece(tab: BrowserTab, number: Int) {
-  tab.click(css(".block li:nth-child({number}) .remove"))
-}
 
 fn recording_of(charge: Charge, cuts: [Cut]) -> List<F32> {
   synthesizer.render(tape.of_splice(charge.case().denials, cuts) + [tape.pause])
@@ -42,24 +36,20 @@ test "a reused statement goes on the end of a longer one, and is spoken but not 
 
 test "a statement is improved from its own pieces, and its entry waits for the squawk" {
   set_time_limit(240s)
-  in_five: List<Cut> = [
-    cut_of(7, 1, 2), cut_of(7, 2, 3), cut_of(7, 11, 13), cut_of(7, 0, 2), cut_of(7, 2, 5),
-  ]
-
   tab = open_game(closed(:talking))
   ask(tab, "I love my lawyer")
-  snip_all(tab, in_five)
+  snip_all(tab, lawyer_in_five)
   tab.click("Squawk it")
   tab.click("Try again: I love my lawyer")
   expect pieces(tab) == []
   tab.click("Reuse: I love my lawyer")
   expect pieces(tab) == ["eye", "l", "uhv", "meye", "loyer"]
-  for number in [5, 4] { remove_piece(tab, number) }
+  for number in [5, 4] { tab.click(remove_button(number)) }
 
   snip(tab, 7, 0, 4)
   expect transcript(tab) == ["I love my lawyer+2"]
   tab.click("Download: I love my lawyer")
-  expect tab.downloads()[0].body == wav.encode(recording_of(:talking, in_five))
+  expect tab.downloads()[0].body == wav.encode(recording_of(:talking, lawyer_in_five))
   tab.click("Squawk it")
   expect transcript(tab) == ["I love my lawyer+1"]
   tab.click("Clear")
@@ -76,7 +66,7 @@ test "each copy is a piece of its own, which outlasts its entry and a reload" {
   for _ in 0..2 { tab.click("Reuse: good night") }
 
   expect pieces(tab) == ["ten", "g", "uudn", "eyet", "g", "uudn", "eyet"]
-  remove_piece(tab, 5)
+  tab.click(remove_button(5))
   expect pieces(tab) == ["ten", "g", "uudn", "eyet", "uudn", "eyet"]
   tab.click("Strike out: good night")
   tab.click("Strike it out")
@@ -88,7 +78,7 @@ test "one copy can be moved without the other" {
   set_time_limit(120s)
   tab = open_game(closed(:gold), transcripts: gold_transcript(["good night"]))
   tab.double_click("Reuse: good night")
-  tab.focus(css(".block li:nth-child(4) [aria-label^=Move]"))
+  tab.focus(handle(4))
   for key in ["space", "right", "space"] { tab.press(key) }
   expect pieces(tab) == ["g", "uudn", "eyet", "uudn", "g", "eyet"]
 }
@@ -113,7 +103,7 @@ test "reusing clears the verdict and a half-made cut, but not the hints or the r
   expect marked(tab) == "eye"
   tab.click("Reuse: ten")
   expect (marked(tab), pieces(tab)) == ("", ["ten", "ten", "ten"])
-  remove_piece(tab, 2)
+  tab.click(remove_button(2))
   tab.click("Squawk it")
   expect transcript(tab) == ["ten ten★", "ten★"]
 

@@ -1,5 +1,5 @@
 import test_tabs { css, open_tab, wait }
-import ./player { SilentSpeaker, last_played, snip }
+import ./player { SilentSpeaker, choose_case, last_played, restart_open_case, snip, snip_all }
 import ./rules/docket { Charge }
 import ./rules/fixtures { cut_of, first_strips, said }
 import ./saves { at_word, open_game }
@@ -42,7 +42,7 @@ test "closing a case plays the whole confession, a squawk and the last denial"
   set_time_limit(120s)
   case = Charge.talking.case()
   tab = open_game(at_word(:talking, 7))
-  for cut in case.solutions[7] { snip(tab, cut.strip, cut.from, cut.to - 1) }
+  snip_all(tab, case.solutions[7])
   tab.click("Squawk it")
   tab.click("Close the case")
   words = case.solutions.flat_map(cuts => tape.of_splice(case.denials, cuts) + [tape.pause])
@@ -63,12 +63,7 @@ test "leaving a case or starting it again stops the voice"
   tab = open_game(at_word(:talking, 1))
   tab.click("Play exhibit C")
   expect tab.count(css(".sounding")) == 1
-  if each(true, false) {
-    tab.click(css("[role=tab]", showing: "The Gold"))
-  } else {
-    tab.click("Start this case again")
-    tab.click("Erase the tapes")
-  }
+  if each(true, false) { choose_case(tab, :gold) } else { restart_open_case(tab) }
 
   expect Speaker.stop.calls.size == 1
   wait(300ms)

@@ -1,5 +1,8 @@
 import test_tabs { BrowserTab, css, open_tab }
-import ../player { SilentSpeaker, ask, heading, last_played, marked, open_case, pieces_and_par, snip, snip_all, spliced, statement_field, status, tile }
+import ../player {
+  SilentSpeaker, ask, choose_case, heading, last_played, marked, pieces_and_par, snip, snip_all,
+  spliced, statement_field, status, tile,
+}
 import ../rules/court
 import ../rules/fixtures { asked, said }
 import ../rules/transcript { Transcript }
@@ -73,7 +76,7 @@ test "a refusal gives its reason, and the open request and its bench outlast it"
     expect (heading(tab), spliced(tab)) == ("my lawyer", "m eye")
   }
 
-  open_case(tab, :crackers)
+  choose_case(tab, :crackers)
   expect refusal(tab) == ""
   for (typed, par) in [("I stole the cheese", "6"), ("Grandma’s", "3")] {
     ask(tab, typed)
@@ -81,7 +84,7 @@ test "a refusal gives its reason, and the open request and its bench outlast it"
   }
 
   tab.reload()
-  open_case(tab, :talking)
+  choose_case(tab, :talking)
   expect (heading(tab), spliced(tab)) == ("my lawyer", "m eye")
 }
 
@@ -105,7 +108,7 @@ test "the words that the case can make are suggested, and picking one completes 
   expect suggestions(tab) == []
   tab.type(statement_field, "I Sto")
   expect suggestions(tab) == ["stole"]
-  open_case(tab, :crackers)
+  choose_case(tab, :crackers)
   tab.type(statement_field, "I stole the chee")
   expect suggestions(tab) == ["cheese"]
   if each(true, false) {

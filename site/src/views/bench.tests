@@ -3,7 +3,9 @@ import json
 import random
 import test_tabs { BrowserTab, css, wait }
 import ../boxes { is_scrolled_into, overhang, window_box }
-import ../player { SilentSpeaker, marked, pieces_and_par, snip, spliced, tile, windows }
+import ../player {
+  SilentSpeaker, handle, marked, piece, pieces_and_par, remove_button, snip, spliced, tile, windows,
+}
 import ../rules/fixtures { cut_of }
 import ../rules/splice { Cut }
 import ../saves { at_word, gold_transcript, open_game }
@@ -30,11 +32,6 @@ fn open_bench(
   tab.set_frame_rate(4)
   tab
 }
-
-// These count from 1.
-fn piece(number: Int) -> Text { css(".block li:nth-child({number})") }
-fn handle(number: Int) -> Text { css(".block li:nth-child({number}) [aria-label^=Move]") }
-fn remove_button(number: Int) -> Text { css(".block li:nth-child({number}) .remove") }
 
 // Whether the target is wholly inside the block that the pieces scroll in, and inside the bench.
 fn shows_whole(tab: BrowserTab, target: Str) -> Bool {

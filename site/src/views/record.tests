@@ -1,5 +1,5 @@
 import test_tabs { becomes_true, css, open_tab, wait }
-import ../player { SilentSpeaker, heading, last_played, make_words, snip }
+import ../player { SilentSpeaker, heading, last_played, make_words, snip, snip_all }
 import ../rules/fixtures { cut_of, first_strips, said }
 import ../rules/splice { Cut }
 import ../saves { at_word, open_game }
@@ -75,7 +75,7 @@ test "the confession that's played and downloaded has every word, in order" {
   ]
 
   for cuts in words {
-    for cut in cuts { snip(tab, cut.strip, cut.from, cut.to - 1) }
+    snip_all(tab, cuts)
     tab.click("Squawk it")
     tab.click("Next word")
   }

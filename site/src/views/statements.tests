@@ -1,7 +1,10 @@
 import test_tabs { css, open_tab }
-import ../player { SilentSpeaker, ask, heading, last_played, make_statement, open_case, pieces_and_par, snip, snip_all, spliced, status, transcript }
+import ../player {
+  SilentSpeaker, ask, choose_case, heading, last_played, make_statement, pieces, pieces_and_par,
+  snip, snip_all, spliced, status, tallies, transcript,
+}
 import ../rules/docket { Charge }
-import ../rules/fixtures { asked, cut_of, sound_by_sound }
+import ../rules/fixtures { asked, cut_of, lawyer_in_five, lawyer_in_three, sound_by_sound }
 import ../rules/splice { Cut }
 import ../saves { closed, open_game, with_splices }
 import ../voice/speaker { Speaker }
@@ -11,19 +14,12 @@ import ../voice/wav
 
 with test_tabs, Speaker = SilentSpeaker {}
 
-// Both are cut from "My lawyer will hear of this insult in writing."
-const in_five: List<Cut> = [
-  cut_of(7, 1, 2), cut_of(7, 2, 3), cut_of(7, 11, 13), cut_of(7, 0, 2), cut_of(7, 2, 5),
-]
-
-const in_three: List<Cut> = [cut_of(7, 1, 3), cut_of(7, 11, 13), cut_of(7, 0, 5)]
-
 test "a statement keeps its best splice, which is played and downloaded with its joins" {
   set_time_limit(120s)
   tab = open_game(closed(:talking))
   expect tab.is_visible("No statements yet.")
   ask(tab, "  i LOVE my  lawyer! ")
-  for (cuts, score) in [(in_five, "+2"), (in_three, "★"), (in_five, "★")] {
+  for (cuts, score) in [(lawyer_in_five, "+2"), (lawyer_in_three, "★"), (lawyer_in_five, "★")] {
     expect (spliced(tab), pieces_and_par(tab)) == ("", ["0", "3"])
     snip_all(tab, cuts)
     tab.click("Squawk it")
@@ -33,7 +29,7 @@ test "a statement keeps its best splice, which is played and downloaded with its
 
   tab.reload()
   expect transcript(tab) == ["i LOVE my lawyer!★"]
-  beats = tape.of_splice(Charge.talking.case().denials, in_three)
+  beats = tape.of_splice(Charge.talking.case().denials, lawyer_in_three)
   expect beats.count(beat => beat.cue is :join) == 2
   tab.click("Play: i LOVE my lawyer!")
   expect last_played() == synthesizer.render(beats + [tape.pause])
@@ -42,11 +38,11 @@ test "a statement keeps its best splice, which is played and downloaded with its
   expect file.name == "parrot-talking-i-love-my-lawyer.wav"
   expect file.body == wav.encode(last_played())
 
-  expect tab.texts(css("[role=tab] small")) == ["8/8", "8/8", "8/8"]
+  expect tallies(tab) == ["8/8", "8/8", "8/8"]
   expect tab.count(css(".strip")) == 10 and tab.texts(css(".total")) == ["16 pieces, par 16"]
   tab.click("Drop the request")
   expect tab.texts(css(".stamp")) == ["Guilty ★"]
-  open_case(tab, :gold)
+  choose_case(tab, :gold)
   expect transcript(tab) == []
 }
 
@@ -54,7 +50,7 @@ test "statements that sound the same are one entry, and one is struck out only o
   set_time_limit(120s)
   tab = open_game(closed(:gold))
   make_statement(tab, :gold, "good night")
-  expect tab.texts(css(".piece")).map(text => text.replace(" ", "")) == ["g", "uudn", "eyet"]
+  expect pieces(tab) == ["g", "uudn", "eyet"]
   make_statement(tab, :gold, "ten ten")
   ask(tab, "good knight")
   snip_all(tab, sound_by_sound(asked(:gold, "good knight")))

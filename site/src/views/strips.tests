@@ -1,5 +1,5 @@
 import test_tabs { css, wait }
-import ../player { SilentSpeaker, pieces_and_par, snip, spliced }
+import ../player { SilentSpeaker, pieces_and_par, snip_all, spliced }
 import ../rules/docket { Charge }
 import ../saves { at_word, open_game }
 import ../voice/speaker { Speaker }
@@ -21,7 +21,7 @@ test "every word is shown with its own sounds, strips and par, and earns the nex
     expect pieces_and_par(tab) == ["0", "{case.par(round)}"]
     expect tab.texts(css(".bubble")) == [earned[0].text]
 
-    for cut in case.solutions[round] { snip(tab, cut.strip, cut.from, cut.to - 1) }
+    snip_all(tab, case.solutions[round])
     expect spliced(tab) == names(word.sounds)
     tab.click("Squawk it")
     wait(15s)

@@ -1,5 +1,5 @@
 import test_tabs { BrowserTab, css }
-import ../player { SilentSpeaker, ask, make_words, marked, open_case, snip, spliced, tile }
+import ../player { SilentSpeaker, ask, choose_case, make_words, marked, snip, spliced, tile }
 import ../saves { at_word, closed, open_game }
 import ../voice/speaker { Speaker }
 
@@ -61,7 +61,7 @@ test "the rings outlast cuts, and go when the request changes" {
       tab.click("Drop it")
     }
     "word" => tab.click("Splice Captain again, at par")
-    else => open_case(tab, :talking)
+    else => choose_case(tab, :talking)
   }
 
   expect rings(tab) == ""
