@@ -1,4 +1,4 @@
-// Asking for a request, or dropping one, while there are pieces to lose.
+// A request's bench, and asking or dropping while there are pieces to lose.
 import random
 import test_tabs { BrowserTab, css, open_tab, wait }
 import ./player {
@@ -15,6 +15,112 @@ import ./saves { closed, gold_transcript, open_game }
 import ./voice/speaker { Speaker }
 
 with test_tabs, Speaker = SilentSpeaker {}
+
+fn on_bench(tab: BrowserTab) -> (Text, Text) { (heading(tab), spliced(tab)) }
+
+test "a request survives a reload with its bench, and dropping it brings back the free bench" {
+  tab = open_game(closed(:gold))
+  snip(tab, 0, 0, 1)
+  snip(tab, 1, 0, 0)
+  ask(tab, "guilty")
+  expect spliced(tab) == ""
+  snip(tab, 9, 7, 7)
+  tab.reload()
+  expect (heading(tab), spliced(tab), pieces_and_par(tab)) == ("guilty", "g", ["1", "4"])
+  tab.click("Drop the request")
+  tab.click("Drop it")
+  for _ in 0..2 {
+    expect (tab.count(css(".wanted")), tab.count(css(".piece")), spliced(tab)) == (0, 2, "eye a b")
+    tab.reload()
+  }
+
+  ask(tab, "guilty")
+  expect spliced(tab) == ""
+}
+
+test "a different request starts with an empty bench, and one that sounds the same doesn't" {
+  tab = open_game(closed(:gold))
+  ask(tab, "good night")
+  snip(tab, 9, 7, 7)
+  tab.click("Hint")
+  ask(tab, "Good knight")
+  expect (heading(tab), spliced(tab), tab.count(css(".hinted"))) == ("Good knight", "g", 1)
+  ask(tab, "goodbye")
+  tab.click("Replace it")
+  expect (heading(tab), spliced(tab), tab.count(css(".hinted"))) == ("goodbye", "", 0)
+}
+
+test "a request waits while a word is tried again" {
+  tab = open_game(closed(:gold))
+  ask(tab, "guilty")
+  snip(tab, 9, 7, 7)
+  tab.click("Splice Ahoy again, at par")
+  expect (heading(tab), spliced(tab), tab.count(css(".strip"))) == ("Ahoy", "", 2)
+  snip(tab, 0, 0, 0)
+  tab.click("Close the case")
+  expect (heading(tab), spliced(tab)) == ("guilty", "g")
+}
+
+test "of two tabs' requests, the one that was changed last is kept, with its own bench" {
+  first = open_game(closed(:gold))
+  second = open_tab("/")
+  ask(first, "guilty")
+  ask(second, "ten")
+  snip(second, 9, 26, 27)
+  snip(first, 9, 7, 7)
+  second.reload()
+  expect (heading(second), spliced(second)) == ("guilty", "g")
+}
+
+test "a statement can be tried again while a word is open, and an open one keeps its bench" {
+  tab = open_game(closed(:gold))
+  make_statement(tab, :gold, "ten")
+  tab.click("Try again: ten")
+  snip(tab, 0, 0, 0)
+  tab.click("Splice Ahoy again, at par")
+  tab.click("Try again: ten")
+  expect (heading(tab), spliced(tab), tab.count(css(".strip"))) == ("ten", "eye", 10)
+}
+
+test "a saved request, the free bench and a word's bench each open with their own pieces" {
+  set_time_limit(120s)
+  benches = `[0,[{"strip":0,"from":0,"to":1}]],[8,[{"strip":0,"from":1,"to":3}]],[9,[{"strip":9,"from":28,"to":31}]]`
+  drafts = `{"benches":{"gold":[` + benches + `]},"requests":{"gold":"ten no"}}`
+  tab = open_game(closed(:gold), drafts: drafts)
+  expect on_bench(tab) == ("ten no", "t e n")
+  tab.click("Splice Ahoy again, at par")
+  expect on_bench(tab) == ("Ahoy", "eye")
+  tab.click("Close the case")
+  tab.click("Drop the request")
+  expect tab.texts(css("dialog h2")) == ["Drop the request?"]
+  tab.click("Drop it")
+  for _ in 0..2 {
+    expect (tab.count(css(".stamp")), spliced(tab)) == (1, "a m")
+    tab.reload()
+  }
+
+  ask(tab, "ten no")
+  expect (question(tab), on_bench(tab)) == ("", ("ten no", ""))
+}
+
+fn hinted_and_ringed(tab: BrowserTab) -> (Int, Int) {
+  (tab.count(css(".hinted")), tab.count(css(".ringed")))
+}
+
+test "asking for the same sounds keeps the hints and the rings, unless they've just been made" {
+  set_time_limit(120s)
+  tab = open_game(closed(:gold))
+  ask(tab, "ten")
+  tab.click("Hint")
+  tab.click(css("#wanted-0"))
+  snip(tab, 9, 28, 30)
+  ask(tab, "Ten!")
+  expect (on_bench(tab), hinted_and_ringed(tab)) == (("Ten!", "t e n"), (3, 16))
+  tab.click("Squawk it")
+  expect (tab.count(css(".accepted")), hinted_and_ringed(tab)) == (1, (3, 16))
+  ask(tab, "ten")
+  expect (question(tab), on_bench(tab), hinted_and_ringed(tab)) == ("", ("ten", ""), (0, 0))
+}
 
 test "a stray tap on the court's button asks before it erases five pieces" {
   set_time_limit(120s)
@@ -141,8 +247,6 @@ fn start_five(tab: BrowserTab) {
   ask(tab, "I am guilty")
   snip_all(tab, asked(:gold, "I am guilty").solution)
 }
-
-fn on_bench(tab: BrowserTab) -> (Text, Text) { (heading(tab), spliced(tab)) }
 
 test "Drop leaves another tab's request, and shows it with its pieces" {
   set_time_limit(120s)
@@ -331,44 +435,4 @@ test "whichever tab cut them, pieces go only after a yes to a question that name
     expect warning.is_empty() == lost.is_empty()
     if saved is some(work) and not lost.has(work) { expect saved_work(tab)?.tiles == work.tiles }
   }
-}
-
-test "a saved request, the free bench and a word's bench each open with their own pieces" {
-  set_time_limit(120s)
-  benches = `[0,[{"strip":0,"from":0,"to":1}]],[8,[{"strip":0,"from":1,"to":3}]],[9,[{"strip":9,"from":28,"to":31}]]`
-  drafts = `{"benches":{"gold":[` + benches + `]},"requests":{"gold":"ten no"}}`
-  tab = open_game(closed(:gold), drafts: drafts)
-  expect on_bench(tab) == ("ten no", "t e n")
-  tab.click("Splice Ahoy again, at par")
-  expect on_bench(tab) == ("Ahoy", "eye")
-  tab.click("Close the case")
-  tab.click("Drop the request")
-  expect tab.texts(css("dialog h2")) == ["Drop the request?"]
-  tab.click("Drop it")
-  for _ in 0..2 {
-    expect (tab.count(css(".stamp")), spliced(tab)) == (1, "a m")
-    tab.reload()
-  }
-
-  ask(tab, "ten no")
-  expect (question(tab), on_bench(tab)) == ("", ("ten no", ""))
-}
-
-fn hinted_and_ringed(tab: BrowserTab) -> (Int, Int) {
-  (tab.count(css(".hinted")), tab.count(css(".ringed")))
-}
-
-test "asking for the same sounds keeps the hints and the rings, unless they've just been made" {
-  set_time_limit(120s)
-  tab = open_game(closed(:gold))
-  ask(tab, "ten")
-  tab.click("Hint")
-  tab.click(css("#wanted-0"))
-  snip(tab, 9, 28, 30)
-  ask(tab, "Ten!")
-  expect (on_bench(tab), hinted_and_ringed(tab)) == (("Ten!", "t e n"), (3, 16))
-  tab.click("Squawk it")
-  expect (tab.count(css(".accepted")), hinted_and_ringed(tab)) == (1, (3, 16))
-  ask(tab, "ten")
-  expect (question(tab), on_bench(tab), hinted_and_ringed(tab)) == ("", ("ten", ""), (0, 0))
 }

@@ -53,3 +53,12 @@ pub fn gold_transcript(wordings: [Text]) -> Text {
 
   json.encode(archive)
 }
+
+// One statement's part of such a save, at par.
+pub fn filed(charge: Charge, wording: Str) -> Text {
+  json.fill(`{"wording":?,"cuts":?}`, wording, asked(charge, wording).solution)
+}
+
+// A save knows a case by its charge's name, and a piece by its place in a denial. So renaming a
+// charge, or editing a denial or a pronunciation, can cost players their words.
+pub const first_edition_save: Str = embed "first_edition_save.json"

@@ -1,4 +1,5 @@
-import test_tabs { BrowserTab, css, open_tab }
+// Typing a statement, or letting the court choose one. A request's bench is in requesting.tests.
+import test_tabs { BrowserTab, css }
 import ../player {
   SilentSpeaker, ask, choose_case, heading, last_played, marked, pieces_and_par, snip, snip_all,
   spliced, statement_field, status, tile,
@@ -195,60 +196,6 @@ test "typing sets off no shortcut" {
   tab.click(tile(7, 2))
   for key in ["s", "h", "n", "backspace", "escape"] { tab.press_in(statement_field, key) }
   expect (spliced(tab), marked(tab), tab.count(css(".hinted, .rejected"))) == ("m eye", "l", 0)
-}
-
-test "a request survives a reload with its bench, and dropping it brings back the free bench" {
-  tab = open_game(closed(:gold))
-  snip(tab, 0, 0, 1)
-  snip(tab, 1, 0, 0)
-  ask(tab, "guilty")
-  expect spliced(tab) == ""
-  snip(tab, 9, 7, 7)
-  tab.reload()
-  expect (heading(tab), spliced(tab), pieces_and_par(tab)) == ("guilty", "g", ["1", "4"])
-  tab.click("Drop the request")
-  tab.click("Drop it")
-  for _ in 0..2 {
-    expect (tab.count(css(".wanted")), tab.count(css(".piece")), spliced(tab)) == (0, 2, "eye a b")
-    tab.reload()
-  }
-
-  ask(tab, "guilty")
-  expect spliced(tab) == ""
-}
-
-test "a different request starts with an empty bench, and one that sounds the same doesn't" {
-  tab = open_game(closed(:gold))
-  ask(tab, "good night")
-  snip(tab, 9, 7, 7)
-  tab.click("Hint")
-  ask(tab, "Good knight")
-  expect (heading(tab), spliced(tab), tab.count(css(".hinted"))) == ("Good knight", "g", 1)
-  ask(tab, "goodbye")
-  tab.click("Replace it")
-  expect (heading(tab), spliced(tab), tab.count(css(".hinted"))) == ("goodbye", "", 0)
-}
-
-test "a request waits while a word is tried again" {
-  tab = open_game(closed(:gold))
-  ask(tab, "guilty")
-  snip(tab, 9, 7, 7)
-  tab.click("Splice Ahoy again, at par")
-  expect (heading(tab), spliced(tab), tab.count(css(".strip"))) == ("Ahoy", "", 2)
-  snip(tab, 0, 0, 0)
-  tab.click("Close the case")
-  expect (heading(tab), spliced(tab)) == ("guilty", "g")
-}
-
-test "of two tabs' requests, the one that was changed last is kept, with its own bench" {
-  first = open_game(closed(:gold))
-  second = open_tab("/")
-  ask(first, "guilty")
-  ask(second, "ten")
-  snip(second, 9, 26, 27)
-  snip(first, 9, 7, 7)
-  second.reload()
-  expect (heading(second), spliced(second)) == ("guilty", "g")
 }
 
 test "the court draws its words at random, and never the one that's open" {

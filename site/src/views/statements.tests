@@ -1,7 +1,7 @@
 import test_tabs { css, open_tab }
 import ../player {
-  SilentSpeaker, ask, choose_case, heading, last_played, make_statement, pieces, pieces_and_par,
-  snip, snip_all, spliced, status, tallies, transcript,
+  SilentSpeaker, ask, choose_case, last_played, make_statement, pieces, pieces_and_par, snip_all,
+  spliced, status, tallies, transcript,
 }
 import ../rules/docket { Charge }
 import ../rules/fixtures { asked, cut_of, lawyer_in_five, lawyer_in_three, sound_by_sound }
@@ -75,16 +75,6 @@ test "a success that's been struck out, in any tab, is no longer announced" {
   striker.click("Strike out: ten")
   striker.click("Strike it out")
   expect (transcript(tab), status(tab)) == ([], "That looks incriminating. Squawk it!")
-}
-
-test "a statement can be tried again while a word is open, and an open one keeps its bench" {
-  tab = open_game(closed(:gold))
-  make_statement(tab, :gold, "ten")
-  tab.click("Try again: ten")
-  snip(tab, 0, 0, 0)
-  tab.click("Splice Ahoy again, at par")
-  tab.click("Try again: ten")
-  expect (heading(tab), spliced(tab), tab.count(css(".strip"))) == ("ten", "eye", 10)
 }
 
 test "a statement that sounds like a word of the confession leaves that word's splice alone" {
