@@ -17,11 +17,6 @@ pub live transcript = progress.transcript_of(@charge)
 pub live is_word_made = @round < @trial.splices.size
 pub live is_past_last_word = @round == @case.words.size
 
-// A statement is asked only of its own case, and only with all ten strips on offer.
-tested claim if bench.statement is some(asked) {
-  asked.charge == @charge and bench.strips == @case.denials
-}
-
 // Goes to the first word that hasn't been made, or else to the ending.
 pub fn move_on() {
   if not @is_word_made { return }

@@ -8,6 +8,11 @@ import ./rules/ruling
 import ./rules/splice { Cut }
 import ./rules/statement { Statement }
 
+// A statement is asked only of its own case, and only with all ten strips on offer.
+tested claim if bench.statement is some(asked) {
+  asked.charge == game.charge and bench.strips == game.case.denials
+}
+
 // Returns false if the player would rather keep the open request.
 pub fn ask_for(take statement: Statement) -> Bool {
   if not await change_request(:ask(statement)) { return false }
