@@ -181,7 +181,7 @@ court choose, or by trying a transcript's entry again.
   the pieces, the hints and the rings, unless they've just been made.
 - When you ask or drop, the saved request's pieces either stay saved or count as a loss. Those that
   your tab shows either stay or count too, unless the save has pieces for the same sounds. Nothing else
-  counts, and asking for what's already wanted loses nothing (proved).
+  counts, and there's no loss in asking for the sounds that are already wanted (proved).
 - A loss brings one question, even while a word is being tried again. It names each request and its
   number of pieces, and of two that sound the same, just the saved one. A no, or Escape, changes
   nothing. Pieces that have just been accepted aren't asked about, and Clear doesn't ask.
